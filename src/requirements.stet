@@ -1,0 +1,77 @@
+// What each stage requires of a post. A stage also requires all that the earlier ones do.
+import unicode
+import ./channels { Channel, Channels }
+import ./contents { Contents }
+import ./workflow { Stage }
+
+// post.txt is a line such as "Channel: mastodon", and then the words to publish.
+pub data Caption { channel: Text, words: Text }
+
+const placeholders: List<Text> = ["TODO", "TBD", "FIXME"]
+
+pub fn caption(contents: Contents) -> Caption? {
+  text = try contents.text
+  (first_line, rest) = text.trim_prefix("\u{feff}").cut('\n')
+  (label, name) = first_line.cut(':')
+  if not label.trim().equals_no_case_ascii("channel") { return none }
+  words = unicode.trim(rest else "").replace("\r\n", "\n")
+  Caption { channel: channels.normal_name(try name), words }
+}
+
+// Returns a sentence for each requirement of `stage` that the post doesn't meet.
+pub fn problems(stage: Stage, post: Contents, known: Channels) -> List<Text> {
+  if stage is :draft { return [] }
+
+  var found = post.files.filter_map(file_problem)
+  if post.text is none {
+    return found + ["It needs a post.txt, in UTF-8 and of at most 1 MB."]
+  }
+
+  written = caption(post)
+    else return found + ["post.txt has to begin with a line such as \"Channel: mastodon\"."]
+
+  if written.words.is_empty() { found.push("post.txt has no text after its first line.") }
+  channel = known.by_name.get(written.channel) else {
+    names = known.by_name.keys().join(", ")
+    return found + ["\"{written.channel}\" isn't a channel. The channels are: {names}."]
+  }
+
+  if stage is :review { return found }
+  found + publishing_problems(written, post.files.count(file => file.kind is :picture), channel)
+}
+
+fn file_problem(file: contents.File) -> Text? {
+  match file.kind {
+    :text | :picture => none
+    :other => "{file.path} isn't a text file or a picture (PNG, JPEG, GIF or WebP)."
+    :unreadable => "{file.path} can't be read."
+  }
+}
+
+fn publishing_problems(written: Caption, pictures: Int, channel: Channel) -> List<Text> {
+  var found = List<Text>()
+  for placeholder in placeholders {
+    if has_word(written.words, placeholder) { found.push("The text still says {placeholder}.") }
+  }
+
+  characters = unicode.grapheme_count(written.words)
+  if channel.max_characters is some(most) and characters > most {
+    found.push("The text has {characters} characters, and {written.channel} allows {most}.")
+  }
+
+  counted = pictures.with_noun("picture", "pictures")
+  if pictures < channel.min_pictures {
+    found.push("It has {counted}, and {written.channel} needs {channel.min_pictures}.")
+  }
+
+  if channel.max_pictures is some(most) and pictures > most {
+    found.push("It has {counted}, and {written.channel} allows {most}.")
+  }
+
+  found
+}
+
+// Only a whole word counts, so that MASTODON doesn't say TODO.
+fn has_word(text: Str, word: Str) -> Bool {
+  text.bytes.split_where(byte => not byte.is_letter()).any(each_word => each_word == word.bytes)
+}
