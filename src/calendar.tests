@@ -1,0 +1,108 @@
+fn moment(text: Str) -> Moment { time.parse("{text}:00Z") else panic("not a time") }
+
+// 1 March 2027 is a Monday.
+fn monday(time_of_day: Str) -> Moment { moment("2027-03-01T{time_of_day}") }
+
+// The starter's channels, with one piece of text replaced.
+fn settings(from: Str = "UTC", to: Str = "UTC") -> Channels {
+  channels.parse(channels.starter.replace(from, to)) catch e { panic("{e.why}") }
+}
+
+fn on_mastodon(numbers: [Int]) -> List<Request> {
+  numbers.map(number => Request { post: PostId { number }, channel: "mastodon" })
+}
+
+fn Calendar.shown(self) -> Text {
+  var lines = List<Text>()
+  for post, at in @times() { lines.push("{post.number}: {zone.format("%a %H:%M", at)}") }
+  lines.sorted().join(", ")
+}
+
+fn three_booked() -> Calendar {
+  Calendar {}.updated(on_mastodon([1, 2, 3]), settings(), monday("08:00"))
+}
+
+test "posts get the next times that keep the spacing" {
+  expect three_booked().shown() == "1: Mon 09:00, 2: Mon 13:00, 3: Mon 17:00"
+}
+
+test "a time has to be in the future, and on one of the channel's days" {
+  friday = moment("2027-03-05T17:00")
+  expect Calendar {}.updated(on_mastodon([1]), settings(), friday).shown() == "1: Mon 09:00"
+}
+
+test "channels don't keep their distance from each other" {
+  requests = on_mastodon([1]) + [Request { post: PostId { number: 2 }, channel: "instagram" }]
+  expect Calendar {}.updated(requests, settings(), monday("10:00")).shown()
+    == "1: Mon 11:00, 2: Mon 11:00"
+}
+
+test "a withdrawn post frees its time, and the others keep theirs" {
+  two_left = three_booked().updated(on_mastodon([1, 3]), settings(), monday("08:10"))
+  expect two_left.shown() == "1: Mon 09:00, 3: Mon 17:00"
+  expect two_left.updated(on_mastodon([4, 1, 3]), settings(), monday("08:20")).shown()
+    == "1: Mon 09:00, 3: Mon 17:00, 4: Mon 13:00"
+}
+
+test "a published post still counts after it has been taken out" {
+  emptied = three_booked().updated([], settings(), monday("09:30"))
+  expect emptied.updated(on_mastodon([1]), settings(), monday("09:40")).shown() == "1: Mon 13:00"
+}
+
+test "new settings move only the times that they rule out" {
+  all = on_mastodon([1, 2, 3])
+  expect three_booked().updated(all, settings("180", "300"), monday("09:30")).shown()
+    == "1: Mon 09:00, 2: Tue 09:00, 3: Mon 17:00"
+  expect three_booked().updated(all, settings("13:00", "12:30"), monday("09:30")).shown()
+    == "1: Mon 09:00, 2: Mon 12:30, 3: Mon 17:00"
+}
+
+test "a time that the clocks skip isn't used, and one that they repeat is used once" {
+  var berlin = settings("UTC", "Europe/Berlin")
+  half_past_two = time.TimeOfDay.of(2, 30, 0) else panic("it's a time")
+  berlin.by_name["mastodon"] = Channel { days: [:sun], times: [half_past_two], spacing_minutes: 1 }
+
+  spring = Calendar {}.updated(on_mastodon([1]), berlin, moment("2027-03-27T00:00"))
+  expect spring.times().values() == [moment("2027-04-04T00:30")]
+
+  autumn = Calendar {}.updated(on_mastodon([1, 2]), berlin, moment("2027-10-30T00:00"))
+  expect autumn.times().values() == [moment("2027-10-31T00:30"), moment("2027-11-07T01:30")]
+}
+
+test "the search ends with the year 9999" {
+  expect Calendar {}.updated(on_mastodon([1, 2]), settings(), moment("9999-12-31T16:00")).shown()
+    == "1: Fri 17:00"
+}
+
+type Event = schedule | withdraw(position: u8) | wait(hours: u8)
+type Events = List<Event> where it.size <= 30
+
+// The model counts hours from Monday's midnight, and tries each in turn.
+test "the calendar agrees with a search hour by hour" (events: Events) {
+  known = settings()
+  var calendar = Calendar {}, hour = 0, taken = List<Int>(), hours = Map<Int, Int>()
+  for number, event in events {
+    match event {
+      :schedule => {
+        var at = hour + 1
+        while at / 24 % 7 >= 5
+            or not [9, 11, 13, 15, 17].has(at % 24)
+            or taken.any(other => (other - at).abs() < 3) {
+          at += 1
+        }
+
+        hours[number] = at
+        taken.push(at)
+      }
+      :withdraw(position) => if not hours.is_empty() {
+        at = hours.swap_remove(hours.keys()[Int(position) % hours.size]) else panic("it's there")
+        if at > hour { taken.retain(other => other != at) }
+      }
+      :wait(more) => hour += more
+    }
+
+    calendar = calendar.updated(on_mastodon(hours.keys()), known, monday("00:00") + 1h * hour)
+    expect calendar.times()
+      == Map.of_pairs(hours.map((post, at) => (PostId { number: post }, monday("00:00") + 1h * at)))
+  }
+}
