@@ -1,0 +1,131 @@
+import ./samples { saying }
+import ./survey { Sighting }
+
+const tea = "Channel: mastodon\nTea"
+const coffee = "Channel: mastodon\nCoffee"
+
+// A ledger, and the folders that it's shown. A test names each folder by its inode number.
+type Desk {
+  ledger: Ledger = Ledger {},
+  found: Survey = Survey { folders: Map() },
+  settings: Text = channels.starter,
+  now: Moment = Moment.from_seconds(1_803_891_600),  // Monday 1 March 2027, 09:00
+}
+
+fn id(inode: Int) -> FolderId { FolderId { inode, created: none } }
+
+fn Desk.put(edit self, inode: Int, stage: Stage, text: Str? = tea, name: Str = "launch") {
+  contents = text.map(words => saying(words))
+  @found.folders[id(inode)] = Sighting { place: Place { stage, name }, contents, still_for: 1s }
+}
+
+fn Desk.delete(edit self, inode: Int) { _ = @found.folders.swap_remove(id(inode)) }
+
+// Decides, and makes no move.
+fn Desk.decide(edit self) {
+  known = channels.parse(@settings) catch e { panic("{e.why}") }
+  @ledger.reconcile(@found, known, @now)
+}
+
+// Decides, makes the moves and sees their result.
+fn Desk.settle(edit self) {
+  @decide()
+  for move in @ledger.returns(@found) { @found.folders[move.folder].place.stage = move.to }
+  @decide()
+}
+
+fn Desk.stage(self, inode: Int) -> Stage { @found.folders[id(inode)].place.stage }
+
+fn Desk.post(self, inode: Int) -> Post { @ledger.posts[id(inode)] }
+
+// Folder 1 has been taken through each stage up to this one.
+fn desk_at(last: Stage) -> Desk {
+  var desk = Desk {}
+  for stage in Stage.all.first_items(last.step) {
+    desk.put(1, stage)
+    desk.settle()
+  }
+
+  desk
+}
+
+test "a post that takes each step is scheduled" {
+  desk = desk_at(:scheduled)
+  expect desk.stage(1) == :scheduled and desk.post(1).refusal is none
+  expect desk.ledger.calendar.times().values() == [desk.now + 2h]
+}
+
+test "a refusal is remembered until the post is moved again" {
+  var desk = desk_at(:draft)
+  desk.put(1, :approved)
+  desk.settle()
+  expect desk.stage(1) == :draft and desk.post(1).refusal == :skipped(:review)
+
+  desk.put(1, :review)
+  desk.settle()
+  expect desk.stage(1) == :review and desk.post(1).refusal is none
+}
+
+test "a renamed post keeps its approval and its time" {
+  var desk = desk_at(:scheduled)
+  before = copy desk.ledger.calendar
+  desk.put(1, :scheduled, name: "big launch")
+  desk.settle()
+  expect desk.stage(1) == :scheduled and desk.ledger.calendar == before
+}
+
+test "a duplicate starts in draft, and the original is left alone" {
+  var desk = desk_at(:approved)
+  desk.put(2, each(Stage.review, :approved, :scheduled), name: "launch copy")
+  desk.settle()
+  expect desk.stage(2) == :draft and desk.post(2).refusal == :not_from_draft
+  expect desk.stage(1) == :approved
+}
+
+test "a return that wasn't finished is no approval, wherever the folder has got to" {
+  var desk = desk_at(each(Stage.approved, :scheduled))
+  desk.put(1, desk.stage(1), coffee)
+  desk.decide()
+  desk.put(1, each(Stage.review, :approved, :scheduled), coffee)
+  desk.settle()
+  expect desk.stage(1) == :review and desk.post(1).refusal is some(:changed_since_approval(_))
+}
+
+test "undoing an edit doesn't bring the approval back" {
+  var desk = desk_at(:scheduled)
+  desk.put(1, :scheduled, coffee)
+  desk.decide()
+  desk.put(1, :scheduled, tea)
+  desk.settle()
+  expect desk.stage(1) == :review and desk.ledger.calendar.times().is_empty()
+}
+
+test "a folder that's still changing isn't judged" {
+  var desk = desk_at(:draft)
+  before = copy desk.ledger
+  desk.put(1, :scheduled, none)
+  desk.put(2, :scheduled, none, "other")
+  desk.settle()
+  expect desk.ledger == before and desk.stage(1) == :scheduled and desk.stage(2) == :scheduled
+}
+
+test "a post is only forgotten once it has been gone for a while" {
+  var desk = desk_at(:approved)
+  desk.delete(1)
+  desk.found.just_gone.add(id(1))
+  desk.settle()
+  expect desk.post(1).standing is :approved(_)
+
+  desk.found.just_gone.clear()
+  desk.settle()
+  expect desk.ledger.posts.is_empty()
+}
+
+test "new limits call a scheduled post back, unless its time has come" {
+  var desk = desk_at(:scheduled)
+  is_published = each(false, true)
+  if is_published { desk.now += 2h }
+  desk.settings = desk.settings.replace("500", "2")
+  desk.settle()
+  expect desk.stage(1) == if is_published { :scheduled } else { :approved }
+}
