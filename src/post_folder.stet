@@ -1,0 +1,136 @@
+// Reads one post's folder. Nothing here writes, and no link is followed.
+import codec
+import file_details
+import io
+import sha256
+import system
+import unix { FileInfo }
+import ./contents { Contents, File, Kind }
+import ./survey { FolderId }
+
+const text_name = "post.txt"
+const max_text_bytes = 1_000_000
+const signature_bytes = 12
+
+// Any write to a file changes its stamp, since no program can put `changed` back as it can
+// `modified`.
+pub data Stamp {
+  path: Text,
+  kind: system.FileKind,
+  inode: Int = 0,
+  size: Int = 0,
+  changed: system.FileTime? = none,
+}
+
+// What can be learned about a folder without reading its files.
+pub data Glance { id: FolderId, stamps: List<Stamp> }
+
+// `has_writer` is true if some program had one of the files open for writing.
+pub data Reading { contents: Contents, has_writer: Bool }
+
+// Returns none if `name` isn't a folder or a link. A link could pass for a post in a file manager,
+// so it counts as one that meets no requirement.
+pub fn glance(stage: io.Folder, name: Str) -> Glance? {
+  entry = try stage.stat(name)
+  if entry.kind is not (:folder | :link) { return none }
+
+  folder = stage.subfolder(name) catch e {
+    if e.reason is :missing { return none }
+    if e.reason is not (:denied | :link | :not_folder) { fail e }
+    stamp = Stamp { path: name, kind: if entry.kind is :link { :link } else { :unknown } }
+    return Glance { id: FolderId { inode: entry.inode, created: none }, stamps: [stamp] }
+  }
+
+  Glance { id: identify(folder), stamps: stamps_in(folder) }
+}
+
+fn identify(folder: io.Folder) -> FolderId {
+  created = match FileInfo.id_of(folder.handle) {
+    :ok(identity) => identity.created
+    :unsupported => none
+    :failed(reason) => fail folder.error("", reason)
+  }
+
+  FolderId { inode: file_details.metadata_of(folder).inode, created }
+}
+
+fn stamps_in(folder: io.Folder) -> List<Stamp> {
+  var stamps = List<Stamp>()
+  entries = folder.walk(enter: _ => true, on_failure: (path, e) => {
+    if e.reason is not (:denied | :invalid | :missing | :not_folder) { fail e }
+    stamps.push(Stamp { path, kind: :unknown })
+  })
+
+  for entry in entries {
+    if entry.stat.kind is not :file {
+      stamps.push(Stamp { path: entry.name, kind: entry.stat.kind })
+    } else if not is_clutter(entry.name) {
+      file = file_details.metadata_in(folder, entry.name) else continue
+      stamps.push(Stamp {
+        path: entry.name,
+        kind: file.kind,
+        inode: file.inode,
+        size: file.size,
+        changed: file.changed,
+      })
+    }
+  }
+
+  stamps.sorted_by(stamp => stamp.path[..])
+}
+
+// File managers and editors leave these behind when someone only looks at a post.
+fn is_clutter(name: Str) -> Bool {
+  name is ".DS_Store" | ".directory" | "Thumbs.db" | "desktop.ini"
+    or (name.starts_with(".") and name.ends_with(".swp"))
+    or (name.starts_with(".~lock.") and name.ends_with("#"))
+}
+
+// Reads the files that `seen` found. Returns none if the folder has changed since then.
+pub fn read(stage: io.Folder, name: Str, seen: Glance) -> Reading? {
+  var reading = Reading { contents: Contents { files: [], text: none }, has_writer: false }
+  for stamp in seen.stamps {
+    if stamp.kind is not :file {
+      kind: Kind = if stamp.kind is :unknown { :unreadable } else { :other }
+      reading.contents.files.push(File { path: stamp.path, kind })
+      continue
+    }
+
+    reading.add_file(stage, name, stamp.path) catch e {
+      // A passing fault of the disk says nothing about the post, and mustn't cost it its approval.
+      if glance(stage, name) != seen { return none }
+      if e.reason is not (:denied | :invalid) { fail e }
+      reading.contents.files.push(File { path: stamp.path, kind: :unreadable })
+    }
+  }
+
+  if glance(stage, name) == seen { reading } else { none }
+}
+
+fn Reading.add_file(edit self, stage: io.Folder, name: Str, path: Str) {
+  full_path = "{name}/{path}"
+  if stage.is_open_for_writing(full_path) == true { @has_writer = true }
+
+  // One pass gives both the digest and the text, so they can't disagree.
+  wanted = if path == text_name { max_text_bytes + 1 } else { signature_bytes }
+  var hash = sha256.Sha256.new(), start = List<u8>()
+  stage.open(full_path).read_with(chunk => {
+    hash.add(chunk)
+    start.extend(chunk.first_items(wanted - start.size))
+  })
+
+  if path == text_name and start.size <= max_text_bytes { @contents.text = start.utf8() }
+  @contents.files.push(File { path, kind: kind_of(path, start), digest: codec.hex(hash.digest()) })
+}
+
+// A picture is known by its first bytes, whatever its name.
+fn kind_of(path: Str, start: [u8]) -> Kind {
+  if path.lower_ascii().ends_with(".txt") { return :text }
+
+  is_picture = start.starts_with([0x89, 'P', 'N', 'G', '\r', '\n', 0x1a, '\n'])
+    or start.starts_with([0xff, 0xd8, 0xff])
+    or start.starts_with("GIF87a")
+    or start.starts_with("GIF89a")
+    or (start.starts_with("RIFF") and start.slice(8, 12) == "WEBP".bytes)
+  if is_picture { :picture } else { :other }
+}

@@ -1,0 +1,85 @@
+import system { FakeDisk }
+
+fn disk_with_post() -> FakeDisk {
+  var disk = FakeDisk.new()
+  disk.files["draft/launch/post.txt"] = copy "abc".bytes
+  disk
+}
+
+with Fs, Disk, FileInfo, FileControl = disk_with_post()
+
+fn draft() -> io.Folder { io.Folder.open_to_read("draft") }
+
+fn look(name: Str = "launch") -> Glance { glance(draft(), name) else panic("it's there") }
+
+fn held(name: Str = "launch") -> Contents {
+  (read(draft(), name, look(name)) else panic("it hasn't changed")).contents
+}
+
+fn kinds(name: Str = "launch") -> Text {
+  held(name).files.map(file => "{file.path}: {file.kind.name}").join(", ")
+}
+
+test "a folder's contents are its text and each file's digest" {
+  digest = "ba7816bf8f01cfea414140de5dae2223b00361a396177a9cb410ff61f20015ad"
+  expect held() == Contents { files: [File { path: "post.txt", kind: :text, digest }], text: "abc" }
+}
+
+test kind_of {
+  "a.png", [0x89, 'P', 'N', 'G', '\r', '\n', 0x1a, '\n'] => :picture
+  "a", [0xff, 0xd8, 0xff, 0xe0] => :picture
+  "a.gif", "GIF89a"             => :picture
+  "a.webp", "RIFF1234WEBP"      => :picture
+  "a.wav", "RIFF1234WAVE"       => :other
+  "a.png", ""                   => :other
+  "ALT.TXT", ""                 => :text
+}
+
+test "clutter is no part of a post, but any other hidden file is" {
+  before = held()
+  for name in [".DS_Store", "Thumbs.db", ".post.txt.swp"] { io.save("draft/launch/{name}", "x") }
+  expect held() == before
+
+  io.save("draft/launch/.extra", "x")
+  expect kinds() == ".extra: other, post.txt: text"
+}
+
+test "links and subfolders are seen, and links aren't followed" {
+  io.make_folders("draft/launch/old")
+  io.save("draft/launch/old/a.gif", "GIF89a")
+  file_details.make_symlink("old/a.gif", "draft/launch/b.gif")
+  expect kinds() == "b.gif: other, old: other, old/a.gif: picture, post.txt: text"
+
+  file_details.make_symlink("launch", "draft/shortcut")
+  expect kinds("shortcut") == "shortcut: other" and look("shortcut").id != look().id
+}
+
+test "what can't be read is marked" {
+  file_details.chmod("draft/launch/post.txt", 0)
+  expect kinds() == "post.txt: unreadable" and held().text is none
+
+  file_details.chmod("draft/launch", 0)
+  expect kinds() == "launch: unreadable"
+}
+
+test "post.txt has to be UTF-8, and of a sensible size" {
+  io.save("draft/launch/post.txt", [0xff])
+  expect held().text is none
+
+  io.save("draft/launch/post.txt", "a".repeat(max_text_bytes + 1))
+  expect held().text is none
+}
+
+test "a folder that changes after the glance isn't read" {
+  seen = look()
+  if each(false, true) { io.remove_tree("draft/launch") } else { io.save("draft/launch/b.txt", "") }
+  expect read(draft(), "launch", seen) is none
+}
+
+test "a folder keeps its identity when it's renamed, and a file has none" {
+  before = look()
+  io.rename("draft/launch", "draft/relaunch")
+  io.save("draft/ideas.txt", "")
+  expect look("relaunch") == before
+  expect glance(draft(), each("launch", "ideas.txt")) is none
+}
