@@ -1,0 +1,46 @@
+// The board on disk: four stage folders, channels.json, and the watcher's own folder.
+import io
+import ./channels
+import ./post_folder
+import ./ledger { Return }
+import ./survey { Place }
+import ./workflow { Stage }
+
+pub const channels_file = "channels.json"
+pub const own_folder = ".greenlight"
+
+// A name can have 255 bytes, and this leaves room for a suffix.
+const max_stem_bytes = 200
+
+pub type Board { pub readonly top: io.Folder }
+
+pub fn Board.open(path: Path) -> Board { Board { top: io.Folder.open_or_create(path) } }
+
+// Makes what a new board needs. A stage that goes missing later isn't made again, because that
+// would look as if all its posts had been deleted.
+pub fn Board.set_up(self) {
+  if @top.exists(own_folder) { return }
+
+  for stage in Stage.all { @top.make_folders(stage.name) }
+  if not @top.exists(channels_file) { @top.save_new(channels_file, channels.starter) }
+  @top.make_folders(own_folder, mode: 0o700)
+}
+
+pub fn Board.stage(self, stage: Stage) -> io.Folder { @top.subfolder(stage.name) }
+
+// Moves a folder back, under a new name if its own is taken there. Returns where it is now, or none
+// if someone else has moved it first.
+pub fn Board.move_back(self, move: Return) -> Place? {
+  if post_folder.glance(@stage(move.from.stage), move.from.name)?.id != move.folder { return none }
+
+  var to = Place { stage: move.to, name: move.from.name }, attempt = 1
+  loop {
+    @top.rename_new("{move.from}", "{to}") catch io.Error { reason: :exists, .. } {
+      attempt += 1
+      to.name = "{move.from.name.first_bytes(max_stem_bytes)} ({attempt})"
+      continue
+    }
+
+    return to
+  }
+}

@@ -1,0 +1,82 @@
+// Looks at the whole board again and again, and reads each folder once it has settled. It compares
+// one look with the next and relies on no event, so a lost event or a restart can't mislead it.
+import io
+import ./board { Board }
+import ./post_folder { Glance, Reading }
+import ./survey { FolderId, Place, Sighting, Survey }
+import ./workflow { Stage }
+
+// A folder has been at `place`, looking like `glance`, ever since `since`.
+type Tracked { place: Place, glance: Glance, since: MonotonicTime, reading: Reading? = none }
+
+pub type Surveyor {
+  // Far longer than a tick of the disk's clock, so a write after a reading always changes a stamp.
+  settle: Duration,
+  tracked: Map<FolderId, Tracked> = Map(),
+  missing_since: Map<FolderId, MonotonicTime> = Map(),
+}
+
+pub fn Surveyor.new(settle: Duration) -> Surveyor { Surveyor { settle } }
+
+// `expected` lists the folders whose absence matters. A folder that the disk fails to read is
+// passed to `on_failure`, and counts as unsettled.
+pub fn Surveyor.look(
+  edit self,
+  posts: Board,
+  expected: [FolderId],
+  on_failure: fn(io.Error),
+) -> Survey {
+  @track(posts)
+  now = Clock.monotonic()
+
+  var folders = Map<FolderId, Sighting>()
+  for id, edit folder in @tracked {
+    var sighting = Sighting { place: folder.place, contents: none, still_for: now - folder.since }
+    if sighting.still_for >= @settle {
+      _ = folder.read(posts) catch e { on_failure(e) }
+      sighting.contents = folder.reading?.contents
+    }
+
+    folders[id] = sighting
+  }
+
+  Survey { folders, just_gone: @recently_missing(expected, now) }
+}
+
+fn Surveyor.track(edit self, posts: Board) {
+  var glances = List<(Place, Glance)>()
+  for stage in Stage.all {
+    stage_folder = posts.stage(stage)
+    for name in stage_folder.list_names() {
+      if name.starts_with(".") { continue }
+      glance = post_folder.glance(stage_folder, name) else continue
+      glances.push((Place { stage, name }, glance))
+    }
+  }
+
+  now = Clock.monotonic()
+  var earlier = replace(edit @tracked, Map())
+  for (place, glance) in take glances {
+    var folder = Tracked { place, glance, since: now }
+    if take earlier.swap_remove(folder.glance.id) is some(was) and was.glance == folder.glance {
+      if was.place == folder.place { folder.since = was.since }
+      folder.reading = was.reading
+    }
+
+    @tracked[folder.glance.id] = folder
+  }
+}
+
+fn Tracked.read(edit self, posts: Board) {
+  // A program that has a file mapped can change it without changing its stamp.
+  if @reading is some(reading) and not reading.has_writer { return }
+
+  @reading = none
+  @reading = post_folder.read(posts.stage(@place.stage), @place.name, @glance)
+}
+
+fn Surveyor.recently_missing(edit self, expected: [FolderId], now: MonotonicTime) -> Set<FolderId> {
+  missing = expected.filter(id => not @tracked.has(id))
+  @missing_since = Map.of(missing, id => (id, @missing_since.get(id) else now))
+  Set.of(missing.filter(id => now - @missing_since[id] < @settle))
+}
