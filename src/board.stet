@@ -1,16 +1,24 @@
 // The board on disk: four stage folders, channels.json, and the watcher's own folder.
 import io
-import ./channels
+import json
+import ./channels { Channels }
 import ./post_folder
-import ./ledger { Return }
+import ./ledger { Ledger, Return }
 import ./survey { Place }
 import ./workflow { Stage }
 
-pub const channels_file = "channels.json"
+const channels_file = "channels.json"
 pub const own_folder = ".greenlight"
+const ledger_file = ".greenlight/ledger.json"
 
 // A name can have 255 bytes, and this leaves room for a suffix.
 const max_stem_bytes = 200
+
+pub data BadFile { path: Text, why: Text }
+
+pub BadFile is Shown {
+  fn text(self) -> Text { "{@path}: {@why}" }
+}
 
 pub type Board { pub readonly top: io.Folder }
 
@@ -27,6 +35,27 @@ pub fn Board.set_up(self) {
 }
 
 pub fn Board.stage(self, stage: Stage) -> io.Folder { @top.subfolder(stage.name) }
+
+pub fn Board.load_channels(self) -> Channels {
+  channels.parse(@top.read(channels_file)) catch channels.InvalidChannels(e) {
+    fail BadFile { path: @top.name_of(channels_file), why: e.why }
+  }
+}
+
+// A damaged ledger is an error, since starting afresh would send every post back to draft.
+pub fn Board.load_ledger(self) -> Ledger {
+  saved = @top.read(ledger_file) catch io.Error { reason: :missing, .. } { return Ledger {} }
+  json.decode_saved<Ledger>(saved) catch e {
+    fail BadFile { path: @top.name_of(ledger_file), why: "{e}" }
+  }
+}
+
+pub fn Board.save_ledger(self, current: Ledger) {
+  // File managers don't sync their moves. If a power cut undid a drag from approved to review that
+  // the ledger remembered, the post would seem to have been approved again.
+  for stage in Stage.all { @top.sync(stage.name) }
+  @top.save(ledger_file, json.encode(current))
+}
 
 // Moves a folder back, under a new name if its own is taken there. Returns where it is now, or none
 // if someone else has moved it first.

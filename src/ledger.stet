@@ -1,5 +1,6 @@
 // What the watcher remembers about each post, and how a survey changes that. The ledger says where
 // each post belongs, and a folder that's anywhere else is someone's request to change it.
+import json { Json }
 import ./calendar { Calendar, PostId, Request }
 import ./channels { Channels }
 import ./contents { Contents }
@@ -23,6 +24,8 @@ pub data Ledger {
   posts_ever: Int = 0,
   calendar: Calendar = Calendar {},
 }
+
+pub Ledger is Json { is_saved = true }
 
 // A move that the watcher has to make.
 pub data Return { folder: FolderId, from: Place, to: Stage }

@@ -1,0 +1,110 @@
+// The loop that keeps the board in order. Each round surveys it, saves the decisions and acts on
+// them.
+import file_watch
+import io
+import system
+import tasks
+import ./board { Board }
+import ./channels { Channels }
+import ./ledger { Ledger }
+import ./survey { Survey }
+import ./surveyor { Surveyor }
+
+// Linux reports no event for a write through a hard link or a mapping, so quiet is checked this
+// often.
+const patrol_interval = 30s
+
+pub type Watcher {
+  posts: Board,
+  settle: Duration,
+  surveyor: Surveyor,
+  known: Channels,
+  // The same as the saved ledger.
+  ledger: Ledger,
+  // What has gone wrong in this round.
+  troubles: Set<Text> = Set(),
+}
+
+pub fn Watcher.new(take posts: Board, settle: Duration) -> Watcher {
+  known = posts.load_channels()
+  saved = posts.load_ledger()
+  Watcher { posts, settle, surveyor: Surveyor.new(settle), known, ledger: saved }
+}
+
+// Runs until the task is canceled. An event only says that it's time for another round, so the
+// events from the watcher's own moves can't be mistaken for anything.
+pub fn Watcher.run(edit self, path: Path) {
+  var events = file_watch.watch_tree(path, ["/{board.own_folder}"])
+  Log.line("watching {path.display()}")
+
+  pause = @settle / 4
+  while not tasks.is_canceled() {
+    is_waiting = @round_with_reports()
+    _ = tasks.sleep(pause)
+    changes = tasks.limit_waits(if is_waiting { 1ms } else { patrol_interval }, () => events.next())
+    if changes is some(list) and list.any(change => change.kind is :watch_ended) {
+      fail io.error(path, :missing)
+    }
+  }
+}
+
+// A round that fails is tried again later. A trouble is only logged when it begins.
+fn Watcher.round_with_reports(edit self) -> Bool {
+  earlier = replace(edit @troubles, Set())
+  is_waiting = @round() catch e {
+    @troubles.add("paused: {e}")
+    false
+  }
+
+  if tasks.is_canceled() { return false }
+  for trouble in @troubles.difference(earlier) { Log.line("{system.unquoted_line(trouble)}") }
+  if @troubles.is_empty() and not earlier.is_empty() { Log.line("all is well again") }
+  is_waiting
+}
+
+// Returns true if some decision is only waiting for time to pass.
+fn Watcher.round(edit self) -> Bool {
+  // Each decision is on the disk before a folder is moved because of it.
+  claim before Board.move_back(_, _) { Watcher.decide returned _ }
+
+  @reload_channels()
+
+  var unread = List<Text>()
+  found = @surveyor.look(@posts, @ledger.posts.keys(), e => unread.push("can't read {e}"))
+  @troubles.extend(unread)
+  @decide(found)
+
+  for move in @ledger.returns(found) {
+    moved = @posts.move_back(move) catch e {
+      @troubles.add("can't move {move.from} back: {e}")
+      continue
+    }
+
+    if moved is some(to) { Log.line("moved {move.from} back to {to}") }
+  }
+
+  not found.just_gone.is_empty() or found.folders.any((_, seen) => seen.contents is none)
+}
+
+fn Watcher.reload_channels(edit self) {
+  @known = @posts.load_channels() catch e {
+    @troubles.add("keeping the earlier channels: {e}")
+    return
+  }
+}
+
+fn Watcher.decide(edit self, found: Survey) {
+  var next = copy @ledger
+  next.reconcile(found, @known, Clock.now())
+  if next == @ledger { return }
+
+  @posts.save_ledger(next)
+  for folder, post in next.posts {
+    stage = post.standing.stage()
+    if post.refusal is none and @ledger.posts.get(folder)?.standing.stage() != stage {
+      Log.line("{post.name} is in {stage.name}")
+    }
+  }
+
+  @ledger = next
+}
