@@ -5,7 +5,7 @@ import ./calendar { Calendar, PostId, Request }
 import ./channels { Channels }
 import ./contents { Contents }
 import ./requirements
-import ./survey { FolderId, Place, Survey }
+import ./survey { FolderId, Place, Sighting, Survey }
 import ./workflow { Reason, Stage, Standing }
 
 pub data Post {
@@ -30,11 +30,28 @@ pub Ledger is Json { is_saved = true }
 // A move that the watcher has to make.
 pub data Return { folder: FolderId, from: Place, to: Stage }
 
-pub fn Ledger.reconcile(edit self, found: Survey, known: Channels, now: Moment) {
-  @admit_newcomers(found)
+// `copy_wait` is how long a finished copy waits for its original to be deleted.
+pub fn Ledger.reconcile(
+  edit self,
+  found: Survey,
+  known: Channels,
+  copy_wait: Duration,
+  now: Moment,
+) {
+  // A new folder is only ever more than a draft if it stands for a post whose own folder is gone.
+  claim every folder, post in @posts {
+    (old @posts).has(folder) or post.standing is :draft or is_vacant(post.id, old @posts, found)
+  }
+
+  @follow_copies(found)
   @posts.retain((folder, _) => not found.has_lost(folder))
+  @admit_newcomers(found, copy_wait)
   @judge_posts(found, known, now)
   @calendar = @calendar.updated(@requests(), known, now)
+}
+
+spec fn is_vacant(id: PostId, posts: Map<FolderId, Post>, found: Survey) -> Bool {
+  any folder, post in posts { post.id == id and not found.folders.has(folder) }
 }
 
 pub fn Ledger.returns(self, found: Survey) -> List<Return> {
@@ -53,10 +70,69 @@ pub fn Ledger.returns(self, found: Survey) -> List<Return> {
   moves
 }
 
-// A folder that the ledger doesn't know starts in draft, whatever it holds and wherever it is.
-fn Ledger.admit_newcomers(edit self, found: Survey) {
+// The places of the folders that the ledger doesn't know yet.
+pub fn Ledger.newcomers(self, found: Survey) -> List<Place> {
+  found.folders.filter_map((folder, seen) => if @posts.has(folder) { none } else { seen.place })
+}
+
+// Some file managers move a folder by copying it and then deleting the original. The copy takes
+// over the post's record, and is then judged like any moved folder, so it has to have the same
+// contents to keep an approval.
+fn Ledger.follow_copies(edit self, found: Survey) {
+  claim every folder, post in @posts {
+    (old @posts).get(folder) == post
+      or (found.folders.has(folder) and is_vacant(post.id, old @posts, found))
+  }
+
+  newcomers = @newcomers(found)
   for folder, sighting in found.folders {
-    if @posts.has(folder) or sighting.contents is none { continue }
+    if @posts.has(folder) { continue }
+    if newcomers.count(place => place.name == sighting.place.name) > 1 { continue }
+
+    original = @lost_original(sighting.place, found) else continue
+    @posts[folder] = @posts.swap_remove(original) else panic("the original is in the ledger")
+  }
+}
+
+// Returns the vanished folder that a newcomer at `place` was moved from, if there's no doubt of it.
+fn Ledger.lost_original(self, place: Place, found: Survey) -> FolderId? {
+  claim if result is some(original) { @posts.has(original) and found.has_lost(original) }
+
+  var original: FolderId? = none
+  for folder, post in @posts {
+    if post.name != place.name or not found.has_lost(folder) { continue }
+    if original is not none or not post.could_be_moved_to(place) { return none }
+    original = folder
+  }
+
+  original
+}
+
+// A copy in the post's own stage has replaced it, which is no move.
+fn Post.could_be_moved_to(self, place: Place) -> Bool {
+  @name == place.name and @standing.stage() != place.stage
+}
+
+// Moving a folder would break a copy that's still filling it, or spoil a move whose original is
+// about to be deleted. A newcomer in draft has nothing to wait for, since it stays there either
+// way.
+fn Ledger.should_wait(self, newcomer: Sighting, copy_wait: Duration) -> Bool {
+  if newcomer.contents is none { return true }
+  if newcomer.place.stage is :draft { return false }
+
+  newcomer.has_writer
+    or (newcomer.still_for < copy_wait
+      and @posts.any((_, post) => post.could_be_moved_to(newcomer.place)))
+}
+
+// Any other newcomer starts in draft, whatever it holds and wherever it is.
+fn Ledger.admit_newcomers(edit self, found: Survey, copy_wait: Duration) {
+  claim every folder, post in @posts {
+    (old @posts).get(folder) == post or is_new_draft(post, folder, found)
+  }
+
+  for folder, sighting in found.folders {
+    if @posts.has(folder) or @should_wait(sighting, copy_wait) { continue }
 
     @posts_ever += 1
     is_returning = sighting.place.stage is not :draft
@@ -69,9 +145,33 @@ fn Ledger.admit_newcomers(edit self, found: Survey) {
   }
 }
 
+// It's in draft, or on its way there.
+spec fn is_new_draft(post: Post, folder: FolderId, found: Survey) -> Bool {
+  post.standing is :draft
+    and found.folders.get(folder) is some(sighting)
+    and (post.is_returning or sighting.place.stage is :draft)
+}
+
 fn Ledger.judge_posts(edit self, found: Survey, known: Channels, now: Moment) {
+  claim every folder, post in @posts {
+    (old @posts).get(folder) is some(was)
+      and post.id == was.id
+      and if is_new_draft(was, folder, found) { post.standing is :draft }
+  }
+
   times = @calendar.times()
+  names_in_transit = Set.of(@newcomers(found).map(place => place.name))
   for folder, edit post in @posts {
+    invariant every other, judged in @posts {
+      (old @posts).get(other) is some(was)
+        and judged.id == was.id
+        and if is_new_draft(was, other, found) { is_new_draft(judged, other, found) }
+    }
+
+    // This may be the original of a move, and half deleted. And if it were sent back now, its copy
+    // would seem to have been dragged from there.
+    if names_in_transit.has(post.name) { continue }
+
     sighting = found.folders.get(folder) else continue
     contents = sighting.contents else continue
 
@@ -90,6 +190,8 @@ fn Ledger.judge_posts(edit self, found: Survey, known: Channels, now: Moment) {
 fn Post.judge(edit self, place: Place, contents: Contents, problems: [Text]) {
   // A post that the watcher is moving back can't advance, wherever its folder is found.
   claim if old @is_returning { @standing.stage().step <= (old @standing).stage().step }
+  claim if place.stage is :draft { @standing is :draft }
+  claim @id == old @id
   claim @is_returning == (@standing.stage().step < place.stage.step)
   claim if @standing.approval() is some(approved) { approved == contents }
 

@@ -21,10 +21,15 @@ fn Desk.put(edit self, inode: Int, stage: Stage, text: Str? = tea, name: Str = "
 
 fn Desk.delete(edit self, inode: Int) { _ = @found.folders.swap_remove(id(inode)) }
 
+fn Desk.outwait_copies(edit self) {
+  for _, edit sighting in @found.folders { sighting.still_for = 10s }
+  @settle()
+}
+
 // Decides, and makes no move.
 fn Desk.decide(edit self) {
   known = channels.parse(@settings) catch e { panic("{e.why}") }
-  @ledger.reconcile(@found, known, @now)
+  @ledger.reconcile(@found, known, 10s, @now)
 }
 
 // Decides, makes the moves and sees their result.
@@ -128,4 +133,77 @@ test "new limits call a scheduled post back, unless its time has come" {
   desk.settings = desk.settings.replace("500", "2")
   desk.settle()
   expect desk.stage(1) == if is_published { :scheduled } else { :approved }
+}
+
+test "a copy whose original is deleted is a move" {
+  var desk = desk_at(:approved)
+  desk.put(2, :scheduled)
+  desk.settle()
+  desk.put(1, :approved, "half deleted")
+  desk.settle()
+  expect desk.stage(1) == :approved and desk.stage(2) == :scheduled
+
+  desk.delete(1)
+  desk.outwait_copies()
+  expect desk.stage(2) == :scheduled and desk.ledger.posts.size == 1
+}
+
+test "a move by copying obeys the same rules as any other" {
+  (from, text) = each((Stage.review, tea), (Stage.approved, coffee))
+  var desk = desk_at(from)
+  desk.put(2, :scheduled, text)
+  desk.delete(1)
+  desk.settle()
+  expect desk.stage(2) == :review
+}
+
+test "a copy whose original outlasts the wait is a duplicate for good" {
+  var desk = desk_at(:approved)
+  desk.put(2, :scheduled)
+  desk.outwait_copies()
+  expect desk.stage(1) == :approved and desk.stage(2) == :draft
+
+  desk.delete(1)
+  desk.put(2, :scheduled)
+  desk.outwait_copies()
+  expect desk.stage(2) == :draft
+}
+
+test "a copy inherits nothing if it's in the original's stage, or has another name" {
+  var desk = desk_at(:approved)
+  (stage, name) = each((Stage.approved, "launch"), (Stage.scheduled, "launch copy"))
+  desk.put(2, stage, name: name)
+  desk.delete(1)
+  desk.outwait_copies()
+  expect desk.stage(2) == :draft
+}
+
+test "of two copies, neither inherits" {
+  var desk = desk_at(:approved)
+  desk.put(2, :scheduled)
+  desk.put(3, :review)
+  desk.delete(1)
+  desk.outwait_copies()
+  expect desk.stage(2) == :draft and desk.stage(3) == :draft
+}
+
+test "a copy that may have come from either of two posts inherits from neither" {
+  var desk = desk_at(:approved)
+  desk.put(2, :draft)
+  desk.settle()
+  desk.put(3, :scheduled)
+  desk.delete(1)
+  desk.delete(2)
+  desk.outwait_copies()
+  expect desk.stage(3) == :draft
+}
+
+test "an edited post that's copied to approved isn't approved by being sent back to review" {
+  var desk = desk_at(:scheduled)
+  desk.put(1, :scheduled, coffee)
+  desk.put(2, :approved, coffee)
+  desk.settle()
+  desk.delete(1)
+  desk.settle()
+  expect desk.stage(2) == :review
 }

@@ -7,15 +7,20 @@ import sockets
 import system
 import tasks
 import ./board { Board }
-import ./watcher { Watcher }
+import ./watcher { Timing, Watcher }
 
 // Watches a board of posts, and moves back any that skip a step or change after approval.
 data Options {
-  board: cli.File,    // the folder that holds the stages; it's set up if it's new
-  settle: Wait = 1s,  // how long a folder has to be still before it's judged
+  board: cli.File,        // the folder that holds the stages; it's set up if it's new
+  settle: Wait = 1s,      // how long a folder has to be still before it's judged
+  copy_wait: Wait = 10s,  // how long a copy waits for its original to be deleted
 }
 
-Options is cli.Cli { board as "BOARD", settle as "--settle DURATION" }
+Options is cli.Cli {
+  board as "BOARD"
+  settle as "--settle DURATION"
+  copy_wait as "--copy-wait DURATION"
+}
 
 type Wait = Duration where it >= 100ms, "has to be at least 100ms"
 
@@ -28,7 +33,7 @@ fn watch(options: Options) -> u8 {
   }
 
   posts.set_up()
-  var running = Watcher.new(posts, options.settle)
+  var running = Watcher.new(posts, Timing { settle: options.settle, copy_wait: options.copy_wait })
   running.run(path)
   0
 }

@@ -151,3 +151,35 @@ test "a second watcher refuses to start" {
   _lock = io.lock("posts/", 0s)
   expect main() == 1 and times_logged("another greenlight") == 1
 }
+
+test "a slow file manager moves a post through every stage by copying and deleting" {
+  watching(() => {
+    top = io.Folder.open_to_edit("posts")
+    bring("a", "draft")
+    top.save("draft/a/cup.gif", "GIF89a")
+    for (from, to) in [("draft", "review"), ("review", "approved"), ("approved", "scheduled")] {
+      wait()
+      top.make_folders("{to}/a")
+      for name in ["cup.gif", "post.txt"] {
+        wait(6s)
+        top.copy_file("{from}/a/{name}", "{to}/a/{name}")
+        wait(2s)
+        top.remove("{from}/a/{name}")
+      }
+
+      top.remove("{from}/a")
+      expect layout_soon() == "{to}/a"
+    }
+
+    expect times_logged("moved") == 0
+  })
+}
+
+test "a duplicate goes to draft once it's clear that the original is staying" {
+  watching(() => {
+    bring("a", "approved")
+    write("scheduled/a", tea)
+    wait(10s)
+    expect layout_soon() == "draft/a approved/a"
+  })
+}

@@ -14,7 +14,12 @@ pub Place is Shown {
 
 // `contents` is none until the folder has settled, which means that nothing has changed for a
 // while.
-pub data Sighting { place: Place, contents: Contents?, still_for: Duration }
+pub data Sighting {
+  place: Place,
+  contents: Contents?,
+  still_for: Duration,
+  has_writer: Bool = false,
+}
 
 // `just_gone` has the folders that vanished too recently to be sure of. A look can miss a folder
 // that's moved while it's under way.

@@ -35,6 +35,7 @@ pub fn Surveyor.look(
     if sighting.still_for >= @settle {
       _ = folder.read(posts) catch e { on_failure(e) }
       sighting.contents = folder.reading?.contents
+      sighting.has_writer = folder.reading?.has_writer else false
     }
 
     folders[id] = sighting

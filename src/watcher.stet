@@ -14,9 +14,11 @@ import ./surveyor { Surveyor }
 // often.
 const patrol_interval = 30s
 
+pub data Timing { settle: Duration, copy_wait: Duration }
+
 pub type Watcher {
   posts: Board,
-  settle: Duration,
+  timing: Timing,
   surveyor: Surveyor,
   known: Channels,
   // The same as the saved ledger.
@@ -25,10 +27,10 @@ pub type Watcher {
   troubles: Set<Text> = Set(),
 }
 
-pub fn Watcher.new(take posts: Board, settle: Duration) -> Watcher {
+pub fn Watcher.new(take posts: Board, timing: Timing) -> Watcher {
   known = posts.load_channels()
   saved = posts.load_ledger()
-  Watcher { posts, settle, surveyor: Surveyor.new(settle), known, ledger: saved }
+  Watcher { posts, timing, surveyor: Surveyor.new(timing.settle), known, ledger: saved }
 }
 
 // Runs until the task is canceled. An event only says that it's time for another round, so the
@@ -37,7 +39,7 @@ pub fn Watcher.run(edit self, path: Path) {
   var events = file_watch.watch_tree(path, ["/{board.own_folder}"])
   Log.line("watching {path.display()}")
 
-  pause = @settle / 4
+  pause = @timing.settle / 4
   while not tasks.is_canceled() {
     is_waiting = @round_with_reports()
     _ = tasks.sleep(pause)
@@ -83,7 +85,9 @@ fn Watcher.round(edit self) -> Bool {
     if moved is some(to) { Log.line("moved {move.from} back to {to}") }
   }
 
-  not found.just_gone.is_empty() or found.folders.any((_, seen) => seen.contents is none)
+  not found.just_gone.is_empty()
+    or not @ledger.newcomers(found).is_empty()
+    or found.folders.any((_, seen) => seen.contents is none)
 }
 
 fn Watcher.reload_channels(edit self) {
@@ -95,7 +99,7 @@ fn Watcher.reload_channels(edit self) {
 
 fn Watcher.decide(edit self, found: Survey) {
   var next = copy @ledger
-  next.reconcile(found, @known, Clock.now())
+  next.reconcile(found, @known, @timing.copy_wait, Clock.now())
   if next == @ledger { return }
 
   @posts.save_ledger(next)

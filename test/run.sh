@@ -14,7 +14,7 @@ wait_for() {
 }
 
 start() {
-  "$PROGRAM" posts --settle 200ms 2> log &
+  "$PROGRAM" posts --settle 200ms --copy-wait 5s 2> log &
   watcher=$!
   wait_for grep -qs watching log
 }
@@ -43,6 +43,21 @@ if "$PROGRAM" posts 2> /dev/null; then echo "a second watcher started"; exit 1; 
 bring hasty
 mv posts/draft/hasty posts/approved/
 wait_for test -d posts/draft/hasty
+
+# A copy followed by a delete is a move.
+bring copied review approved
+cp -r posts/approved/copied posts/scheduled/
+sleep 0.5
+rm -r posts/approved/copied
+wait_for grep -q '^"copied" is in scheduled' log
+
+# A copy that's still being written is left alone.
+mkdir posts/review/upload
+exec 3> posts/review/upload/big.gif
+sleep 1
+test -d posts/review/upload
+exec 3>&-
+wait_for test -d posts/draft/upload
 
 # An edit is noticed even if it keeps the file's size and time.
 bring sly review approved scheduled
