@@ -2,6 +2,7 @@
 import io
 import json
 import ./channels { Channels }
+import ./notes
 import ./post_folder
 import ./ledger { Ledger, Return }
 import ./survey { Place }
@@ -72,4 +73,29 @@ pub fn Board.move_back(self, move: Return) -> Place? {
 
     return to
   }
+}
+
+// Makes the notes on disk match `wanted`. One that can't be written doesn't stop the others.
+pub fn Board.update_notes(self, wanted: Map<Place, Text>, on_failure: fn(io.Error)) {
+  for stage in Stage.all {
+    for name in @top.list_names(stage.name) {
+      file = Place { stage, name }
+      if name.ends_with(notes.suffix) and not wanted.has(file) and @is_file("{file}") {
+        _ = @top.remove("{file}", durable: false) catch e { on_failure(e) }
+      }
+    }
+  }
+
+  for file, text in wanted {
+    _ = @update_file("{file}", text) catch e { on_failure(e) }
+  }
+}
+
+fn Board.is_file(self, path: Str) -> Bool { @top.stat(path)?.kind == :file }
+
+// Writing only what differs lets the board go quiet. It needn't be durable, since every round
+// checks.
+fn Board.update_file(self, path: Str, text: Str) {
+  is_current = @top.stat(path)?.size == text.size and @top.read(path) == text.bytes
+  if not is_current { @top.save(path, text, durable: false) }
 }

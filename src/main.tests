@@ -68,6 +68,11 @@ fn layout_soon() -> Text {
   layout()
 }
 
+fn note(place: Str) -> Text {
+  top = io.Folder.open_to_read("posts")
+  top.read_text("{place}.greenlight.txt") catch io.Error { reason: :missing, .. } { "no note" }
+}
+
 fn times_logged(text: Str) -> Int { Log.lines.count(line => line.contains(text)) }
 
 test "a post that skips a step is moved back, under a new name if its own is taken" {
@@ -181,5 +186,70 @@ test "a duplicate goes to draft once it's clear that the original is staying" {
     write("scheduled/a", tea)
     wait(10s)
     expect layout_soon() == "draft/a approved/a"
+  })
+}
+
+test "a note says why a post came back, and goes when the post moves on" {
+  watching(() => {
+    bring("a", "draft")
+    drag("draft/a", "scheduled/a")
+    wait()
+    expect note("draft/a")
+      == "\"a\" was sent back to draft.\n\nIt skipped a step. It has to go to review first.\n"
+
+    drag("draft/a", "review/a")
+    wait()
+    expect note(each("draft/a", "review/a", "scheduled/a")) == "no note"
+  })
+}
+
+test "a note lists each unmet requirement" {
+  watching(() => {
+    bring("a", "review")
+    write("review/a", "Channel: instagram\nTODO")
+    wait()
+    drag("review/a", "approved/a")
+    wait()
+    expect note("review/a") == """
+      "a" was sent back to review.
+
+      It isn't ready for the next step:
+      - The text still says TODO.
+      - It has 0 pictures, and instagram needs 1.
+
+      """
+  })
+}
+
+test "a note gives a scheduled post's time, and then what was changed" {
+  watching(() => {
+    bring("a", "scheduled")
+    expect note("scheduled/a") == "\"a\" is scheduled for Monday 1 March 2027, 11:00 UTC.\n"
+
+    write("scheduled/a", coffee)
+    wait()
+    expect note("scheduled/a") == "no note"
+    expect note("review/a").ends_with("approved again:\n- post.txt was changed.\n")
+  })
+}
+
+test "a post with the longest name can be moved back beside its namesake, with a note" {
+  name = "a".repeat(255)
+  watching(() => {
+    for stage in ["draft", "review"] { write("{stage}/{name}", tea) }
+    wait(15s)
+    renamed = "draft/{"a".repeat(200)} (2)"
+    expect layout() == "{renamed} draft/{name}" and note(renamed).contains("new or a duplicate")
+  })
+}
+
+test "a board that nobody touches isn't written to" {
+  watching(() => {
+    bring("a", "scheduled")
+    write("review/b", tea)
+    wait(5s)
+    before = Disk.changes_tried
+    wait(5m)
+    expect Disk.changes_tried == before
   })
 }

@@ -7,7 +7,8 @@ import tasks
 import ./board { Board }
 import ./channels { Channels }
 import ./ledger { Ledger }
-import ./survey { Survey }
+import ./notes
+import ./survey { Sighting, Survey }
 import ./surveyor { Surveyor }
 
 // Linux reports no event for a write through a hard link or a mapping, so quiet is checked this
@@ -70,24 +71,30 @@ fn Watcher.round(edit self) -> Bool {
   claim before Board.move_back(_, _) { Watcher.decide returned _ }
 
   @reload_channels()
+  var found = @surveyor.look(@posts, @ledger.posts.keys(), e => { @troubles.add("can't read {e}") })
 
-  var unread = List<Text>()
-  found = @surveyor.look(@posts, @ledger.posts.keys(), e => unread.push("can't read {e}"))
-  @troubles.extend(unread)
   @decide(found)
+  @make_returns(edit found)
+  @posts.update_notes(notes.wanted(@ledger, found, @known.time_zone), e => {
+    @troubles.add("can't update the note {e}")
+  })
 
+  not found.just_gone.is_empty()
+    or not @ledger.newcomers(found).is_empty()
+    or found.folders.any((_, seen) => seen.contents is none)
+}
+
+fn Watcher.make_returns(edit self, edit found: Survey) {
   for move in @ledger.returns(found) {
     moved = @posts.move_back(move) catch e {
       @troubles.add("can't move {move.from} back: {e}")
       continue
     }
 
-    if moved is some(to) { Log.line("moved {move.from} back to {to}") }
+    to = moved else continue
+    Log.line("moved {move.from} back to {to}")
+    found.folders[move.folder] = Sighting { place: to, contents: none, still_for: 0s }
   }
-
-  not found.just_gone.is_empty()
-    or not @ledger.newcomers(found).is_empty()
-    or found.folders.any((_, seen) => seen.contents is none)
 }
 
 fn Watcher.reload_channels(edit self) {

@@ -1,0 +1,48 @@
+// The notes that the watcher leaves beside posts. They aren't inside the folders, where they'd be
+// part of what's approved, travel with duplicates and get in the way of a file manager's delete.
+import zone
+import ./ledger { Ledger }
+import ./survey { Place, Survey }
+import ./workflow { Reason, Stage }
+
+// Every file in a stage whose name ends like this is the watcher's.
+pub const suffix = ".greenlight.txt"
+
+// A name can have 255 bytes, and a save needs room for a temporary suffix too.
+const max_stem_bytes = 220
+
+// Returns each note that should exist, by the place of its file.
+pub fn wanted(current: Ledger, found: Survey, time_zone: zone.Zone) -> Map<Place, Text> {
+  times = current.calendar.times()
+  var notes = Map<Place, Text>()
+  for folder, sighting in found.folders {
+    post = current.posts.get(folder) else continue
+    Place { stage, name } = sighting.place
+    file = Place { stage, name: name.first_bytes(max_stem_bytes) + suffix }
+    if post.refusal is some(reason) {
+      notes[file] = refusal_note(name, post.standing.stage(), reason)
+    } else if stage is :scheduled and times.get(post.id) is some(at) {
+      notes[file] =
+        "\"{name}\" is scheduled for {time_zone.format("%A %-d %B %Y, %H:%M %Z", at)}.\n"
+    }
+  }
+
+  notes
+}
+
+fn refusal_note(name: Str, stage: Stage, reason: Reason) -> Text {
+  why = match reason {
+    :not_from_draft =>
+      "It's new or a duplicate, and every post starts in draft. A copy never keeps an approval.\n"
+    :skipped(next) => "It skipped a step. It has to go to {next.name} first.\n"
+    :unmet(problems) => "It isn't ready for the next step:\n{bullets(problems)}"
+    :changed_since_review(changes) =>
+      "It changed just as it left review, so look at it once more:\n{bullets(changes)}"
+    :changed_since_approval(changes) =>
+      "It changed after it was approved, so it has to be approved again:\n{bullets(changes)}"
+  }
+
+  "\"{name}\" was sent back to {stage.name}.\n\n{why}"
+}
+
+fn bullets(sentences: [Text]) -> Text { sentences.map(sentence => "- {sentence}\n").join("") }
