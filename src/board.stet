@@ -9,6 +9,7 @@ import ./survey { Place }
 import ./workflow { Stage }
 
 const channels_file = "channels.json"
+const timetable_file = "schedule.txt"
 pub const own_folder = ".greenlight"
 const ledger_file = ".greenlight/ledger.json"
 
@@ -90,6 +91,11 @@ pub fn Board.update_notes(self, wanted: Map<Place, Text>, on_failure: fn(io.Erro
     _ = @update_file("{file}", text) catch e { on_failure(e) }
   }
 }
+
+pub fn Board.update_timetable(self, text: Str) { @update_file(timetable_file, text) }
+
+// This works on a full disk, where a save wouldn't.
+pub fn Board.withdraw_timetable(self) { @top.remove(timetable_file) }
 
 fn Board.is_file(self, path: Str) -> Bool { @top.stat(path)?.kind == :file }
 

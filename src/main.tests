@@ -4,6 +4,7 @@ import clock { FakeRandom }
 import sockets { FakeSignals }
 import system { Disks, FakeDisk, FakeEnv, FakeLog }
 import unix { FakeWatch }
+import ./channels
 
 const tea = "Channel: mastodon\n\nTea is ready."
 const coffee = "Channel: mastodon\n\nCoffee is ready."
@@ -72,6 +73,8 @@ fn note(place: Str) -> Text {
   top = io.Folder.open_to_read("posts")
   top.read_text("{place}.greenlight.txt") catch io.Error { reason: :missing, .. } { "no note" }
 }
+
+fn timetable() -> Text { io.read_text("posts/schedule.txt") }
 
 fn times_logged(text: Str) -> Int { Log.lines.count(line => line.contains(text)) }
 
@@ -251,5 +254,46 @@ test "a board that nobody touches isn't written to" {
     before = Disk.changes_tried
     wait(5m)
     expect Disk.changes_tried == before
+  })
+}
+
+test "the timetable keeps the spacing across a restart, and follows new settings" {
+  watching(() => bring("a", "scheduled"))
+  watching(() => {
+    bring("b", "scheduled")
+    expect timetable()
+      == "2027-03-01T11:00:00+00:00\tmastodon\ta\n2027-03-01T15:00:00+00:00\tmastodon\tb\n"
+
+    io.save("posts/channels.json", channels.starter.replace("180", "360"))
+    wait()
+    expect timetable()
+      == "2027-03-01T11:00:00+00:00\tmastodon\ta\n2027-03-01T17:00:00+00:00\tmastodon\tb\n"
+  })
+}
+
+test "a post leaves the timetable as soon as an edit begins" {
+  watching(() => {
+    bring("a", "scheduled")
+    for version in 0..10 {
+      write("scheduled/a", "{coffee} {version}")
+      wait(500ms)
+      expect timetable() == ""
+    }
+
+    expect layout_soon() == "review/a"
+  })
+}
+
+test "on a full disk the timetable is withdrawn, and the work is caught up with later" {
+  watching(() => {
+    bring("a", "scheduled")
+    write("scheduled/a", coffee)
+    Disk.free_bytes = 0
+    wait()
+    expect not io.exists("posts/schedule.txt")
+
+    Disk.free_bytes = 1_000_000
+    wait(1m)
+    expect layout() == "review/a" and timetable() == ""
   })
 }

@@ -10,6 +10,7 @@ import ./ledger { Ledger }
 import ./notes
 import ./survey { Sighting, Survey }
 import ./surveyor { Surveyor }
+import ./timetable
 
 // Linux reports no event for a write through a hard link or a mapping, so quiet is checked this
 // often.
@@ -55,7 +56,8 @@ pub fn Watcher.run(edit self, path: Path) {
 fn Watcher.round_with_reports(edit self) -> Bool {
   earlier = replace(edit @troubles, Set())
   is_waiting = @round() catch e {
-    @troubles.add("paused: {e}")
+    if tasks.is_canceled() { return false }
+    @pause("{e}")
     false
   }
 
@@ -63,6 +65,12 @@ fn Watcher.round_with_reports(edit self) -> Bool {
   for trouble in @troubles.difference(earlier) { Log.line("{system.unquoted_line(trouble)}") }
   if @troubles.is_empty() and not earlier.is_empty() { Log.line("all is well again") }
   is_waiting
+}
+
+// A watcher that can't do its work can't vouch for the timetable either.
+fn Watcher.pause(edit self, why: Str) {
+  @troubles.add("paused: {why}")
+  @posts.withdraw_timetable() catch e { @troubles.add("can't withdraw the timetable {e}") }
 }
 
 // Returns true if some decision is only waiting for time to pass.
@@ -75,6 +83,7 @@ fn Watcher.round(edit self) -> Bool {
 
   @decide(found)
   @make_returns(edit found)
+  @posts.update_timetable(timetable.text(timetable.entries(@ledger, found), @known.time_zone))
   @posts.update_notes(notes.wanted(@ledger, found, @known.time_zone), e => {
     @troubles.add("can't update the note {e}")
   })

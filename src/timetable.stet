@@ -1,0 +1,61 @@
+// schedule.txt, which tells whoever publishes the posts what goes out and when.
+import zone
+import ./ledger { Ledger }
+import ./requirements
+import ./survey { FolderId, Survey }
+
+pub data Entry { at: Moment, channel: Text, name: Text, folder: FolderId }
+
+// A post drops out at the first sign of a change, without waiting to be judged.
+pub fn entries(current: Ledger, found: Survey) -> List<Entry> {
+  // Each listed folder is in scheduled, and was found to hold exactly what was approved.
+  claim every entry in result {
+    found.folders.get(entry.folder) is some(sighting)
+      and sighting.place.stage is :scheduled
+      and sighting.place.name == entry.name
+      and current.posts.get(entry.folder)?.standing is some(:scheduled(approved))
+      and sighting.contents == approved
+  }
+
+  times = current.calendar.times()
+  var listed = List<Entry>()
+  for folder, sighting in found.folders {
+    post = current.posts.get(folder) else continue
+    :scheduled(approved) = post.standing else continue
+    if sighting.place.stage is not :scheduled or sighting.contents != approved { continue }
+
+    at = times.get(post.id) else continue
+    caption = requirements.caption(approved) else continue
+    listed.push(Entry { at, channel: caption.channel, name: sighting.place.name, folder })
+  }
+
+  listed
+}
+
+// A line for each post, in order of time. A tab or a line break in a name can't forge another.
+pub fn text(listed: [Entry], time_zone: zone.Zone) -> Text {
+  var lines = ""
+  for entry in listed.sorted_by(entry => (entry.at, entry.channel[..])) {
+    fields = [time_zone.format("%FT%T%:z", entry.at), entry.channel, entry.name]
+    lines.add(fields.map(field => on_one_line(field)).join("\t") + "\n")
+  }
+
+  lines
+}
+
+fn on_one_line(field: Str) -> Text {
+  var shown = ""
+  for character in field.chars {
+    shown.push_char(if character.is_unsafe_to_print() { '?' } else { character })
+  }
+
+  shown
+}
+
+test "the lines are in order of time, and a name stays in its column" {
+  folder = FolderId { inode: 1, created: none }
+  later = Entry { at: Moment.epoch() + 1h, channel: "mastodon", name: "a\tb\nc", folder }
+  sooner = Entry { at: Moment.epoch(), channel: "instagram", name: "tea", folder }
+  expect text([later, sooner], zone.Zone.new_utc())
+    == "1970-01-01T00:00:00+00:00\tinstagram\ttea\n1970-01-01T01:00:00+00:00\tmastodon\ta?b?c\n"
+}
