@@ -57,6 +57,13 @@ test "new settings move only the times that they rule out" {
     == "1: Mon 09:00, 2: Mon 12:30, 3: Mon 17:00"
 }
 
+test "a channel that's removed keeps only the times that have passed" {
+  expect three_booked()
+      .updated(on_mastodon([1, 2, 3]), settings("mastodon", "fax"), monday("09:30"))
+      .shown()
+    == "1: Mon 09:00"
+}
+
 test "a time that the clocks skip isn't used, and one that they repeat is used once" {
   var berlin = settings("UTC", "Europe/Berlin")
   half_past_two = time.TimeOfDay.of(2, 30, 0) else panic("it's a time")

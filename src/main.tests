@@ -6,6 +6,7 @@ import system { Disks, FakeDisk, FakeEnv, FakeLog }
 import unix { FakeWatch }
 import ./channels
 
+const stages = ["draft", "review", "approved", "scheduled"]
 const tea = "Channel: mastodon\n\nTea is ready."
 const coffee = "Channel: mastodon\n\nCoffee is ready."
 
@@ -42,7 +43,7 @@ fn drag(from: Str, to: Str) { io.Folder.open_to_edit("posts").rename_new(from, t
 fn bring(name: Str, last: Str) {
   write("draft/{name}", tea)
   var stage = "draft"
-  for next in ["review", "approved", "scheduled"] {
+  for next in stages[1..] {
     wait()
     if stage == last { return }
     drag("{stage}/{name}", "{next}/{name}")
@@ -53,16 +54,18 @@ fn bring(name: Str, last: Str) {
 }
 
 // Lists the posts' folders.
-fn layout() -> Text {
-  var places = List<Text>()
-  for stage in ["draft", "review", "approved", "scheduled"] {
+fn places() -> List<Text> {
+  var found = List<Text>()
+  for stage in stages {
     for entry in io.list("posts/{stage}") {
-      if entry.stat.kind is :folder { places.push("{stage}/{entry.name}") }
+      if entry.stat.kind is :folder { found.push("{stage}/{entry.name}") }
     }
   }
 
-  places.join(" ")
+  found
 }
+
+fn layout() -> Text { places().join(" ") }
 
 fn layout_soon() -> Text {
   wait()
@@ -154,6 +157,17 @@ test "a damaged ledger stops the watcher before it moves anything" {
   expect main() == 1 and layout() == "approved/a"
 }
 
+test "the watcher stops if its board is moved away" {
+  (exit_code, _) = tasks.all(
+    () => main(),
+    () => {
+      wait()
+      io.rename("posts", "elsewhere") catch e { panic("{e}") }
+    },
+  )
+  expect exit_code == 1
+}
+
 test "a second watcher refuses to start" {
   watching(() => {})
   _lock = io.lock("posts/", 0s)
@@ -236,6 +250,15 @@ test "a note gives a scheduled post's time, and then what was changed" {
   })
 }
 
+test "an edit just after the drag to approved isn't approved" {
+  watching(() => {
+    bring("a", "review")
+    drag("review/a", "approved/a")
+    write("approved/a", coffee)
+    expect layout_soon() == "review/a" and note("review/a").contains("just as it left review")
+  })
+}
+
 test "a post with the longest name can be moved back beside its namesake, with a note" {
   name = "a".repeat(255)
   watching(() => {
@@ -296,4 +319,148 @@ test "on a full disk the timetable is withdrawn, and the work is caught up with 
     wait(1m)
     expect layout() == "review/a" and timetable() == ""
   })
+}
+
+fn run_for(time: Duration) -> u8 { tasks.cancel_when(() => main(), () => wait(time)) }
+
+// Leaves the watcher two posts to move back, and one to leave alone.
+fn prepare_returns() {
+  watching(() => {
+    bring("edited", "approved")
+    bring("kept", "scheduled")
+  })
+
+  write("approved/edited", coffee)
+  write("scheduled/twin", tea)
+}
+
+fn expect_returns_made() {
+  watching(() => {})
+  expect layout() == "draft/twin review/edited scheduled/kept"
+  expect note("review/edited").contains("changed after it was approved")
+  expect io.read_text("posts/review/edited/post.txt") == coffee
+  expect timetable() == "2027-03-01T11:00:00+00:00\tmastodon\tkept\n"
+}
+
+test "whenever the power fails, the watcher's own move isn't taken for an approval" {
+  prepare_returns()
+  changes = each(0..45)
+  Disk.power_loss_after = changes
+  _ = run_for(4s)
+  expect changes < 44 or Disk.power_loss_after > 0  // The last run got to the end.
+  Disk.restart(each(0..3))
+  expect_returns_made()
+}
+
+test "a passing fault of the disk costs no approval, and grants none" {
+  set_time_limit(120s)
+  prepare_returns()
+  call = each(0..1000)
+  Disk.failing_calls = [call]
+  _ = run_for(4s)
+  expect call < 999 or not Disk.failing_calls.is_empty()  // The last run got to the end.
+  Disk.failing_calls = []
+  expect_returns_made()
+}
+
+type Slot = Int where 0 <= it < 3
+type Step = Int where 0 <= it < 4
+
+type Action =
+  | forward(Slot)
+  | drag(Slot, Step)
+  | copy_and_delete(Slot, Step)
+  | duplicate(Slot, Step)
+  | rewrite(Slot)
+
+type Actions = List<Action> where it.size <= 10
+
+// Where the spec says that a post ends up when it's moved.
+fn step_after_move(from: Step, to: Step) -> Step {
+  if to > from + 1 { from } else { to }
+}
+
+test "the board agrees with a plain model of the workflow" (actions: Actions) {
+  watching(() => for slot, stage in stages[1..] { bring("{slot}", stage) })
+  var steps: List<Step> = [1, 2, 3], others = List<Text>()
+  for number, action in actions {
+    var shift = action
+    if action is :forward(slot) { shift = :drag(slot, min(steps[slot] + 1, 3)) }
+
+    before = copy steps
+    match shift {
+      :drag(slot, to) | :copy_and_delete(slot, to) => steps[slot] = step_after_move(steps[slot], to)
+      :duplicate(_, _) => others.push("draft/copy {number}")
+      :rewrite(slot) => steps[slot] = min(steps[slot], 1)
+      :forward(_) => {}
+    }
+
+    watching(() => {
+      act(shift, before, number)
+      wait()
+    })
+
+    expected = others + [0, 1, 2].map(slot => "{stages[steps[slot]]}/{slot}")
+    expect Set.of(places()) == Set.of(expected)
+    expect timetable().count("\n") == steps.count(step => step == 3)
+  }
+}
+
+fn act(action: Action, steps: [Step], number: Int) {
+  top = io.Folder.open_to_edit("posts")
+  match action {
+    :drag(slot, to) => if to != steps[slot] {
+      drag("{stages[steps[slot]]}/{slot}", "{stages[to]}/{slot}")
+    }
+    :copy_and_delete(slot, to) => if to != steps[slot] {
+      from = "{stages[steps[slot]]}/{slot}"
+      write("{stages[to]}/{slot}", top.read_text("{from}/post.txt"))
+      wait(2s)
+      top.remove_tree(from)
+    }
+    :duplicate(slot, to) => {
+      write("{stages[to]}/copy {number}", top.read_text("{stages[steps[slot]]}/{slot}/post.txt"))
+    }
+    :rewrite(slot) => write("{stages[steps[slot]]}/{slot}", "{tea} {number}")
+    :forward(_) => {}
+  }
+}
+
+type Pause = Int where 0 <= it <= 2500
+type Pauses = List<Pause> where it.size <= 8
+
+// The reviewer never approves again, so only a mistake of the watcher's could.
+test "while several people hurry at once, an edit is never scheduled" (
+  editor: Pauses,
+  scheduler: Pauses,
+  copier: Pauses,
+) {
+  watching(() => {
+    bring("a", "approved")
+    _ = tasks.map_index(3, person => {
+      for pause in [editor, scheduler, copier][person] {
+        wait(Duration.from_ms(pause))
+        hurry(person) catch io.Error { reason: :missing | :exists, .. } {}
+        expect not timetable().contains("copy")
+      }
+    })
+
+    wait(15s)
+    for place in places() {
+      if place.starts_with("approved") or place.starts_with("scheduled") {
+        expect place.ends_with("/a")
+          and io.Folder.open_to_read("posts").read_text("{place}/post.txt") == tea
+      }
+    }
+  })
+}
+
+fn hurry(person: Int) {
+  top = io.Folder.open_to_edit("posts")
+  stage = stages.first_where(stage => top.exists("{stage}/a") catch e { panic("{e}") }) else return
+  match person {
+    0 => top.save("{stage}/a/post.txt", coffee)
+    1 => drag("{stage}/a", if stage == "scheduled" { "approved/a" } else { "scheduled/a" })
+    else => write("scheduled/copy", tea)
+  }
 }
