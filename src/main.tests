@@ -168,6 +168,15 @@ test "the watcher stops if its board is moved away" {
   expect exit_code == 1
 }
 
+test "the watcher polls if Linux runs out of watches" {
+  Disk.max_watches = 5
+  watching(() => {
+    bring("a", "scheduled")
+    write("scheduled/a", coffee)
+    expect layout_soon() == "review/a" and times_logged("polling") > 0
+  })
+}
+
 test "a second watcher refuses to start" {
   watching(() => {})
   _lock = io.lock("posts/", 0s)

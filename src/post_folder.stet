@@ -41,7 +41,13 @@ pub fn glance(stage: io.Folder, name: Str) -> Glance? {
     return Glance { id: FolderId { inode: entry.inode, created: none }, stamps: [stamp] }
   }
 
-  Glance { id: identify(folder), stamps: stamps_in(folder) }
+  // One folder that's locked, too deep or being deleted mustn't stop the survey of the others.
+  stamps = stamps_in(folder) catch e {
+    if e.reason is not (:denied | :invalid | :missing | :not_folder | :link) { fail e }
+    [Stamp { path: name, kind: :unknown }]
+  }
+
+  Glance { id: identify(folder), stamps }
 }
 
 fn identify(folder: io.Folder) -> FolderId {
@@ -56,12 +62,7 @@ fn identify(folder: io.Folder) -> FolderId {
 
 fn stamps_in(folder: io.Folder) -> List<Stamp> {
   var stamps = List<Stamp>()
-  entries = folder.walk(enter: _ => true, on_failure: (path, e) => {
-    if e.reason is not (:denied | :invalid | :missing | :not_folder) { fail e }
-    stamps.push(Stamp { path, kind: :unknown })
-  })
-
-  for entry in entries {
+  for entry in folder.walk(enter: _ => true) {
     if entry.stat.kind is not :file {
       stamps.push(Stamp { path: entry.name, kind: entry.stat.kind })
     } else if not is_clutter(entry.name) {

@@ -62,6 +62,19 @@ test "what can't be read is marked" {
   expect kinds() == "launch: unreadable"
 }
 
+test "a folder with odd permissions is unreadable, and doesn't fail the whole survey" {
+  io.make_folders("draft/launch/old")
+  io.save("draft/launch/old/a.txt", "")
+  folder: Path = if each(false, true) { "draft/launch" } else { "draft/launch/old" }
+  file_details.chmod(folder, each(0, 0o400, 0o100))
+  expect kinds().contains("unreadable")
+}
+
+test "a folder that's deleted during the glance doesn't fail the whole survey" {
+  Fs.list_with_stat.answer_next(:failed(:missing))
+  expect look().stamps == [Stamp { path: "launch", kind: :unknown }]
+}
+
 test "post.txt has to be UTF-8, and of a sensible size" {
   io.save("draft/launch/post.txt", [0xff])
   expect held().text is none

@@ -35,36 +35,42 @@ pub fn Watcher.new(take posts: Board, timing: Timing) -> Watcher {
   Watcher { posts, timing, surveyor: Surveyor.new(timing.settle), known, ledger: saved }
 }
 
-// Runs until the task is canceled. An event only says that it's time for another round, so the
-// events from the watcher's own moves can't be mistaken for anything.
+// Runs until the task is canceled, or the board is moved or removed. A round that fails is tried
+// again later.
 pub fn Watcher.run(edit self, path: Path) {
-  var events = file_watch.watch_tree(path, ["/{board.own_folder}"])
+  var events = file_watch.watch_tree(path, ["/{board.own_folder}"]), is_waiting = true
   Log.line("watching {path.display()}")
 
-  pause = @timing.settle / 4
-  while not tasks.is_canceled() {
-    is_waiting = @round_with_reports()
-    _ = tasks.sleep(pause)
-    changes = tasks.limit_waits(if is_waiting { 1ms } else { patrol_interval }, () => events.next())
-    if changes is some(list) and list.any(change => change.kind is :watch_ended) {
-      fail io.error(path, :missing)
+  loop {
+    earlier = replace(edit @troubles, Set())
+    if not @wait_for_news(edit events, is_waiting) { fail io.error(path, :missing) }
+    is_waiting = @round() catch e {
+      if not tasks.is_canceled() { @pause("{e}") }
+      false
     }
+
+    if tasks.is_canceled() { return }
+    @log_troubles(earlier)
   }
 }
 
-// A round that fails is tried again later. A trouble is only logged when it begins.
-fn Watcher.round_with_reports(edit self) -> Bool {
-  earlier = replace(edit @troubles, Set())
-  is_waiting = @round() catch e {
-    if tasks.is_canceled() { return false }
-    @pause("{e}")
-    false
+// Returns false if the board is gone. An event only says that it's time for another round, so the
+// events from the watcher's own moves can't be mistaken for anything.
+fn Watcher.wait_for_news(edit self, edit events: file_watch.TreeWatch, is_waiting: Bool) -> Bool {
+  _ = tasks.sleep(@timing.settle / 4)
+  limit = if is_waiting { 1ms } else { patrol_interval }
+  changes = tasks.limit_waits(limit, () => events.next()) catch e {
+    @troubles.add("polling, since events aren't coming: {e}")
+    return e.reason is not :closed
   }
 
-  if tasks.is_canceled() { return false }
+  not (changes else []).any(change => change.kind is :watch_ended)
+}
+
+// A trouble is only logged when it begins.
+fn Watcher.log_troubles(self, earlier: Set<Text>) {
   for trouble in @troubles.difference(earlier) { Log.line("{system.unquoted_line(trouble)}") }
   if @troubles.is_empty() and not earlier.is_empty() { Log.line("all is well again") }
-  is_waiting
 }
 
 // A watcher that can't do its work can't vouch for the timetable either.
