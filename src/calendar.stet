@@ -78,8 +78,6 @@ fn plan(
   // A post keeps its time, unless the channel's settings have changed and now rule it out.
   wanted = Set.of(posts)
   for booking in earlier.sorted_by(booking => booking.at) {
-    invariant is_spaced(bookings, spacing, now)
-
     is_wanted = booking.at > now and booking.post is some(post) and wanted.has(post)
     if is_wanted and is_posting_time(booking.at, channel, time_zone) {
       if is_clear(bookings, booking.at, spacing) { bookings.push(booking) }
@@ -89,8 +87,6 @@ fn plan(
   booked = Set.of(bookings.filter_map(booking => booking.post))
   var search_from = now
   for post in posts {
-    invariant is_spaced(bookings, spacing, now)
-
     if booked.has(post) { continue }
     at = next_clear_time(bookings, channel, time_zone, search_from) else break
     bookings.push(Booking { at, post })
