@@ -173,6 +173,10 @@ fn Ledger.judge_posts(edit self, found: Survey, known: Channels, now: Moment) {
     if names_in_transit.has(post.name) { continue }
 
     sighting = found.folders.get(folder) else continue
+
+    // A return is over before the folder settles, or a prompt drag would be undone too.
+    if sighting.place.stage == post.standing.stage() { post.is_returning = false }
+
     contents = sighting.contents else continue
 
     // New settings don't call back a post that has gone out, or it might be published twice.

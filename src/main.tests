@@ -113,6 +113,16 @@ test "any edit sends a scheduled post back to review, where it can be approved a
   })
 }
 
+test "a post may be dragged on soon after it has come back" {
+  watching(() => {
+    bring("a", "draft")
+    drag("draft/a", "approved/a")
+    wait(2s)
+    drag("draft/a", "review/a")
+    expect layout_soon() == "review/a"
+  })
+}
+
 test "saving the same bytes again is no edit" {
   watching(() => {
     bring("a", "scheduled")
