@@ -68,8 +68,8 @@ channels.json apply at once. The last three limits here are optional.
 These are proved of the decisions, given what the watcher saw on the disk:
 - When a post is judged, it's only approved or scheduled with the contents that it has then. It gains
   approval only by going from review to approved unchanged, and a changed one goes back to review.
-- It advances one step at a time, and only if no unmet requirement was found. It's moved back only
-  with a reason, and never if it broke no rule. The watcher never moves it forward.
+- It advances one step at a time, and only if no unmet requirement was found. A step is refused only
+  with a reason, and never if it broke no rule. No move that the watcher decides on is forward.
 - A post that's marked as being moved back can't advance, wherever its folder is found.
 - A new folder is a draft, unless it takes over from a post whose own folder is gone.
 - Each post that's picked for the timetable is in scheduled, and was found to hold what was approved.
