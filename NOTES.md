@@ -27,6 +27,9 @@
   no part of a post. Any other hidden file is.
 - In a stage, plain files and names that begin with a dot are ignored. A link counts as a post that
   meets no requirement.
+- Drags that come before a folder has settled, or while the watcher is stopped, count as one drag from
+  the first stage to the last. So draft, review, approved skips a step, and review, scheduled, approved
+  is an approval.
 - Once an edit has been judged, undoing it doesn't bring the approval back.
 - A post that's deleted or taken off the board is forgotten. If it comes back, it starts in draft.
 - A folder that the watcher may not open looks like a new one, and so starts again in draft.

@@ -448,38 +448,59 @@ fn act(action: Action, steps: [Step], number: Int) {
 type Pause = Int where 0 <= it <= 2500
 type Pauses = List<Pause> where it.size <= 8
 
-// The reviewer never approves again, so only a mistake of the watcher's could.
-test "while several people hurry at once, an edit is never scheduled" (
+// Nobody drags straight from review to approved, so an edit can only be approved by a detour
+// through scheduled that's too quick to be judged, or by a mistake of the watcher's.
+test "while several people hurry at once, only a person's drag approves an edit" (
   editor: Pauses,
   scheduler: Pauses,
   copier: Pauses,
 ) {
   watching(() => {
     bring("a", "approved")
-    _ = tasks.map_index(3, person => {
+    turns = tasks.map_index(3, person => {
+      var found_in = List<Text>()
       for pause in [editor, scheduler, copier][person] {
         wait(Duration.from_ms(pause))
-        hurry(person) catch io.Error { reason: :missing | :exists, .. } {}
+        stage = hurry(person) catch io.Error { reason: :missing | :exists, .. } { none }
+        if stage is some(name) { found_in.push(name) }
         expect not timetable().contains("copy")
       }
+
+      found_in
     })
 
     wait(15s)
+    took_detour = turns[1].join(" ").contains("review scheduled")
     for place in places() {
       if place.starts_with("approved") or place.starts_with("scheduled") {
-        expect place.ends_with("/a")
-          and io.Folder.open_to_read("posts").read_text("{place}/post.txt") == tea
+        text = io.Folder.open_to_read("posts").read_text("{place}/post.txt")
+        expect place.ends_with("/a") and (text == tea or took_detour)
       }
     }
   })
 }
 
-fn hurry(person: Int) {
+// Takes one person's turn, and returns the stage in which they found the post.
+fn hurry(person: Int) -> Text? {
   top = io.Folder.open_to_edit("posts")
-  stage = stages.first_where(stage => top.exists("{stage}/a") catch e { panic("{e}") }) else return
+  stage = try stages.first_where(stage => top.exists("{stage}/a") catch e { panic("{e}") })
   match person {
     0 => top.save("{stage}/a/post.txt", coffee)
     1 => drag("{stage}/a", if stage == "scheduled" { "approved/a" } else { "scheduled/a" })
     else => write("scheduled/copy", tea)
   }
+
+  stage
+}
+
+test "two drags with no pause between them count as one" {
+  watching(() => {
+    bring("a", "review")
+    drag("review/a", "scheduled/a")
+    drag("scheduled/a", "approved/a")
+    bring("b", "draft")
+    drag("draft/b", "review/b")
+    drag("review/b", "approved/b")
+    expect layout_soon() == "draft/b approved/a"
+  })
 }
