@@ -113,6 +113,17 @@ test "any edit sends a scheduled post back to review, where it can be approved a
   })
 }
 
+test "an editor's swap file is no edit, but a visible file that's named like one is" {
+  watching(() => {
+    bring("a", "scheduled")
+    io.save("posts/scheduled/a/.post.txt.swp", "")
+    expect layout_soon() == "scheduled/a"
+
+    io.save("posts/scheduled/a/post.txt.swp", "")
+    expect layout_soon() == "review/a" and note("review/a").contains("post.txt.swp was added")
+  })
+}
+
 test "a post may be dragged on soon after it has come back" {
   watching(() => {
     bring("a", "draft")

@@ -82,6 +82,9 @@ fn stamps_in(folder: io.Folder) -> List<Stamp> {
 
 // File managers and editors leave these behind when someone only looks at a post.
 fn is_clutter(name: Str) -> Bool {
+  // Nothing that a person would see in the folder is overlooked, but for the two files of Windows.
+  claim if result { name.starts_with(".") or name is "Thumbs.db" | "desktop.ini" }
+
   name is ".DS_Store" | ".directory" | "Thumbs.db" | "desktop.ini"
     or (name.starts_with(".") and name.ends_with(".swp"))
     or (name.starts_with(".~lock.") and name.ends_with("#"))

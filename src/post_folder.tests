@@ -44,6 +44,33 @@ test "clutter is no part of a post, but any other hidden file is" {
   expect kinds() == ".extra: other, post.txt: text"
 }
 
+// Whatever passes for clutter can be added to a scheduled post, so each name has its near misses.
+test is_clutter {
+  ".DS_Store"        => true
+  ".directory"       => true
+  "Thumbs.db"        => true
+  "desktop.ini"      => true
+  ".post.txt.swp"    => true
+  ".~lock.post.txt#" => true
+  "DS_Store"         => false
+  ".DS_Store.png"    => false
+  "my desktop.ini"   => false
+  "other.db"         => false
+  "post.txt.swp"     => false
+  ".swp.png"         => false
+  ".wasp"            => false
+  ".~lock.post.txt"  => false
+  "~lock.post.txt#"  => false
+  ".post.txt#"       => false
+  "post.txt~"        => false
+}
+
+test "a folder or a link is never clutter, whatever its name" {
+  io.make_folders("draft/launch/.directory")
+  file_details.make_symlink("post.txt", "draft/launch/Thumbs.db")
+  expect kinds() == ".directory: other, Thumbs.db: other, post.txt: text"
+}
+
 test "links and subfolders are seen, and links aren't followed" {
   io.make_folders("draft/launch/old")
   io.save("draft/launch/old/a.gif", "GIF89a")
