@@ -5,7 +5,7 @@ import ./channels { Channels }
 import ./notes
 import ./post_folder
 import ./ledger { Ledger, Return }
-import ./survey { Place }
+import ./survey { FolderId, Place }
 import ./workflow { Stage }
 
 const channels_file = "channels.json"
@@ -62,10 +62,21 @@ pub fn Board.save_ledger(self, current: Ledger) {
 // Moves a folder back, under a new name if its own is taken there. Returns where it is now, or none
 // if someone else has moved it first.
 pub fn Board.move_back(self, move: Return) -> Place? {
-  if post_folder.glance(@stage(move.from.stage), move.from.name)?.id != move.folder { return none }
+  // Each try follows a fresh look that found the judged folder. Linux can't do both in one step.
+  claim before io.Folder.rename_new(_, from, _, _, _) {
+    from == move.from.text()
+      and last Board.folder_at(_, place) returned found
+      and place == move.from
+      and found == move.folder
+      and io.Folder.rename_new.calls.size < Board.folder_at.calls.size
+  }
+
+  claim if succeeds and result is some(to) { to.stage == move.to }
 
   var to = Place { stage: move.to, name: move.from.name }, attempt = 1
   loop {
+    if @folder_at(move.from) != move.folder { return none }
+
     @top.rename_new("{move.from}", "{to}") catch io.Error { reason: :exists, .. } {
       attempt += 1
       to.name = "{move.from.name.first_bytes(max_stem_bytes)} ({attempt})"
@@ -74,6 +85,10 @@ pub fn Board.move_back(self, move: Return) -> Place? {
 
     return to
   }
+}
+
+fn Board.folder_at(self, place: Place) -> FolderId? {
+  post_folder.glance(@stage(place.stage), place.name)?.id
 }
 
 // Makes the notes on disk match `wanted`. One that can't be written doesn't stop the others.

@@ -1,0 +1,38 @@
+import system { FakeDisk }
+
+with Fs, Disk, FileInfo, FileControl = FakeDisk.new()
+
+const launch = Place { stage: :approved, name: "launch" }
+
+fn new_board() -> Board {
+  posts = Board.open("posts")
+  posts.set_up()
+  posts
+}
+
+// Makes approved/launch, and the move that would take it back to review.
+fn Board.judged_post(self) -> Return {
+  @top.make_folders("approved/launch")
+  Return { folder: @folder_at(launch) else panic("it's there"), from: launch, to: :review }
+}
+
+test "a folder is moved back under the first free name, and replaces not even an empty one" {
+  posts = new_board()
+  move = posts.judged_post()
+  posts.top.make_folders("review/launch")
+  posts.top.save("review/launch (2)", "a file")
+
+  to = Place { stage: :review, name: "launch (3)" }
+  expect posts.move_back(move) == to and posts.folder_at(to) == move.folder
+  expect posts.top.list_names("review") == ["launch", "launch (2)", "launch (3)"]
+}
+
+test "nothing is moved if the judged folder has gone, or another has taken its place" {
+  posts = new_board()
+  move = posts.judged_post()
+  posts.top.rename_new("approved/launch", "draft/launch")
+  if each(false, true) { posts.top.make_folders("approved/launch") }
+
+  expect posts.move_back(move) is none
+  expect posts.top.list_names("review").is_empty()
+}
