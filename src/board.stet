@@ -55,6 +55,18 @@ pub fn Board.load_ledger(self) -> Ledger {
 pub fn Board.save_ledger(self, current: Ledger) {
   // File managers don't sync their moves. If a power cut undid a drag from approved to review that
   // the ledger remembered, the post would seem to have been approved again.
+  claim before io.Folder.save(_, _, _, _, _) {
+    every stage: Stage {
+      any io.Folder.sync(_, path) returned _ { path == stage.name }
+    }
+  }
+
+  claim if succeeds {
+    any io.Folder.save(_, path, saved, _, is_durable) returned _ {
+      path == ledger_file and saved == json.encode(current).bytes and is_durable
+    }
+  }
+
   for stage in Stage.all { @top.sync(stage.name) }
   @top.save(ledger_file, json.encode(current))
 }

@@ -382,6 +382,19 @@ test "whenever the power fails, the watcher's own move isn't taken for an approv
   expect_returns_made()
 }
 
+test "a power cut doesn't undo a drag that has been judged, which would approve an edit" {
+  watching(() => {
+    bring("a", "approved")
+    write("approved/a", coffee)
+    io.Folder.open_to_edit("posts").rename_new("approved/a", "review/a", durable: false)
+    wait()
+  })
+
+  Disk.restart(each(0..8))
+  watching(() => {})
+  expect layout() == "review/a"
+}
+
 test "a passing fault of the disk costs no approval, and grants none" {
   set_time_limit(120s)
   prepare_returns()

@@ -120,6 +120,10 @@ fn Watcher.reload_channels(edit self) {
 }
 
 fn Watcher.decide(edit self, found: Survey) {
+  // The watcher goes by a new ledger only once it has been saved.
+  claim identical(@ledger, old @ledger)
+    or any Board.save_ledger(_, saved) returned _ { identical(saved, @ledger) }
+
   var next = copy @ledger
   next.reconcile(found, @known, @timing.copy_wait, Clock.now())
   if next == @ledger { return }
