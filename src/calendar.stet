@@ -25,6 +25,15 @@ pub fn Calendar.updated(self, requests: [Request], known: Channels, now: Moment)
     if known.by_name.get(name) is some(channel) { is_spaced(bookings, channel.spacing(), now) }
   }
 
+  // No post follows too soon after one that has gone out, whether or not that's remembered.
+  claim every name, earlier in @by_channel {
+    result.by_channel.get(name) is some(bookings)
+      and remembers(bookings, earlier, now)
+      and if known.by_name.get(name) is some(channel) {
+        follows(bookings, earlier, channel.spacing(), now)
+      }
+  }
+
   var names = Set.of(@by_channel.keys())
   names.extend(requests.map(request => request.channel))
 
@@ -63,6 +72,23 @@ spec fn is_spaced(bookings: [Booking], spacing: Duration, now: Moment) -> Bool {
   }
 }
 
+// Each time that has passed is kept for 366 days, which is the longest spacing there is.
+spec fn remembers(bookings: [Booking], earlier: [Booking], now: Moment) -> Bool {
+  every gone in earlier {
+    if gone.at <= now < gone.at + 24h * 366 {
+      any kept in bookings { kept.at == gone.at }
+    }
+  }
+}
+
+spec fn follows(bookings: [Booking], earlier: [Booking], spacing: Duration, now: Moment) -> Bool {
+  every gone in earlier {
+    every next in bookings {
+      if gone.at <= now < next.at { gone.at + spacing <= next.at }
+    }
+  }
+}
+
 fn plan(
   earlier: [Booking],
   posts: [PostId],
@@ -71,6 +97,8 @@ fn plan(
   now: Moment,
 ) -> List<Booking> {
   claim is_spaced(result, channel.spacing(), now)
+  claim remembers(result, earlier, now)
+  claim follows(result, earlier, channel.spacing(), now)
 
   spacing = channel.spacing()
   var bookings = published(earlier, posts, now)
@@ -98,6 +126,7 @@ fn plan(
 
 fn published(earlier: [Booking], posts: [PostId], now: Moment) -> List<Booking> {
   claim every booking in result { booking.at <= now }
+  claim remembers(result, earlier, now)
 
   wanted = Set.of(posts)
   var kept = List<Booking>()

@@ -49,6 +49,23 @@ test "a published post still counts after it has been taken out" {
   expect emptied.updated(on_mastodon([1]), settings(), monday("09:40")).shown() == "1: Mon 13:00"
 }
 
+test "a published post counts for as long as any spacing can reach" {
+  (minutes, next) = each(("10080", "2027-03-08T09:00"), ("527040", "2028-03-01T09:00"))
+  emptied = three_booked().updated([], settings(), monday("09:30"))
+
+  // The spacing is raised after the post has gone, and the channel is unknown in between.
+  later = moment(next) - 17h
+  aged = emptied.updated([], settings("mastodon", "fax"), later)
+  expect aged.updated(on_mastodon([4]), settings("180", minutes), later).times().values()
+    == [moment(next)]
+}
+
+test "a published post is forgotten once no spacing can reach it" {
+  emptied = three_booked().updated([], settings(), monday("09:30"))
+  expect emptied.updated([], settings(), moment("2028-03-01T08:59")) == emptied
+  expect emptied.updated([], settings(), moment("2028-03-01T09:00")).by_channel["mastodon"] == []
+}
+
 test "new settings move only the times that they rule out" {
   all = on_mastodon([1, 2, 3])
   expect three_booked().updated(all, settings("180", "300"), monday("09:30")).shown()
