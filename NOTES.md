@@ -44,6 +44,7 @@
   a minute to 366 days.
 - Posts that reach scheduled together get their times in the order of their names.
 - A time that a change of the clocks skips isn't used that day, and one that it repeats is used once.
+- A post that has gone out and left scheduled keeps others at a distance, even if the clock is set back.
 - New settings move only the future times that they rule out. A scheduled post that no longer meets
   its channel's limits goes back to approved, unless its time has come.
 - A mistake in channels.json leaves the earlier settings in force. At the start, that or a damaged

@@ -10,6 +10,9 @@ pub data PostId { number: Int }
 // scheduled, so that the next post still keeps its distance.
 pub data Booking { at: Moment, post: PostId? }
 
+// One without a post has gone out whatever the clock says, since that may have been set back.
+fn Booking.has_gone_out(self, now: Moment) -> Bool { @at <= now or @post is none }
+
 // A post in scheduled.
 pub data Request { post: PostId, channel: Text }
 
@@ -20,7 +23,7 @@ const memory = Duration.from_seconds(channels.max_spacing_minutes * 60)
 // Returns the calendar for the posts that are now in scheduled. Those without a time get one in the
 // order of `requests`.
 pub fn Calendar.updated(self, requests: [Request], known: Channels, now: Moment) -> Calendar {
-  // On every channel, each time that's still to come keeps the spacing from all the others.
+  // On every channel, each post that's still to go out keeps the spacing from all the others.
   claim every name, bookings in result.by_channel {
     if known.by_name.get(name) is some(channel) { is_spaced(bookings, channel.spacing(), now) }
   }
@@ -61,21 +64,30 @@ pub fn Calendar.times(self) -> Map<PostId, Moment> {
   times
 }
 
-// Two times that have both passed can't be helped, as when the spacing was raised after them.
+// The post is still to go out.
+spec fn is_pending(booking: Booking, now: Moment) -> Bool {
+  booking.post is not none and booking.at > now
+}
+
+spec fn are_apart(one: Moment, other: Moment, spacing: Duration) -> Bool {
+  one + spacing <= other or other + spacing <= one
+}
+
+// Two posts that have both gone out can't be helped, as when the spacing was raised after them.
 spec fn is_spaced(bookings: [Booking], spacing: Duration, now: Moment) -> Bool {
   every j in 0..bookings.size {
     every i in 0..j {
-      (bookings[i].at <= now and bookings[j].at <= now)
-        or bookings[i].at + spacing <= bookings[j].at
-        or bookings[j].at + spacing <= bookings[i].at
+      not (is_pending(bookings[i], now) or is_pending(bookings[j], now))
+        or are_apart(bookings[i].at, bookings[j].at, spacing)
     }
   }
 }
 
-// Each time that has passed is kept for 366 days, which is the longest spacing there is.
+// The time of each post that has gone out is kept for 366 days, which is the longest spacing there
+// is.
 spec fn remembers(bookings: [Booking], earlier: [Booking], now: Moment) -> Bool {
   every gone in earlier {
-    if gone.at <= now < gone.at + 24h * 366 {
+    if not is_pending(gone, now) and now < gone.at + 24h * 366 {
       any kept in bookings { kept.at == gone.at }
     }
   }
@@ -84,7 +96,9 @@ spec fn remembers(bookings: [Booking], earlier: [Booking], now: Moment) -> Bool 
 spec fn follows(bookings: [Booking], earlier: [Booking], spacing: Duration, now: Moment) -> Bool {
   every gone in earlier {
     every next in bookings {
-      if gone.at <= now < next.at { gone.at + spacing <= next.at }
+      if not is_pending(gone, now) and is_pending(next, now) {
+        are_apart(gone.at, next.at, spacing)
+      }
     }
   }
 }
@@ -125,13 +139,13 @@ fn plan(
 }
 
 fn published(earlier: [Booking], posts: [PostId], now: Moment) -> List<Booking> {
-  claim every booking in result { booking.at <= now }
+  claim every booking in result { not is_pending(booking, now) }
   claim remembers(result, earlier, now)
 
   wanted = Set.of(posts)
   var kept = List<Booking>()
   for booking in earlier {
-    if booking.at > now { continue }
+    if not booking.has_gone_out(now) { continue }
     if booking.post is some(post) and wanted.has(post) {
       kept.push(booking)
     } else if now - booking.at < memory {

@@ -66,6 +66,12 @@ test "a published post is forgotten once no spacing can reach it" {
   expect emptied.updated([], settings(), moment("2028-03-01T09:00")).by_channel["mastodon"] == []
 }
 
+test "a published post still counts after the clock has been set back and put right" {
+  emptied = three_booked().updated([], settings(), monday("09:30"))
+  set_back = emptied.updated([], settings(), each(monday("08:59"), Moment.epoch()))
+  expect set_back.updated(on_mastodon([4]), settings(), monday("09:40")).shown() == "4: Mon 13:00"
+}
+
 test "new settings move only the times that they rule out" {
   all = on_mastodon([1, 2, 3])
   expect three_booked().updated(all, settings("180", "300"), monday("09:30")).shown()
