@@ -46,7 +46,7 @@ pub fn Board.load_channels(self) -> Channels {
 
 // A damaged ledger is an error, since starting afresh would send every post back to draft.
 pub fn Board.load_ledger(self) -> Ledger {
-  saved = @top.read(ledger_file) catch io.Error { reason: :missing, .. } { return Ledger {} }
+  saved = @top.read(ledger_file) catch io.Error { reason: :missing, .. } { return Ledger.new() }
   json.decode_saved<Ledger>(saved) catch e {
     fail BadFile { path: @top.name_of(ledger_file), why: "{e}" }
   }

@@ -19,13 +19,26 @@ pub data Post {
   is_returning: Bool = false,
 }
 
-pub data Ledger {
-  posts: Map<FolderId, Post> = Map(),
+pub type Ledger {
+  pub readonly posts: Map<FolderId, Post> = Map(),
   posts_ever: Int = 0,
-  calendar: Calendar = Calendar {},
+  pub readonly calendar: Calendar = Calendar {},
 }
+  // No two folders stand for the same post, so only one copy can take over from an original.
+  // allow(slow-guard): the ledger is read once, at the start, and has a few thousand posts at most.
+  claim every folder, post in @posts {
+    post.id.number <= @posts_ever
+      and every other_folder, other in @posts { other.id != post.id or other_folder == folder }
+  }
+
+  // A post is never moved back without a reason for its note.
+  claim every _, post in @posts {
+    if post.is_returning { post.refusal is not none }
+  }
 
 pub Ledger is Json { is_saved = true }
+
+pub fn Ledger.new() -> Ledger { Ledger {} }
 
 // A move that the watcher has to make.
 pub data Return { folder: FolderId, from: Place, to: Stage }
@@ -196,6 +209,10 @@ fn Post.judge(edit self, place: Place, contents: Contents, problems: [Text]) {
   claim if old @is_returning { @standing.stage().step <= (old @standing).stage().step }
   claim if place.stage is :draft { @standing is :draft }
   claim @id == old @id
+  claim if @is_returning {
+    @refusal is not none or (old @is_returning and (old @refusal) is none)
+  }
+
   claim @is_returning == (@standing.stage().step < place.stage.step)
   claim if @standing.approval() is some(approved) { approved == contents }
 

@@ -178,6 +178,13 @@ test "a damaged ledger stops the watcher before it moves anything" {
   expect main() == 1 and layout() == "approved/a"
 }
 
+test "a ledger in which two folders stand for one post is damaged" {
+  watching(() => for name in ["a", "b"] { bring(name, "scheduled") })
+  saved = io.read_text("posts/.greenlight/ledger.json")
+  io.save("posts/.greenlight/ledger.json", saved.replace(`"number":2`, `"number":1`))
+  expect run_for(4s) == 1 and times_logged("greenlight: posts/.greenlight/ledger.json") == 1
+}
+
 test "the watcher stops if its board is moved away" {
   (exit_code, _) = tasks.all(
     () => main(),
