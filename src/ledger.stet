@@ -1,5 +1,7 @@
 // What the watcher remembers about each post, and how a survey changes that. The ledger says where
 // each post belongs, and a folder that's anywhere else is someone's request to change it.
+part ledger_rules
+
 import json { Json }
 import ./calendar { Calendar, PostId, Request }
 import ./channels { Channels }
@@ -51,20 +53,15 @@ pub fn Ledger.reconcile(
   copy_wait: Duration,
   now: Moment,
 ) {
-  // A new folder is only ever more than a draft if it stands for a post whose own folder is gone.
-  claim every folder, post in @posts {
-    (old @posts).has(folder) or post.standing is :draft or is_vacant(post.id, old @posts, found)
-  }
+  // No post gains an approval or a step but by the rules. A new folder is a draft, unless it takes
+  // over from a post whose own folder is gone, and then it stands no higher than that could have.
+  claim every folder, post in @posts { is_accounted_for(folder, post, old @posts, found, known) }
 
   @follow_copies(found)
   @posts.retain((folder, _) => not found.has_lost(folder))
   @admit_newcomers(found, copy_wait)
   @judge_posts(found, known, now)
   @calendar = @calendar.updated(@requests(), known, now)
-}
-
-spec fn is_vacant(id: PostId, posts: Map<FolderId, Post>, found: Survey) -> Bool {
-  any folder, post in posts { post.id == id and not found.folders.has(folder) }
 }
 
 pub fn Ledger.returns(self, found: Survey) -> List<Return> {
@@ -92,13 +89,12 @@ pub fn Ledger.newcomers(self, found: Survey) -> List<Place> {
 // over the post's record, and is then judged like any moved folder, so it has to have the same
 // contents to keep an approval.
 fn Ledger.follow_copies(edit self, found: Survey) {
-  claim every folder, post in @posts {
-    (old @posts).get(folder) == post
-      or (found.folders.has(folder) and is_vacant(post.id, old @posts, found))
-  }
+  claim has_only_followed_copies(old @posts, @posts, found)
 
   newcomers = @newcomers(found)
   for folder, sighting in found.folders {
+    invariant has_only_followed_copies(old @posts, @posts, found)
+
     if @posts.has(folder) { continue }
     if newcomers.count(place => place.name == sighting.place.name) > 1 { continue }
 
@@ -109,7 +105,11 @@ fn Ledger.follow_copies(edit self, found: Survey) {
 
 // Returns the vanished folder that a newcomer at `place` was moved from, if there's no doubt of it.
 fn Ledger.lost_original(self, place: Place, found: Survey) -> FolderId? {
-  claim if result is some(original) { @posts.has(original) and found.has_lost(original) }
+  claim if result is some(original) {
+    found.has_lost(original)
+      and @posts.get(original) is some(post)
+      and post.could_be_moved_to(place)
+  }
 
   var original: FolderId? = none
   for folder, post in @posts {
@@ -140,11 +140,11 @@ fn Ledger.should_wait(self, newcomer: Sighting, copy_wait: Duration) -> Bool {
 
 // Any other newcomer starts in draft, whatever it holds and wherever it is.
 fn Ledger.admit_newcomers(edit self, found: Survey, copy_wait: Duration) {
-  claim every folder, post in @posts {
-    (old @posts).get(folder) == post or is_new_draft(post, folder, found)
-  }
+  claim has_only_admitted_drafts(old @posts, @posts, found)
 
   for folder, sighting in found.folders {
+    invariant has_only_admitted_drafts(old @posts, @posts, found)
+
     if @posts.has(folder) or @should_wait(sighting, copy_wait) { continue }
 
     @posts_ever += 1
@@ -158,18 +158,10 @@ fn Ledger.admit_newcomers(edit self, found: Survey, copy_wait: Duration) {
   }
 }
 
-// It's in draft, or on its way there.
-spec fn is_new_draft(post: Post, folder: FolderId, found: Survey) -> Bool {
-  post.standing is :draft
-    and found.folders.get(folder) is some(sighting)
-    and (post.is_returning or sighting.place.stage is :draft)
-}
-
 fn Ledger.judge_posts(edit self, found: Survey, known: Channels, now: Moment) {
   claim every folder, post in @posts {
     (old @posts).get(folder) is some(was)
-      and post.id == was.id
-      and if is_new_draft(was, folder, found) { post.standing is :draft }
+      and may_become(was, post, found.folders.get(folder), known)
   }
 
   times = @calendar.times()
@@ -177,8 +169,11 @@ fn Ledger.judge_posts(edit self, found: Survey, known: Channels, now: Moment) {
   for folder, edit post in @posts {
     invariant every other, judged in @posts {
       (old @posts).get(other) is some(was)
-        and judged.id == was.id
-        and if is_new_draft(was, other, found) { is_new_draft(judged, other, found) }
+        and if _rest.has(other) {
+          judged == was
+        } else {
+          may_become(was, judged, found.folders.get(other), known)
+        }
     }
 
     // This may be the original of a move, and half deleted. And if it were sent back now, its copy
@@ -193,7 +188,7 @@ fn Ledger.judge_posts(edit self, found: Survey, known: Channels, now: Moment) {
     contents = sighting.contents else continue
 
     // New settings don't call back a post that has gone out, or it might be published twice.
-    is_published = times.get(post.id) is some(at) and at <= now
+    is_published = post.standing is :scheduled(_) and times.get(post.id) is some(at) and at <= now
     problems = if is_published {
       []
     } else {

@@ -1,0 +1,105 @@
+// The terms in which the ledger's claims are stated. None of this is built into the program.
+part of ledger
+
+// `post`, in `folder`, is a draft that's new, or else comes from a post in `earlier` by the rules.
+spec fn is_accounted_for(
+  folder: FolderId,
+  post: Post,
+  earlier: Map<FolderId, Post>,
+  found: Survey,
+  known: Channels,
+) -> Bool {
+  match earlier.get(folder) {
+    some(was) => may_become(was, post, found.folders.get(folder), known)
+    none => is_new_draft(post, folder, found) or any original, was in earlier {
+      was_moved_by_copying(original, was, folder, found)
+        and may_become(was, post, found.folders.get(folder), known)
+    }
+  }
+}
+
+// It's in draft, or on its way there.
+spec fn is_new_draft(post: Post, folder: FolderId, found: Survey) -> Bool {
+  post.standing is :draft
+    and found.folders.get(folder) is some(sighting)
+    and (post.is_returning or sighting.place.stage is :draft)
+}
+
+// The original is gone for good, and `folder` has its name, in another stage.
+spec fn was_moved_by_copying(
+  original: FolderId,
+  was: Post,
+  folder: FolderId,
+  found: Survey,
+) -> Bool {
+  not found.folders.has(original)
+    and not found.just_gone.has(original)
+    and found.folders.get(folder) is some(sighting)
+    and sighting.place.name == was.name
+    and sighting.place.stage != was.standing.stage()
+}
+
+// What one survey may make of a post, whether it's seen in its own folder or in a copy.
+spec fn may_become(was: Post, post: Post, seen: Sighting?, known: Channels) -> Bool {
+  post.id == was.id
+    and is_rightly_approved(was, post, seen)
+    and has_rightly_advanced(was, post, seen, known)
+    and has_rightly_returned(was, post, seen)
+}
+
+// It had that approval already, or it's in approved with just what was seen in review.
+spec fn is_rightly_approved(was: Post, post: Post, seen: Sighting?) -> Bool {
+  if post.standing.approval() is some(approved) {
+    was.standing.approval() == approved
+      or (was.standing == :review(approved)
+        and seen is some(sighting)
+        and sighting.place.stage is :approved
+        and sighting.contents == approved)
+  }
+}
+
+// It advances one step, to where its folder is, only if it meets the requirements, and never while
+// the watcher is moving it back.
+spec fn has_rightly_advanced(was: Post, post: Post, seen: Sighting?, known: Channels) -> Bool {
+  stage = post.standing.stage()
+  if stage.step > was.standing.stage().step {
+    stage.step == was.standing.stage().step + 1
+      and not was.is_returning
+      and seen is some(sighting)
+      and sighting.place.stage == stage
+      and sighting.contents is some(contents)
+      and requirements.problems(stage, contents, known).is_empty()
+  }
+}
+
+// A return is only over once the folder is seen where the post belongs.
+spec fn has_rightly_returned(was: Post, post: Post, seen: Sighting?) -> Bool {
+  if was.is_returning and not post.is_returning {
+    seen is some(sighting) and sighting.place.stage == post.standing.stage()
+  }
+}
+
+spec fn has_only_followed_copies(
+  earlier: Map<FolderId, Post>,
+  posts: Map<FolderId, Post>,
+  found: Survey,
+) -> Bool {
+  (every folder, _ in earlier { posts.has(folder) or found.has_lost(folder) })
+    and every folder, post in posts {
+      match earlier.get(folder) {
+        some(was) => post == was
+        none => any original, was in earlier {
+          post == was and was_moved_by_copying(original, was, folder, found)
+        }
+      }
+    }
+}
+
+spec fn has_only_admitted_drafts(
+  earlier: Map<FolderId, Post>,
+  posts: Map<FolderId, Post>,
+  found: Survey,
+) -> Bool {
+  (every folder, was in earlier { posts.get(folder) == was })
+    and every folder, post in posts { earlier.has(folder) or is_new_draft(post, folder, found) }
+}
