@@ -57,6 +57,24 @@ pub fn Ledger.reconcile(
   // over from a post whose own folder is gone, and then it stands no higher than that could have.
   claim every folder, post in @posts { is_accounted_for(folder, post, old @posts, found, known) }
 
+  // A post is forgotten exactly when its folder is gone for good.
+  claim every folder, _ in old @posts { @posts.has(folder) == not found.has_lost(folder) }
+
+  // Each folder that has settled is judged, unless it or a namesake may be a copy that's under way.
+  claim every folder, sighting in found.folders {
+    match @posts.get(folder) {
+      some(post) => is_up_to_date(post, sighting) or has_new_namesake(post, @posts, found)
+      none => may_be_copying(sighting, copy_wait)
+    }
+  }
+
+  // Then any edit after approval sends it back to review, and a step that breaks no rule stands.
+  claim every folder, was in old @posts {
+    if found.folders.get(folder) is some(sighting) and @posts.get(folder) is some(post) {
+      is_fairly_judged(was, post, sighting, known) or has_new_namesake(was, @posts, found)
+    }
+  }
+
   @follow_copies(found)
   @posts.retain((folder, _) => not found.has_lost(folder))
   @admit_newcomers(found, copy_wait)
@@ -67,6 +85,24 @@ pub fn Ledger.reconcile(
 pub fn Ledger.returns(self, found: Survey) -> List<Return> {
   // The watcher only ever moves a folder backward.
   claim every move in result { move.to.step < move.from.stage.step }
+
+  // It only moves a post that was refused, from where that was found to where it belongs.
+  claim every move in result {
+    @posts.get(move.folder) is some(post)
+      and post.is_returning
+      and move.to == post.standing.stage()
+      and found.folders.get(move.folder)?.place == move.from
+  }
+
+  // Each such post gets its move, once its folder has settled.
+  claim every folder, sighting in found.folders {
+    if @posts.get(folder) is some(post)
+        and post.is_returning
+        and sighting.contents is not none
+        and post.standing.stage().step < sighting.place.stage.step {
+      any move in result { move.folder == folder }
+    }
+  }
 
   var moves = List<Return>()
   for folder, sighting in found.folders {
@@ -141,9 +177,15 @@ fn Ledger.should_wait(self, newcomer: Sighting, copy_wait: Duration) -> Bool {
 // Any other newcomer starts in draft, whatever it holds and wherever it is.
 fn Ledger.admit_newcomers(edit self, found: Survey, copy_wait: Duration) {
   claim has_only_admitted_drafts(old @posts, @posts, found)
+  claim every folder, sighting in found.folders {
+    @posts.has(folder) or may_be_copying(sighting, copy_wait)
+  }
 
   for folder, sighting in found.folders {
     invariant has_only_admitted_drafts(old @posts, @posts, found)
+    invariant every other, seen in found.folders {
+      _rest.has(other) or @posts.has(other) or may_be_copying(seen, copy_wait)
+    }
 
     if @posts.has(folder) or @should_wait(sighting, copy_wait) { continue }
 
@@ -162,7 +204,10 @@ fn Ledger.judge_posts(edit self, found: Survey, known: Channels, now: Moment) {
   claim every folder, post in @posts {
     (old @posts).get(folder) is some(was)
       and may_become(was, post, found.folders.get(folder), known)
+      and has_had_its_turn(was, post, folder, old @posts, found, known)
   }
+
+  claim every folder, _ in old @posts { @posts.has(folder) }
 
   times = @calendar.times()
   names_in_transit = Set.of(@newcomers(found).map(place => place.name))
@@ -173,6 +218,7 @@ fn Ledger.judge_posts(edit self, found: Survey, known: Channels, now: Moment) {
           judged == was
         } else {
           may_become(was, judged, found.folders.get(other), known)
+            and has_had_its_turn(was, judged, other, old @posts, found, known)
         }
     }
 

@@ -79,6 +79,58 @@ spec fn has_rightly_returned(was: Post, post: Post, seen: Sighting?) -> Bool {
   }
 }
 
+// If its folder has settled, the post is approved only with what that holds now, and is either
+// where it belongs or marked to be moved back there.
+spec fn is_up_to_date(post: Post, sighting: Sighting) -> Bool {
+  if sighting.contents is some(contents) {
+    belongs = post.standing.stage()
+    (post.standing.approval() is none or post.standing.approval() == contents)
+      and belongs.step <= sighting.place.stage.step
+      and post.is_returning == (belongs != sighting.place.stage)
+  }
+}
+
+spec fn is_fairly_judged(was: Post, post: Post, sighting: Sighting, known: Channels) -> Bool {
+  contents = sighting.contents else return true
+  stage = sighting.place.stage
+  is_edited = was.standing.approval() is some(approved) and approved != contents
+  breaks_no_rule = not was.is_returning
+    and stage.step <= was.standing.stage().step + 1
+    and workflow.is_as_seen(was.standing, contents)
+    and requirements.problems(stage, contents, known).is_empty()
+
+  (if is_edited and stage is not :draft { post.standing is :review(_) })
+    and if breaks_no_rule { post.standing.stage() == stage }
+}
+
+// A folder that isn't in `posts` has the post's name.
+spec fn has_new_namesake(post: Post, posts: Map<FolderId, Post>, found: Survey) -> Bool {
+  any folder, sighting in found.folders {
+    not posts.has(folder) and sighting.place.name == post.name
+  }
+}
+
+spec fn may_be_copying(sighting: Sighting, copy_wait: Duration) -> Bool {
+  sighting.contents is none
+    or (sighting.place.stage is not :draft
+      and (sighting.has_writer or sighting.still_for < copy_wait))
+}
+
+// The rest are what the steps of `reconcile` do.
+
+spec fn has_had_its_turn(
+  was: Post,
+  post: Post,
+  folder: FolderId,
+  posts: Map<FolderId, Post>,
+  found: Survey,
+  known: Channels,
+) -> Bool {
+  sighting = found.folders.get(folder) else return true
+  (is_up_to_date(post, sighting) and is_fairly_judged(was, post, sighting, known))
+    or (post == was and has_new_namesake(was, posts, found))
+}
+
 spec fn has_only_followed_copies(
   earlier: Map<FolderId, Post>,
   posts: Map<FolderId, Post>,

@@ -100,6 +100,10 @@ fn Watcher.round(edit self) -> Bool {
 }
 
 fn Watcher.make_returns(edit self, edit found: Survey) {
+  // It tries as many moves as the ledger calls for, even if one fails, and no others.
+  claim Board.move_back.calls.size == (old @ledger).returns(old found).size
+  claim before Board.move_back(_, move) { (old @ledger).returns(old found).has(move) }
+
   for move in @ledger.returns(found) {
     moved = @posts.move_back(move) catch e {
       @troubles.add("can't move {move.from} back: {e}")

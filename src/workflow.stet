@@ -81,7 +81,7 @@ pub fn judge(was: Standing, stage: Stage, contents: Contents, problems: [Text]) 
   }
 }
 
-spec fn is_as_seen(standing: Standing, contents: Contents) -> Bool {
+pub spec fn is_as_seen(standing: Standing, contents: Contents) -> Bool {
   match standing {
     :draft => true
     :review(seen) | :approved(seen) | :scheduled(seen) => seen == contents
