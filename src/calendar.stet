@@ -24,17 +24,16 @@ const memory = Duration.from_seconds(channels.max_spacing_minutes * 60)
 // order of `requests`.
 pub fn Calendar.updated(self, requests: [Request], known: Channels, now: Moment) -> Calendar {
   // On every channel, each post that's still to go out keeps the spacing from all the others.
-  claim every name, bookings in result.by_channel {
-    if known.by_name.get(name) is some(channel) { is_spaced(bookings, channel.spacing(), now) }
-  }
+  claim result.keeps_spacing(known, now)
 
   // No post follows too soon after one that has gone out, whether or not that's remembered.
-  claim every name, earlier in @by_channel {
-    result.by_channel.get(name) is some(bookings)
-      and remembers(bookings, earlier, now)
-      and if known.by_name.get(name) is some(channel) {
-        follows(bookings, earlier, channel.spacing(), now)
-      }
+  claim result.respects(self, known, now)
+
+  // A post is only booked on the channel that it asked for.
+  claim every channel, bookings in result.by_channel {
+    every booking in bookings {
+      if booking.post is some(post) { requests.has(Request { post, channel }) }
+    }
   }
 
   var names = Set.of(@by_channel.keys())
@@ -54,6 +53,10 @@ pub fn Calendar.updated(self, requests: [Request], known: Channels, now: Moment)
 }
 
 pub fn Calendar.times(self) -> Map<PostId, Moment> {
+  claim every post, at in result {
+    any channel, _ in @by_channel { @has(channel, post, at) }
+  }
+
   var times = Map<PostId, Moment>()
   for _, bookings in @by_channel {
     for booking in bookings {
@@ -62,6 +65,26 @@ pub fn Calendar.times(self) -> Map<PostId, Moment> {
   }
 
   times
+}
+
+pub spec fn Calendar.has(self, channel: Text, post: PostId, at: Moment) -> Bool {
+  @by_channel.get(channel) is some(bookings) and bookings.has(Booking { at, post })
+}
+
+pub spec fn Calendar.keeps_spacing(self, known: Channels, now: Moment) -> Bool {
+  every name, bookings in @by_channel {
+    if known.by_name.get(name) is some(channel) { is_spaced(bookings, channel.spacing(), now) }
+  }
+}
+
+pub spec fn Calendar.respects(self, before: Calendar, known: Channels, now: Moment) -> Bool {
+  every name, earlier in before.by_channel {
+    @by_channel.get(name) is some(bookings)
+      and remembers(bookings, earlier, now)
+      and if known.by_name.get(name) is some(channel) {
+        follows(bookings, earlier, channel.spacing(), now)
+      }
+  }
 }
 
 // The post is still to go out.
@@ -103,6 +126,12 @@ spec fn follows(bookings: [Booking], earlier: [Booking], spacing: Duration, now:
   }
 }
 
+spec fn books_only(bookings: [Booking], posts: [PostId]) -> Bool {
+  every booking in bookings {
+    if booking.post is some(post) { posts.has(post) }
+  }
+}
+
 fn plan(
   earlier: [Booking],
   posts: [PostId],
@@ -113,6 +142,7 @@ fn plan(
   claim is_spaced(result, channel.spacing(), now)
   claim remembers(result, earlier, now)
   claim follows(result, earlier, channel.spacing(), now)
+  claim books_only(result, posts)
 
   spacing = channel.spacing()
   var bookings = published(earlier, posts, now)
@@ -141,6 +171,7 @@ fn plan(
 fn published(earlier: [Booking], posts: [PostId], now: Moment) -> List<Booking> {
   claim every booking in result { not is_pending(booking, now) }
   claim remembers(result, earlier, now)
+  claim books_only(result, posts)
 
   wanted = Set.of(posts)
   var kept = List<Booking>()

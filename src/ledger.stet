@@ -75,6 +75,10 @@ pub fn Ledger.reconcile(
     }
   }
 
+  // Only scheduled posts have times, each on its own channel, where they keep the spacing.
+  claim @books_own_channels()
+  claim @calendar.keeps_spacing(known, now) and @calendar.respects(old @calendar, known, now)
+
   @follow_copies(found)
   @posts.retain((folder, _) => not found.has_lost(folder))
   @admit_newcomers(found, copy_wait)
@@ -268,6 +272,12 @@ fn Post.judge(edit self, place: Place, contents: Contents, problems: [Text]) {
 
 // Posts that are dragged to scheduled together get their times in the order of their names.
 fn Ledger.requests(self) -> List<Request> {
+  claim every request in result {
+    any _, post in @posts {
+      post.id == request.post and post.is_scheduled_on(request.channel)
+    }
+  }
+
   var named = List<(Text, Request)>()
   for _, post in @posts {
     :scheduled(contents) = post.standing else continue

@@ -116,6 +116,23 @@ spec fn may_be_copying(sighting: Sighting, copy_wait: Duration) -> Bool {
       and (sighting.has_writer or sighting.still_for < copy_wait))
 }
 
+pub spec fn Ledger.books_own_channels(self) -> Bool {
+  every channel, bookings in @calendar.by_channel {
+    every booking in bookings {
+      if booking.post is some(id) {
+        any _, post in @posts { post.id == id and post.is_scheduled_on(channel) }
+      }
+    }
+  }
+}
+
+// `channel` is the one that the approved post.txt names.
+pub spec fn Post.is_scheduled_on(self, channel: Text) -> Bool {
+  @standing is :scheduled(approved)
+    and requirements.caption(approved) is some(caption)
+    and caption.channel == channel
+}
+
 // The rest are what the steps of `reconcile` do.
 
 spec fn has_had_its_turn(

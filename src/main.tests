@@ -331,6 +331,31 @@ test "the timetable keeps the spacing across a restart, and follows new settings
   })
 }
 
+test "each post gets a time of its own channel, and keeps its distance only there" {
+  watching(() => {
+    for name in ["a", "b", "c", "d"] {
+      bring(name, "review")
+      if name is "b" | "d" {
+        write("review/{name}", "Channel: instagram\n\nTea is ready.")
+        io.save("posts/review/{name}/cup.gif", "GIF89a")
+      }
+
+      for (from, to) in [("review", "approved"), ("approved", "scheduled")] {
+        wait()
+        drag("{from}/{name}", "{to}/{name}")
+      }
+    }
+
+    wait()
+    expect timetable().lines() == [
+      "2027-03-01T11:00:00+00:00\tinstagram\tb",
+      "2027-03-01T11:00:00+00:00\tmastodon\ta",
+      "2027-03-01T15:00:00+00:00\tmastodon\tc",
+      "2027-03-01T19:00:00+00:00\tinstagram\td",
+    ]
+  })
+}
+
 test "a post leaves the timetable as soon as an edit begins" {
   watching(() => {
     bring("a", "scheduled")

@@ -8,6 +8,8 @@ pub data Entry { at: Moment, channel: Text, name: Text, folder: FolderId }
 
 // A post drops out at the first sign of a change, without waiting to be judged.
 pub fn entries(current: Ledger, found: Survey) -> List<Entry> {
+  proved require current.books_own_channels()
+
   // Each listed folder is in scheduled, and was found to hold exactly what was approved.
   claim every entry in result {
     found.folders.get(entry.folder) is some(sighting)
@@ -15,6 +17,13 @@ pub fn entries(current: Ledger, found: Survey) -> List<Entry> {
       and sighting.place.name == entry.name
       and current.posts.get(entry.folder)?.standing is some(:scheduled(approved))
       and sighting.contents == approved
+  }
+
+  // Its line gives its own channel, and the time that it has in that channel's calendar.
+  claim every entry in result {
+    current.posts.get(entry.folder) is some(post)
+      and post.is_scheduled_on(entry.channel)
+      and current.calendar.has(entry.channel, post.id, entry.at)
   }
 
   times = current.calendar.times()

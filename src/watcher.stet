@@ -127,6 +127,7 @@ fn Watcher.decide(edit self, found: Survey) {
   // The watcher goes by a new ledger only once it has been saved.
   claim identical(@ledger, old @ledger)
     or any Board.save_ledger(_, saved) returned _ { identical(saved, @ledger) }
+  claim if succeeds { @ledger.books_own_channels() }
 
   var next = copy @ledger
   next.reconcile(found, @known, @timing.copy_wait, Clock.now())
