@@ -1,5 +1,6 @@
 // schedule.txt, which tells whoever publishes the posts what goes out and when.
 import zone
+import ./channels { Channels }
 import ./ledger { Ledger }
 import ./requirements
 import ./survey { FolderId, Survey }
@@ -26,9 +27,21 @@ pub fn entries(current: Ledger, found: Survey) -> List<Entry> {
       and current.calendar.has(entry.channel, post.id, entry.at)
   }
 
+  // So if the calendar keeps the spacing, the lines do.
+  claim every known: Channels {
+    every now: Moment {
+      if current.calendar.keeps_spacing(known, now) { keeps_spacing(result, known, now) }
+    }
+  }
+
   times = current.calendar.times()
   var listed = List<Entry>()
   for folder, sighting in found.folders {
+    invariant every entry in listed { not _rest.has(entry.folder) }
+    invariant every j in 0..listed.size {
+      every i in 0..j { listed[i].folder != listed[j].folder }
+    }
+
     post = current.posts.get(folder) else continue
     :scheduled(approved) = post.standing else continue
     if sighting.place.stage is not :scheduled or sighting.contents != approved { continue }
@@ -38,7 +51,65 @@ pub fn entries(current: Ledger, found: Survey) -> List<Entry> {
     listed.push(Entry { at, channel: caption.channel, name: sighting.place.name, folder })
   }
 
+  prove every known: Channels {
+    every now: Moment {
+      if current.calendar.keeps_spacing(known, now) { keeps_spacing(listed, known, now) }
+    }
+  } by {
+    lines_keep_spacing(listed, current, known, now)
+  }
+
   listed
+}
+
+// Any two lines for one channel are its spacing apart, unless both times have passed.
+pub spec fn keeps_spacing(listed: [Entry], known: Channels, now: Moment) -> Bool {
+  every j in 0..listed.size {
+    every i in 0..j { are_apart(listed[i], listed[j], known, now) }
+  }
+}
+
+spec fn are_apart(one: Entry, other: Entry, known: Channels, now: Moment) -> Bool {
+  if one.channel == other.channel
+      and known.by_name.get(one.channel) is some(channel)
+      and (one.at > now or other.at > now) {
+    spacing = 1m * channel.spacing_minutes
+    one.at + spacing <= other.at or other.at + spacing <= one.at
+  }
+}
+
+spec fn is_booked(entry: Entry, current: Ledger) -> Bool {
+  current.posts.get(entry.folder) is some(post)
+    and current.calendar.has(entry.channel, post.id, entry.at)
+}
+
+// Two folders stand for two posts, and so for two bookings in one channel's list.
+proof fn two_lines_are_apart(
+  one: Entry,
+  other: Entry,
+  current: Ledger,
+  known: Channels,
+  now: Moment,
+) {
+  require one.folder != other.folder, is_booked(one, current), is_booked(other, current)
+  require current.calendar.keeps_spacing(known, now)
+  claim are_apart(one, other, known, now)
+}
+
+proof fn lines_keep_spacing(listed: [Entry], current: Ledger, known: Channels, now: Moment) {
+  require every entry in listed { is_booked(entry, current) }
+  require every j in 0..listed.size {
+    every i in 0..j { listed[i].folder != listed[j].folder }
+  }
+
+  require current.calendar.keeps_spacing(known, now)
+  claim keeps_spacing(listed, known, now)
+
+  prove every j in 0..listed.size {
+    every i in 0..j { are_apart(listed[i], listed[j], known, now) }
+  } by {
+    two_lines_are_apart(listed[i], listed[j], current, known, now)
+  }
 }
 
 // A line for each post, in order of time. A tab or a line break in a name can't forge another.

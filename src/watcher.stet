@@ -84,10 +84,18 @@ fn Watcher.round(edit self) -> Bool {
   // Each decision is on the disk before a folder is moved because of it.
   claim before Board.move_back(_, _) { Watcher.decide returned _ }
 
+  // The timetable that's written keeps the spacing that's in force.
+  claim before Board.update_timetable(_, text) {
+    last Watcher.decide(watcher, _, now) returned _
+      and last timetable.text(listed, _) returned written
+      and text == written
+      and timetable.keeps_spacing(listed, watcher.known, now)
+  }
+
   @reload_channels()
   var found = @surveyor.look(@posts, @ledger.posts.keys(), e => { @troubles.add("can't read {e}") })
 
-  @decide(found)
+  @decide(found, Clock.now())
   @make_returns(edit found)
   @posts.update_timetable(timetable.text(timetable.entries(@ledger, found), @known.time_zone))
   @posts.update_notes(notes.wanted(@ledger, found, @known.time_zone), e => {
@@ -123,14 +131,15 @@ fn Watcher.reload_channels(edit self) {
   }
 }
 
-fn Watcher.decide(edit self, found: Survey) {
+fn Watcher.decide(edit self, found: Survey, now: Moment) {
   // The watcher goes by a new ledger only once it has been saved.
   claim identical(@ledger, old @ledger)
     or any Board.save_ledger(_, saved) returned _ { identical(saved, @ledger) }
   claim if succeeds { @ledger.books_own_channels() }
+  claim if succeeds { @ledger.calendar.keeps_spacing(@known, now) }
 
   var next = copy @ledger
-  next.reconcile(found, @known, @timing.copy_wait, Clock.now())
+  next.reconcile(found, @known, @timing.copy_wait, now)
   if next == @ledger { return }
 
   @posts.save_ledger(next)
