@@ -16,6 +16,10 @@ const ledger_file = ".greenlight/ledger.json"
 // A name can have 255 bytes, and this leaves room for a suffix.
 const max_stem_bytes = 200
 
+pub spec fn is_own_file(path: Str) -> Bool {
+  path == ledger_file or path == timetable_file or path.ends_with(notes.suffix)
+}
+
 pub data BadFile { path: Text, why: Text }
 
 pub BadFile is Shown {

@@ -9,6 +9,25 @@ import tasks
 import ./board { Board }
 import ./watcher { Timing, Watcher }
 
+// The program writes and removes only its own files, and renames only to move a folder back.
+claim before io.Folder.save(_, path, _, _, _) { board.is_own_file(path) }
+claim before io.Folder.remove(_, path, _) { board.is_own_file(path) }
+claim never uses io.Folder.rename_new except [Board.move_back]
+claim never uses io.Folder.save_new except [Board.set_up]
+claim never uses io.Folder.make_folders except [Board.set_up]
+
+claim never uses files except [
+  files.read,
+  io.Folder.open_or_create,
+  io.Folder.lock,
+  io.Folder.sync,
+  io.Folder.make_folders,
+  io.Folder.save_new,
+  io.Folder.save,
+  io.Folder.remove,
+  io.Folder.rename_new,
+]
+
 // Watches a board of posts, and moves back any that skip a step or change after approval.
 data Options {
   board: cli.File,        // the folder that holds the stages; it's set up if it's new

@@ -1,6 +1,7 @@
 // These tests run the real main on a fake disk, in simulated time. The scripts in test/ use a real
 // one.
 import clock { FakeRandom }
+import file_details
 import sockets { FakeSignals }
 import system { Disks, FakeDisk, FakeEnv, FakeLog }
 import unix { FakeWatch }
@@ -303,6 +304,30 @@ test "a post with the longest name can be moved back beside its namesake, with a
     wait(15s)
     renamed = "draft/{"a".repeat(200)} (2)"
     expect layout() == "{renamed} draft/{name}" and note(renamed).contains("new or a duplicate")
+  })
+}
+
+test "nothing in a post is touched, even if it's named like a note or linked to from one" {
+  watching(() => {
+    top = io.Folder.open_to_edit("posts")
+    write("draft/a.greenlight.txt", coffee)
+    top.make_folders("draft/empty.greenlight.txt")
+    top.save("draft/ideas.txt", "mine")
+    file_details.make_symlink("a.greenlight.txt/post.txt", "posts/draft/b.greenlight.txt")
+    for name in ["a", "b"] {
+      write("scheduled/{name}", tea)
+      top.save("scheduled/{name}/old.greenlight.txt", "mine")
+    }
+
+    expect layout_soon() == "draft/a draft/a.greenlight.txt draft/b draft/empty.greenlight.txt"
+    expect top.read_text("draft/a.greenlight.txt/post.txt") == coffee
+    expect top.stat("draft/b.greenlight.txt")?.kind == :link
+    expect top.read_text("draft/ideas.txt") == "mine"
+    for name in ["a", "b"] {
+      expect top.list_names("draft/{name}") == ["old.greenlight.txt", "post.txt"]
+      expect top.read_text("draft/{name}/old.greenlight.txt") == "mine"
+      expect top.read_text("draft/{name}/post.txt") == tea
+    }
   })
 }
 

@@ -13,6 +13,8 @@ const max_stem_bytes = 220
 
 // Returns each note that should exist, by the place of its file.
 pub fn wanted(current: Ledger, found: Survey, time_zone: zone.Zone) -> Map<Place, Text> {
+  claim every file, _ in result { file.name.ends_with(suffix) }
+
   times = current.calendar.times()
   var notes = Map<Place, Text>()
   for folder, sighting in found.folders {
