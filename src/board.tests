@@ -1,3 +1,4 @@
+import file_details
 import system { FakeDisk }
 
 with Fs, Disk, FileInfo, FileControl = FakeDisk.new()
@@ -35,4 +36,8 @@ test "nothing is moved if the judged folder has gone, or another has taken its p
 
   expect posts.move_back(move) is none
   expect posts.top.list_names("review").is_empty()
+}
+
+test "nobody else may open the ledger's folder, where an approval could be forged" {
+  expect file_details.metadata_in(new_board().top, own_folder)?.mode == 0o700
 }

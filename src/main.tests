@@ -135,6 +135,17 @@ test "a post may be dragged on soon after it has come back" {
   })
 }
 
+test "an edit through a hard link, which Linux doesn't report, is noticed by the patrol" {
+  watching(() => {
+    bring("a", "scheduled")
+    file_details.make_hard_link("posts/scheduled/a/post.txt", "elsewhere.txt")
+    wait()
+    io.open_to_write("elsewhere.txt").add("!")
+    wait(30s)
+    expect layout_soon() == "review/a"
+  })
+}
+
 test "saving the same bytes again is no edit" {
   watching(() => {
     bring("a", "scheduled")

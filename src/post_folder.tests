@@ -25,10 +25,32 @@ test "a folder's contents are its text and each file's digest" {
   expect held() == Contents { files: [File { path: "post.txt", kind: :text, digest }], text: "abc" }
 }
 
+test "every byte of a large file counts" {
+  picture = concat(["GIF89a", List.filled(300_000, u8(0))])
+  io.save("draft/launch/cup.gif", picture)
+  before = held()
+  io.open_to_write("draft/launch/cup.gif").write_at(each(6, 150_000, picture.size - 1), "!")
+  expect held().changes_since(before) == ["cup.gif was changed."]
+}
+
+test "the order in which files were made or are listed doesn't count" {
+  for name in ["b.txt", "a.txt", "a/z.txt"] { Fs.files["draft/launch/{name}"] = [] }
+  expect held().files.map(file => file.path) == ["a", "a.txt", "a/z.txt", "b.txt", "post.txt"]
+}
+
+test "a writer of any one file is noticed" {
+  io.save("draft/launch/a.txt", "")
+  expect read(draft(), "launch", look())?.has_writer == false
+
+  _open = io.open_to_write("draft/launch/{each("a.txt", "post.txt")}")
+  expect read(draft(), "launch", look())?.has_writer == true
+}
+
 test kind_of {
   "a.png", [0x89, 'P', 'N', 'G', '\r', '\n', 0x1a, '\n'] => :picture
   "a", [0xff, 0xd8, 0xff, 0xe0] => :picture
   "a.gif", "GIF89a"             => :picture
+  "a.gif", "GIF87a"             => :picture
   "a.webp", "RIFF1234WEBP"      => :picture
   "a.wav", "RIFF1234WAVE"       => :other
   "a.png", ""                   => :other
@@ -106,6 +128,9 @@ test "post.txt has to be UTF-8, and of a sensible size" {
   io.save("draft/launch/post.txt", [0xff])
   expect held().text is none
 
+  io.save("draft/launch/post.txt", "a".repeat(1_000_000))
+  expect held().text?.size == 1_000_000
+
   io.save("draft/launch/post.txt", "a".repeat(max_text_bytes + 1))
   expect held().text is none
 }
@@ -122,4 +147,11 @@ test "a folder keeps its identity when it's renamed, and a file has none" {
   io.save("draft/ideas.txt", "")
   expect look("relaunch") == before
   expect glance(draft(), each("launch", "ideas.txt")) is none
+}
+
+test "a folder that was made later is another one, even with the same inode" {
+  FileInfo.id_of.answer_next(:ok(unix.FileIdentity { mount: 1, created: 1 }))
+  original = look().id
+  FileInfo.id_of.answer_next(:ok(unix.FileIdentity { mount: 1, created: 2 }))
+  expect look().id != original
 }

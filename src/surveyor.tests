@@ -1,3 +1,4 @@
+import file_details
 import system { FakeDisk }
 import tasks
 
@@ -34,6 +35,35 @@ test "a folder is read once it has been still for long enough" {
   expect surveyor.after(1s, posts) == "review/launch: ale"
 }
 
+test "an edit in place is noticed even if it keeps the file's size and time" {
+  posts = board_with_post()
+  var surveyor = Surveyor.new(1s)
+  _ = surveyor.after(0s, posts)
+  expect surveyor.after(1s, posts) == "draft/launch: tea"
+
+  path: Path = "posts/draft/launch/post.txt"
+  before = file_details.metadata(path, follow: false) else panic("it's there")
+  io.open_to_write(path).write_at(0, "ale")
+  file_details.set_times(path, before.modified, before.accessed)
+  expect surveyor.after(1s, posts) == "draft/launch: unsettled"
+  expect surveyor.after(1s, posts) == "draft/launch: ale"
+}
+
+test "a file that's open for writing is read at each look, and an old reading isn't used" {
+  posts = board_with_post()
+  var surveyor = Surveyor.new(1s)
+  _open = io.open_to_write("posts/draft/launch/post.txt")
+  _ = surveyor.after(0s, posts)
+  expect surveyor.after(1s, posts) == "draft/launch: tea"
+
+  // This leaves the stamp as it was, as a write through a mapping can.
+  Fs.files["posts/draft/launch/post.txt"] = copy "ale".bytes
+  expect surveyor.after(1s, posts) == "draft/launch: ale"
+
+  FileInfo.has_writer_in.answer_next(:failed(:busy))
+  expect surveyor.look(posts, [], _ => {}).folders.all((_, seen) => seen.contents is none)
+}
+
 test "a busy folder doesn't hold up the others, and hidden ones and files aren't posts" {
   posts = board_with_post()
   var surveyor = Surveyor.new(1s)
@@ -51,4 +81,17 @@ test "one look isn't enough to lose a folder" {
   expect not surveyor.look(posts, [absent], _ => {}).has_lost(absent)
   _ = tasks.sleep(1s)
   expect surveyor.look(posts, [absent], _ => {}).has_lost(absent)
+}
+
+test "a folder that has been seen again gets the whole wait the next time that it's missed" {
+  posts = board_with_post()
+  var surveyor = Surveyor.new(1s)
+  expected = surveyor.look(posts, [], _ => {}).folders.keys()
+  for _ in 0..2 {
+    io.rename("posts/draft/launch", "posts/launch")
+    expect not surveyor.look(posts, expected, _ => {}).has_lost(expected[0])
+    io.rename("posts/launch", "posts/draft/launch")
+    _ = surveyor.look(posts, expected, _ => {})
+    _ = tasks.sleep(5s)
+  }
 }
