@@ -198,6 +198,68 @@ test "a copy that may have come from either of two posts inherits from neither" 
   expect desk.stage(3) == :draft
 }
 
+test "a copy inherits nothing if a namesake is gone too, whichever is older and wherever it was" {
+  (older, newer) = each((Stage.draft, Stage.review), (Stage.review, Stage.draft))
+  var desk = desk_at(older)
+  desk.put(2, :draft)
+  desk.settle()
+  desk.put(2, newer)
+  desk.settle()
+
+  desk.put(3, each(Stage.review, :approved))
+  desk.delete(1)
+  desk.delete(2)
+  desk.outwait_copies()
+  expect desk.stage(3) == :draft and desk.post(3).refusal == :not_from_draft
+}
+
+test "a renamed post is moved by copying under its new name, and not its old one" {
+  var desk = desk_at(:approved)
+  desk.put(1, :approved, name: "relaunch")
+  desk.settle()
+
+  (name, stage) = each(("relaunch", Stage.scheduled), ("launch", Stage.draft))
+  desk.put(2, :scheduled, name: name)
+  desk.delete(1)
+  desk.outwait_copies()
+  expect desk.stage(2) == stage
+}
+
+test "a copy of a post that's being moved back is moved back in its place" {
+  var desk = desk_at(:scheduled)
+  desk.put(1, :scheduled, coffee)
+  desk.decide()
+  desk.put(2, :approved, coffee)
+  desk.delete(1)
+  desk.settle()
+  expect desk.stage(2) == :review and desk.post(2).refusal is some(:changed_since_approval(_))
+}
+
+test "a new folder is left alone for as long as one of its files is being written" {
+  var desk = Desk {}
+  desk.put(1, :review)
+  desk.found.folders[id(1)].has_writer = true
+  desk.outwait_copies()
+  expect desk.stage(1) == :review
+
+  desk.found.folders[id(1)].has_writer = false
+  desk.settle()
+  expect desk.stage(1) == :draft
+}
+
+test "a refused post isn't moved while it's changing again" {
+  var desk = desk_at(:draft)
+  desk.put(1, :approved)
+  desk.decide()
+  desk.put(1, :approved, none)
+  desk.settle()
+  expect desk.stage(1) == :approved
+
+  desk.put(1, :approved)
+  desk.settle()
+  expect desk.stage(1) == :draft
+}
+
 test "an edited post that's copied to approved isn't approved by being sent back to review" {
   var desk = desk_at(:scheduled)
   desk.put(1, :scheduled, coffee)

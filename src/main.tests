@@ -246,6 +246,18 @@ test "a slow file manager moves a post through every stage by copying and deleti
   })
 }
 
+test "a post that's taken off the board is soon forgotten, and comes back as a draft" {
+  watching(() => {
+    bring("a", "scheduled")
+    io.rename("posts/scheduled/a", "elsewhere")
+    wait()
+    expect timetable() == ""
+
+    io.rename("elsewhere", "posts/scheduled/a")
+    expect layout_soon() == "draft/a"
+  })
+}
+
 test "a duplicate goes to draft once it's clear that the original is staying" {
   watching(() => {
     bring("a", "approved")
