@@ -99,6 +99,33 @@ test "a time that the clocks skip isn't used, and one that they repeat is used o
   expect autumn.times().values() == [moment("2027-10-31T00:30"), moment("2027-11-07T01:30")]
 }
 
+test "the days are those of the board's time zone, however far that is from UTC" {
+  // On Friday afternoon in Honolulu it's Saturday in UTC, and on Monday morning in Auckland,
+  // Sunday.
+  (name, now, next) = each(
+    ("Pacific/Honolulu", "2027-03-06T00:30", "2027-03-06T01:00"),
+    ("Pacific/Auckland", "2027-03-06T00:30", "2027-03-07T20:00"),
+  )
+
+  var calendar = Calendar {}.updated(on_mastodon([1]), settings("UTC", name), moment(now))
+  expect calendar.times().values() == [moment(next)]
+
+  // It keeps that time when a newer post is first in line.
+  calendar = calendar.updated(on_mastodon([2, 1]), settings("UTC", name), moment(now))
+  expect calendar.times()[PostId { number: 1 }] == moment(next)
+}
+
+test "a channel's times may be listed in any order, and more than once" {
+  jumbled = settings(`"09:00", "11:00", "13:00"`, `"13:00", "09:00", "11:00", "09:00"`)
+  expect Calendar {}.updated(on_mastodon([1, 2, 3]), jumbled, monday("08:00")) == three_booked()
+}
+
+test "the spacing counts to the minute" {
+  (minutes, second) = each(("120", "11:00"), ("121", "13:00"))
+  expect Calendar {}.updated(on_mastodon([1, 2]), settings("180", minutes), monday("08:00")).shown()
+    == "1: Mon 09:00, 2: Mon {second}"
+}
+
 test "the search ends with the year 9999" {
   expect Calendar {}.updated(on_mastodon([1, 2]), settings(), moment("9999-12-31T16:00")).shown()
     == "1: Fri 17:00"

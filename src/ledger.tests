@@ -135,6 +135,25 @@ test "new limits call a scheduled post back, unless its time has come" {
   expect desk.stage(1) == if is_published { :scheduled } else { :approved }
 }
 
+test "new limits call a scheduled post back until the last moment" {
+  var desk = desk_at(:scheduled)
+  desk.now += 2h - 1ms
+  desk.settings = desk.settings.replace("500", "2")
+  desk.settle()
+  expect desk.stage(1) == :approved and desk.ledger.calendar.times().is_empty()
+}
+
+test "posts that reach scheduled together get their times in the order of their names" {
+  var desk = Desk {}
+  for stage in Stage.all {
+    for inode, name in ["c", "a", "b"] { desk.put(inode, stage, name: name) }
+    desk.settle()
+  }
+
+  times = desk.ledger.calendar.times()
+  expect [0, 1, 2].map(inode => times[desk.post(inode).id] - desk.now) == [24h, 2h, 6h]
+}
+
 test "a copy whose original is deleted is a move" {
   var desk = desk_at(:approved)
   desk.put(2, :scheduled)

@@ -404,6 +404,15 @@ test "each post gets a time of its own channel, and keeps its distance only ther
   })
 }
 
+test "the timetable and the notes give times in the board's time zone" {
+  watching(() => {
+    io.save("posts/channels.json", channels.starter.replace("UTC", "Europe/Berlin"))
+    bring("a", "scheduled")
+    expect timetable() == "2027-03-01T11:00:00+01:00\tmastodon\ta\n"
+    expect note("scheduled/a") == "\"a\" is scheduled for Monday 1 March 2027, 11:00 CET.\n"
+  })
+}
+
 test "a post leaves the timetable as soon as an edit begins" {
   watching(() => {
     bring("a", "scheduled")

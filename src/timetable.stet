@@ -27,7 +27,18 @@ pub fn entries(current: Ledger, found: Survey) -> List<Entry> {
       and current.calendar.has(entry.channel, post.id, entry.at)
   }
 
-  // So if the calendar keeps the spacing, the lines do.
+  // No such post is left out, if it has a time.
+  claim every folder, sighting in found.folders {
+    if current.posts.get(folder) is some(post)
+        and post.standing is :scheduled(approved)
+        and sighting.place.stage is :scheduled
+        and sighting.contents == approved
+        and current.calendar.times().has(post.id) {
+      any entry in result { entry.folder == folder }
+    }
+  }
+
+  // If the calendar keeps the spacing, the lines do.
   claim every known: Channels {
     every now: Moment {
       if current.calendar.keeps_spacing(known, now) { keeps_spacing(result, known, now) }
