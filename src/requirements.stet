@@ -20,6 +20,9 @@ pub fn caption(contents: Contents) -> Caption? {
 
 // Returns a sentence for each requirement of `stage` that the post doesn't meet.
 pub fn problems(stage: Stage, post: Contents, known: Channels) -> List<Text> {
+  // None is found exactly if the post is ready for that stage, by the table in README.md.
+  claim result.is_empty() == is_ready(stage, post, known)
+
   if stage is :draft { return [] }
 
   var found = post.files.filter_map(file_problem)
@@ -40,6 +43,23 @@ pub fn problems(stage: Stage, post: Contents, known: Channels) -> List<Text> {
   found + publishing_problems(written, post.files.count(file => file.kind is :picture), channel)
 }
 
+spec fn is_ready(stage: Stage, post: Contents, known: Channels) -> Bool {
+  if stage is :draft { return true }
+
+  written = caption(post) else return false
+  channel = known.by_name.get(written.channel) else return false
+  not written.words.is_empty()
+    and (every file in post.files { file.kind is :text | :picture })
+    and (stage is :review
+      or can_be_published(written.words, post.files.count(file => file.kind is :picture), channel))
+}
+
+spec fn can_be_published(words: Str, pictures: Int, channel: Channel) -> Bool {
+  not (has_word(words, "TODO") or has_word(words, "TBD") or has_word(words, "FIXME"))
+    and (if channel.max_characters is some(most) { unicode.grapheme_count(words) <= most })
+    and channel.min_pictures <= pictures <= (channel.max_pictures else pictures)
+}
+
 fn file_problem(file: contents.File) -> Text? {
   match file.kind {
     :text | :picture => none
@@ -49,6 +69,8 @@ fn file_problem(file: contents.File) -> Text? {
 }
 
 fn publishing_problems(written: Caption, pictures: Int, channel: Channel) -> List<Text> {
+  claim result.is_empty() == can_be_published(written.words, pictures, channel)
+
   var found = List<Text>()
   for placeholder in placeholders {
     if has_word(written.words, placeholder) { found.push("The text still says {placeholder}.") }

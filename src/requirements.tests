@@ -50,6 +50,23 @@ test "approval needs a finished text" {
   expect found(:approved, saying("Channel: mastodon\nFOLLOW US ON MASTODON")).is_empty()
 }
 
+test "each placeholder is found, for scheduling too" {
+  word = each("TODO", "TBD", "FIXME")
+  expect found(each(Stage.approved, :scheduled), saying("Channel: mastodon\n{word}: the date"))
+    == ["The text still says {word}."]
+}
+
+test "a channel's line alone is no text" {
+  expect found(:review, saying("Channel: mastodon"))
+    == ["post.txt has no text after its first line."]
+}
+
+test "a text file is no picture" {
+  var post = saying("Channel: instagram\nHello")
+  post.files.push(File { path: "alt.txt", kind: :text })
+  expect found(:approved, post) == ["It has 0 pictures, and instagram needs 1."]
+}
+
 test "length is counted in the characters that a person sees" {
   text = "Channel: mastodon\n" + "👍🏽".repeat(500)
   expect found(:approved, saying(text)).is_empty()
