@@ -258,6 +258,18 @@ test "a post that's taken off the board is soon forgotten, and comes back as a d
   })
 }
 
+test "a new folder isn't moved until the file manager has closed its files" {
+  watching(() => {
+    write("review/a", tea)
+    var open: io.File? = io.open_to_write("posts/review/a/cup.gif")
+    wait(1m)
+    expect layout() == "review/a"
+
+    _ = open.take()
+    expect layout_soon() == "draft/a"
+  })
+}
+
 test "a duplicate goes to draft once it's clear that the original is staying" {
   watching(() => {
     bring("a", "approved")
