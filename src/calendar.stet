@@ -41,6 +41,13 @@ pub fn Calendar.updated(self, requests: [Request], known: Channels, now: Moment)
 
   var by_channel = Map<Text, List<Booking>>()
   for name in names {
+    // Each channel that's done is planned from its own earlier bookings.
+    invariant every done, bookings in by_channel {
+      if @by_channel.get(done) is some(earlier) { carries_on(done, bookings, earlier, known, now) }
+    }
+
+    invariant every other, _ in @by_channel { _rest.has(other) or by_channel.has(other) }
+
     earlier = @by_channel.get(name) else []
     posts = requests.filter(request => request.channel == name).map(request => request.post)
     by_channel[name] = match known.by_name.get(name) {
@@ -79,12 +86,23 @@ pub spec fn Calendar.keeps_spacing(self, known: Channels, now: Moment) -> Bool {
 
 pub spec fn Calendar.respects(self, before: Calendar, known: Channels, now: Moment) -> Bool {
   every name, earlier in before.by_channel {
-    @by_channel.get(name) is some(bookings)
-      and remembers(bookings, earlier, now)
-      and if known.by_name.get(name) is some(channel) {
-        follows(bookings, earlier, channel.spacing(), now)
-      }
+    @by_channel.get(name) is some(bookings) and carries_on(name, bookings, earlier, known, now)
   }
+}
+
+spec fn carries_on(
+  name: Text,
+  bookings: [Booking],
+  earlier: [Booking],
+  known: Channels,
+  now: Moment,
+) -> Bool {
+  opaque
+
+  remembers(bookings, earlier, now)
+    and if known.by_name.get(name) is some(channel) {
+      follows(bookings, earlier, channel.spacing(), now)
+    }
 }
 
 // The post is still to go out.
