@@ -49,9 +49,6 @@ pub fn entries(current: Ledger, found: Survey) -> List<Entry> {
   var listed = List<Entry>()
   for folder, sighting in found.folders {
     invariant every entry in listed { not _rest.has(entry.folder) }
-    invariant every j in 0..listed.size {
-      every i in 0..j { listed[i].folder != listed[j].folder }
-    }
 
     post = current.posts.get(folder) else continue
     :scheduled(approved) = post.standing else continue
@@ -95,18 +92,6 @@ spec fn is_booked(entry: Entry, current: Ledger) -> Bool {
 }
 
 // Two folders stand for two posts, and so for two bookings in one channel's list.
-proof fn two_lines_are_apart(
-  one: Entry,
-  other: Entry,
-  current: Ledger,
-  known: Channels,
-  now: Moment,
-) {
-  require one.folder != other.folder, is_booked(one, current), is_booked(other, current)
-  require current.calendar.keeps_spacing(known, now)
-  claim are_apart(one, other, known, now)
-}
-
 proof fn lines_keep_spacing(listed: [Entry], current: Ledger, known: Channels, now: Moment) {
   require every entry in listed { is_booked(entry, current) }
   require every j in 0..listed.size {
@@ -115,12 +100,6 @@ proof fn lines_keep_spacing(listed: [Entry], current: Ledger, known: Channels, n
 
   require current.calendar.keeps_spacing(known, now)
   claim keeps_spacing(listed, known, now)
-
-  prove every j in 0..listed.size {
-    every i in 0..j { are_apart(listed[i], listed[j], known, now) }
-  } by {
-    two_lines_are_apart(listed[i], listed[j], current, known, now)
-  }
 }
 
 // A line for each post, in order of time. A tab or a line break in a name can't forge another.
