@@ -52,4 +52,8 @@
 - While a stage folder is missing or the ledger can't be saved, the watcher moves nothing and removes
   schedule.txt. That file is also empty for the first second of a run, and shows unprintable
   characters as "?".
+- Linux can't check which folder has a name and move it in one step. One that takes a refused post's
+  place in the instant between the two is moved in its stead, and then judged as if it had been dragged.
+- On a disk that keeps no times of creation, a folder is known by its inode alone, so a new one that's
+  given a deleted post's inode can pass for that post.
 - An edit that Linux doesn't report, as through a hard link, is noticed within about 30 seconds.

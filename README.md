@@ -65,28 +65,49 @@ channels.json apply at once. The last three limits here are optional.
 ```
 
 ## What's proved, and what's only tested
-These are proved of the decisions, given what the watcher saw on the disk:
-- When a post is judged, it's only approved or scheduled with the contents that it has then. It gains
-  approval only by going from review to approved unchanged, and a changed one goes back to review.
-- It advances one step at a time, and only if no unmet requirement was found. A step is refused only
-  with a reason, and never if it broke no rule. No move that the watcher decides on is forward.
-- A post that's marked as being moved back can't advance, wherever its folder is found.
-- A new folder is a draft, unless it takes over from a post whose own folder is gone.
-- Each post that's picked for the timetable is in scheduled, and was found to hold what was approved.
-- In the calendar, each time that's still to come keeps its channel's spacing from all the others.
+**The workflow.** These are proved of each survey of the board, given what it found. Noticing edits,
+telling folders apart, and knowing a picture or an editor's swap file are only tested.
+- Each folder that has settled is judged, unless it or a folder of its name may be a copy that's under
+  way. It's then approved or scheduled only with the contents that it has, and one that changed after
+  approval goes back to review, if it wasn't dragged to draft.
+- A post gains approval only by going from review to approved unchanged. It advances one step at a
+  time, and only if it meets that stage's requirements in the table above. Reading the channel and the
+  text from post.txt, finding a word in it and counting its characters are only tested.
+- A step by a known folder that breaks no rule stands. A refused post has a reason, and is listed for a
+  move back once it has settled. What its note says is only tested.
+- A post that's being moved back can't advance, wherever its folder or a copy is found, until it has
+  been seen where it belongs. No move that the watcher decides on is forward.
+- A new folder is a draft, unless it takes over from a post of its name whose own folder is gone and
+  belonged in another stage. Only one copy can do that, and it stands no higher than the original
+  could. That a copy does take over in time, and that none does in doubt, is only tested.
 
-The rest is only tested: noticing edits, telling folders apart, which post a copy takes over from,
-finding unmet requirements, giving each post the earliest time, remembering the times that have
-passed, the text of the notes and of schedule.txt, and saving each decision before the move that
-follows from it. src/main.tests runs the program on a fake disk against a model, with several people
-at once, and with a power cut or a disk fault at each step. The scripts in test/ use a real disk, and
-take 2,000 posts through every stage, in about two seconds a stage.
+**The times.** That each post gets a time, the earliest, and keeps it, is only tested. So are the time
+zones, and turning the timetable's lines into text.
+- The timetable has each post that has a time, is in scheduled and was found to hold what was approved,
+  and no other. Its line has its own channel, and its time in that channel's calendar.
+- Any two lines for a channel in channels.json keep its spacing, unless both times have passed.
+- A post that's still to go out also keeps the spacing from those that have gone out, which are
+  remembered for 366 days. A post counts as gone out once a survey finds that its time has come.
+
+**The disk.** These are proved of the calls that the program makes. That they're enough to survive a
+power cut is only tested.
+- The stages are synced before the ledger is saved, and the ledger is saved before the watcher goes by it.
+- Each try at moving a folder back follows a look that found the judged folder in its place.
+- Apart from those moves and setting up a new board, it writes and removes only its ledger,
+  schedule.txt and names that end in .greenlight.txt. That none of those is in a post is only tested.
+
+A saved ledger is checked when it's read: no two folders may stand for one post, and each return needs
+its reason. That the watcher takes these steps in each round, and starts a round when it should, is only
+tested. src/main.tests runs the program on a fake disk against a model, with several people at once, and
+with a power cut or a disk fault at each step. The scripts in test/ use a real disk, and take 2,000
+posts through every stage, in about two seconds a stage.
 
 ## The code
 | In src/ | |
 |-|-|
 | workflow, requirements, contents | where one post belongs |
 | ledger, survey | what's remembered about them all, and moves by copying |
+| ledger_rules | the terms of the ledger's claims |
 | calendar, channels | the times |
 | notes, timetable | what people are told |
 | post_folder, surveyor, board | the disk |
