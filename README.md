@@ -68,8 +68,8 @@ channels.json apply at once. The last three limits here are optional.
 **The workflow.** These are proved of each survey of the board, given what it found. Noticing edits,
 telling folders apart, and knowing a picture or an editor's swap file are only tested.
 - Each folder that has settled is judged, unless it or a folder of its name may be a copy that's under
-  way. It's then approved or scheduled only with the contents that it has, and one that changed after
-  approval goes back to review, if it wasn't dragged to draft.
+  way. It's then approved or scheduled only with the contents that it has. A known folder that changed
+  after approval goes back to review, if it wasn't dragged to draft.
 - A post gains approval only by going from review to approved unchanged. It advances one step at a
   time, and only if it meets that stage's requirements in the table above. Reading the channel and the
   text from post.txt, finding a word in it and counting its characters are only tested.
@@ -91,7 +91,7 @@ zones, and turning the timetable's lines into text.
 
 **The disk.** These are proved of the calls that the program makes. That they're enough to survive a
 power cut is only tested.
-- The stages are synced before the ledger is saved, and the ledger is saved before the watcher goes by it.
+- The stages are synced before the ledger is saved, and it's saved before the watcher goes by it.
 - Each try at moving a folder back follows a look that found the judged folder in its place.
 - Apart from those moves and setting up a new board, it writes and removes only its ledger,
   schedule.txt and names that end in .greenlight.txt. That none of those is in a post is only tested.
