@@ -246,6 +246,16 @@ test "a slow file manager moves a post through every stage by copying and deleti
   })
 }
 
+test "a copy is a move if its original goes in the last second of the wait" {
+  watching(() => {
+    bring("a", "approved")
+    write("scheduled/a", tea)
+    wait(9800ms)
+    io.remove_tree("posts/approved/a")
+    expect layout_soon() == "scheduled/a"
+  })
+}
+
 test "a post that's taken off the board is soon forgotten, and comes back as a draft" {
   watching(() => {
     bring("a", "scheduled")
