@@ -580,6 +580,26 @@ fn act(action: Action, steps: [Step], number: Int) {
   }
 }
 
+type Settle = Int where 100 <= it <= 2000
+type CopyWait = Int where 100 <= it <= 12_000
+type Percent = Int where 0 <= it < 100
+
+test "whatever the timing, a copy is a move if its original goes within the wait" (
+  settle: Settle,
+  copy_wait: CopyWait,
+  lateness: Percent,
+) {
+  Env.arguments += ["--settle", "{settle}ms", "--copy-wait", "{copy_wait}ms"]
+  watching(() => {
+    bring("a", "approved")
+    write("scheduled/a", tea)
+    wait(Duration.from_ms(copy_wait * lateness / 100))
+    io.remove_tree("posts/approved/a")
+    wait(15s)
+    expect layout() == "scheduled/a" and times_logged("moved") == 0
+  })
+}
+
 type Pause = Int where 0 <= it <= 2500
 type Pauses = List<Pause> where it.size <= 8
 
