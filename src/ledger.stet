@@ -64,7 +64,7 @@ pub fn Ledger.reconcile(
   claim every folder, sighting in found.folders {
     match @posts.get(folder) {
       some(post) => is_up_to_date(post, sighting) or has_new_namesake(post, @posts, found)
-      none => may_be_copying(sighting, copy_wait)
+      none => may_be_copying(sighting, old @posts, found, copy_wait)
     }
   }
 
@@ -169,29 +169,31 @@ fn Post.could_be_moved_to(self, place: Place) -> Bool {
 // Moving a folder would break a copy that's still filling it, or spoil a move whose original is
 // about to be deleted. A newcomer in draft has nothing to wait for, since it stays there either
 // way.
-fn Ledger.should_wait(self, newcomer: Sighting, copy_wait: Duration) -> Bool {
+fn Ledger.should_wait(self, newcomer: Sighting, found: Survey, copy_wait: Duration) -> Bool {
   if newcomer.contents is none { return true }
   if newcomer.place.stage is :draft { return false }
 
-  newcomer.has_writer
-    or (newcomer.still_for < copy_wait
-      and @posts.any((_, post) => post.could_be_moved_to(newcomer.place)))
+  // An original that has vanished in time isn't lost until the survey is sure of it.
+  newcomer.has_writer or @posts.any((folder, post) => {
+    post.could_be_moved_to(newcomer.place)
+      and (newcomer.still_for < copy_wait or not found.folders.has(folder))
+  })
 }
 
 // Any other newcomer starts in draft, whatever it holds and wherever it is.
 fn Ledger.admit_newcomers(edit self, found: Survey, copy_wait: Duration) {
   claim has_only_admitted_drafts(old @posts, @posts, found)
   claim every folder, sighting in found.folders {
-    @posts.has(folder) or may_be_copying(sighting, copy_wait)
+    @posts.has(folder) or may_be_copying(sighting, old @posts, found, copy_wait)
   }
 
   for folder, sighting in found.folders {
     invariant has_only_admitted_drafts(old @posts, @posts, found)
     invariant every other, seen in found.folders {
-      _rest.has(other) or @posts.has(other) or may_be_copying(seen, copy_wait)
+      _rest.has(other) or @posts.has(other) or may_be_copying(seen, old @posts, found, copy_wait)
     }
 
-    if @posts.has(folder) or @should_wait(sighting, copy_wait) { continue }
+    if @posts.has(folder) or @should_wait(sighting, found, copy_wait) { continue }
 
     @posts_ever += 1
     is_returning = sighting.place.stage is not :draft

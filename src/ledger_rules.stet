@@ -110,10 +110,19 @@ spec fn has_new_namesake(post: Post, posts: Map<FolderId, Post>, found: Survey) 
   }
 }
 
-spec fn may_be_copying(sighting: Sighting, copy_wait: Duration) -> Bool {
+spec fn may_be_copying(
+  sighting: Sighting,
+  posts: Map<FolderId, Post>,
+  found: Survey,
+  copy_wait: Duration,
+) -> Bool {
+  has_vanished_namesake = any folder, post in posts {
+    post.name == sighting.place.name and not found.folders.has(folder)
+  }
+
   sighting.contents is none
     or (sighting.place.stage is not :draft
-      and (sighting.has_writer or sighting.still_for < copy_wait))
+      and (sighting.has_writer or sighting.still_for < copy_wait or has_vanished_namesake))
 }
 
 pub spec fn Ledger.books_own_channels(self) -> Bool {
