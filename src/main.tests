@@ -303,6 +303,20 @@ test "a note says why a post came back, and goes when the post moves on" {
   })
 }
 
+test "a post that can't be moved back has a note that doesn't say it was" {
+  watching(() => {
+    bring("a", "scheduled")
+    file_details.chmod("posts/review", 0o500)
+    write("scheduled/a", coffee)
+    expect layout_soon() == "scheduled/a" and timetable() == ""
+    expect note("scheduled/a").starts_with("\"a\" has to go back to review.\n")
+
+    file_details.chmod("posts/review", 0o700)
+    expect layout_soon() == "review/a"
+    expect note("review/a").starts_with("\"a\" was sent back to review.\n")
+  })
+}
+
 test "a note lists each unmet requirement" {
   watching(() => {
     bring("a", "review")
