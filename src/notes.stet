@@ -22,7 +22,7 @@ pub fn wanted(current: Ledger, found: Survey, time_zone: zone.Zone) -> Map<Place
     Place { stage, name } = sighting.place
     file = Place { stage, name: name.first_bytes(max_stem_bytes) + suffix }
     if post.refusal is some(reason) {
-      notes[file] = refusal_note(name, post.standing.stage(), reason)
+      notes[file] = refusal_note(sighting.place, post.standing.stage(), reason)
     } else if stage is :scheduled and times.get(post.id) is some(at) {
       notes[file] =
         "\"{name}\" is scheduled for {time_zone.format("%A %-d %B %Y, %H:%M %Z", at)}.\n"
@@ -32,7 +32,7 @@ pub fn wanted(current: Ledger, found: Survey, time_zone: zone.Zone) -> Map<Place
   notes
 }
 
-fn refusal_note(name: Str, stage: Stage, reason: Reason) -> Text {
+fn refusal_note(place: Place, belongs: Stage, reason: Reason) -> Text {
   why = match reason {
     :not_from_draft =>
       "It's new or a duplicate, and every post starts in draft. A copy never keeps an approval.\n"
@@ -44,7 +44,8 @@ fn refusal_note(name: Str, stage: Stage, reason: Reason) -> Text {
       "It changed after it was approved, so it has to be approved again:\n{bullets(changes)}"
   }
 
-  "\"{name}\" was sent back to {stage.name}.\n\n{why}"
+  action = if place.stage == belongs { "was sent" } else { "has to go" }
+  "\"{place.name}\" {action} back to {belongs.name}.\n\n{why}"
 }
 
 fn bullets(sentences: [Text]) -> Text { sentences.map(sentence => "- {sentence}\n").join("") }
