@@ -30,3 +30,8 @@ test "a note says that its post was sent back only if that's where it is" {
   expect note.contains("was sent back") == (stage is :draft)
   expect note.contains("back to draft") and note.contains("new or a duplicate")
 }
+
+test "two long names that begin alike have a note each" {
+  places = ["1", "2"].map(last => Place { stage: :review, name: "茶".repeat(80) + last })
+  expect notes_for(places, places).size == 2
+}
