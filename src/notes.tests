@@ -35,3 +35,21 @@ test "two long names that begin alike have a note each" {
   places = ["1", "2"].map(last => Place { stage: :review, name: "茶".repeat(80) + last })
   expect notes_for(places, places).size == 2
 }
+
+type Length = Int where 0 <= it <= 250
+type Lengths = List<Length> where it.size <= 6
+
+test "each refused post has a note of its own, under a name that Linux takes" (lengths: Lengths) {
+  letter = each("a", "茶")
+  var places = List<Place>()
+  for number, length in lengths {
+    name = letter.repeat(length / letter.size) + "{number}"
+    places.push(Place { stage: :review, name })
+  }
+
+  notes = notes_for(places, places)
+  expect notes.all((file, _) => file.stage is :review and file.name.size <= 235)
+  for place in places {
+    expect notes.count((_, note) => note.starts_with("\"{place.name}\"")) == 1
+  }
+}
