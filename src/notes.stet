@@ -1,5 +1,7 @@
 // The notes that the watcher leaves beside posts. They aren't inside the folders, where they'd be
 // part of what's approved, travel with duplicates and get in the way of a file manager's delete.
+import codec
+import sha256
 import zone
 import ./ledger { Ledger }
 import ./survey { Place, Survey }
@@ -15,12 +17,19 @@ const max_stem_bytes = 220
 pub fn wanted(current: Ledger, found: Survey, time_zone: zone.Zone) -> Map<Place, Text> {
   claim every file, _ in result { file.name.ends_with(suffix) }
 
+  // There's a note beside each refused post.
+  claim every folder, sighting in found.folders {
+    if current.posts.get(folder) is some(post) and post.refusal is not none {
+      result.has(note_beside(sighting.place))
+    }
+  }
+
   times = current.calendar.times()
   var notes = Map<Place, Text>()
   for folder, sighting in found.folders {
     post = current.posts.get(folder) else continue
     Place { stage, name } = sighting.place
-    file = Place { stage, name: name.first_bytes(max_stem_bytes) + suffix }
+    file = note_beside(sighting.place)
     if post.refusal is some(reason) {
       notes[file] = refusal_note(sighting.place, post.standing.stage(), reason)
     } else if stage is :scheduled and times.get(post.id) is some(at) {
@@ -30,6 +39,20 @@ pub fn wanted(current: Ledger, found: Survey, time_zone: zone.Zone) -> Map<Place
   }
 
   notes
+}
+
+fn note_beside(post: Place) -> Place {
+  claim result.stage == post.stage and result.name.ends_with(suffix)
+
+  Place { stage: post.stage, name: stem(post.name) + suffix }
+}
+
+// A name that's cut short ends in part of its digest, since another may begin in the same way.
+fn stem(name: Str) -> Text {
+  if name.size <= max_stem_bytes { return name }
+
+  ending = "~{codec.hex(sha256.sha256(name)).first_bytes(16)}"
+  name.first_bytes(max_stem_bytes - ending.size) + ending
 }
 
 fn refusal_note(place: Place, belongs: Stage, reason: Reason) -> Text {
