@@ -280,6 +280,32 @@ test "a new folder isn't moved until the file manager has closed its files" {
   })
 }
 
+test "a duplicate that's open in an editor doesn't keep its edited original in scheduled" {
+  watching(() => {
+    bring("a", "scheduled")
+    write("approved/a", tea)
+    _open = io.open_to_write("posts/approved/a/post.txt")
+    write("scheduled/a", coffee)
+    wait(10s)
+    expect layout_soon() == "review/a approved/a"
+  })
+}
+
+test "a duplicate that's open in an editor inherits nothing when the original goes later" {
+  watching(() => {
+    bring("a", "approved")
+    write("scheduled/a", tea)
+    var open: io.File? = io.open_to_write("posts/scheduled/a/post.txt")
+    wait(1m)
+    io.remove_tree("posts/approved/a")
+    expect layout_soon() == "scheduled/a" and timetable() == ""
+    expect note("scheduled/a").contains("has to go back to draft")
+
+    _ = open.take()
+    expect layout_soon() == "draft/a"
+  })
+}
+
 test "a duplicate goes to draft once it's clear that the original is staying" {
   watching(() => {
     bring("a", "approved")
