@@ -110,6 +110,8 @@ spec fn has_new_namesake(post: Post, posts: Map<FolderId, Post>, found: Survey) 
   }
 }
 
+// A new folder holds up its namesakes, so its wait has to end once it has been still for long
+// enough.
 spec fn may_be_copying(
   sighting: Sighting,
   posts: Map<FolderId, Post>,
@@ -122,7 +124,7 @@ spec fn may_be_copying(
 
   sighting.contents is none
     or (sighting.place.stage is not :draft
-      and (sighting.has_writer or sighting.still_for < copy_wait or has_vanished_namesake))
+      and (sighting.still_for < copy_wait or has_vanished_namesake))
 }
 
 pub spec fn Ledger.books_own_channels(self) -> Bool {
