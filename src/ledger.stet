@@ -98,11 +98,12 @@ pub fn Ledger.returns(self, found: Survey) -> List<Return> {
       and found.folders.get(move.folder)?.place == move.from
   }
 
-  // Each such post gets its move, once its folder has settled.
+  // Each such post gets its move once its folder has settled, unless it's new and still open.
   claim every folder, sighting in found.folders {
     if @posts.get(folder) is some(post)
         and post.is_returning
         and sighting.contents is not none
+        and not (sighting.has_writer and post.refusal is some(:not_from_draft))
         and post.standing.stage().step < sighting.place.stage.step {
       any move in result { move.folder == folder }
     }
@@ -111,6 +112,10 @@ pub fn Ledger.returns(self, found: Survey) -> List<Return> {
   var moves = List<Return>()
   for folder, sighting in found.folders {
     post = @posts.get(folder) else continue
+
+    // Moving a new folder would break a copy that's still filling it.
+    if sighting.has_writer and post.refusal is some(:not_from_draft) { continue }
+
     to = post.standing.stage()
     if post.is_returning and sighting.contents is not none and to.step < sighting.place.stage.step {
       moves.push(Return { folder, from: sighting.place, to })
@@ -166,15 +171,14 @@ fn Post.could_be_moved_to(self, place: Place) -> Bool {
   @name == place.name and @standing.stage() != place.stage
 }
 
-// Moving a folder would break a copy that's still filling it, or spoil a move whose original is
-// about to be deleted. A newcomer in draft has nothing to wait for, since it stays there either
-// way.
+// Judging a newcomer would spoil a move whose original is about to be deleted. One in draft has
+// nothing to wait for, since it stays there either way.
 fn Ledger.should_wait(self, newcomer: Sighting, found: Survey, copy_wait: Duration) -> Bool {
   if newcomer.contents is none { return true }
   if newcomer.place.stage is :draft { return false }
 
   // An original that has vanished in time isn't lost until the survey is sure of it.
-  newcomer.has_writer or @posts.any((folder, post) => {
+  @posts.any((folder, post) => {
     post.could_be_moved_to(newcomer.place)
       and (newcomer.still_for < copy_wait or not found.folders.has(folder))
   })

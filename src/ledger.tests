@@ -266,6 +266,14 @@ test "a new folder is left alone for as long as one of its files is being writte
   expect desk.stage(1) == :draft
 }
 
+test "an edited post is moved back even if its editor keeps the file open" {
+  var desk = desk_at(:scheduled)
+  desk.put(1, :scheduled, coffee)
+  desk.found.folders[id(1)].has_writer = true
+  desk.settle()
+  expect desk.stage(1) == :review
+}
+
 test "a refused post isn't moved while it's changing again" {
   var desk = desk_at(:draft)
   desk.put(1, :approved)

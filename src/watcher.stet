@@ -79,7 +79,7 @@ fn Watcher.pause(edit self, why: Str) {
   @posts.withdraw_timetable() catch e { @troubles.add("can't withdraw the timetable {e}") }
 }
 
-// Returns true if some decision is only waiting for time to pass.
+// Returns true if something is only waiting for time to pass, or for a file to be closed.
 fn Watcher.round(edit self) -> Bool {
   // Each decision is on the disk before a folder is moved because of it.
   claim before Board.move_back(_, _) { Watcher.decide returned _ }
@@ -104,7 +104,9 @@ fn Watcher.round(edit self) -> Bool {
 
   not found.just_gone.is_empty()
     or not @ledger.newcomers(found).is_empty()
-    or found.folders.any((_, seen) => seen.contents is none)
+    or found.folders.any((folder, seen) => {
+      seen.contents is none or (seen.has_writer and @ledger.posts.get(folder)?.is_returning == true)
+    })
 }
 
 fn Watcher.make_returns(edit self, edit found: Survey) {
