@@ -246,6 +246,28 @@ test "a slow file manager moves a post through every stage by copying and deleti
   })
 }
 
+test "a slow file manager moves a scheduled post to draft in one piece" {
+  watching(() => {
+    top = io.Folder.open_to_edit("posts")
+    bring("a", "review")
+    top.save("review/a/cup.gif", "GIF89a")
+    for (from, to) in [("review", "approved"), ("approved", "scheduled")] {
+      wait()
+      drag("{from}/a", "{to}/a")
+    }
+
+    wait()
+    top.make_folders("draft/a")
+    top.copy_file("scheduled/a/cup.gif", "draft/a/cup.gif")
+    top.remove("scheduled/a/cup.gif")
+    expect layout_soon() == "draft/a scheduled/a" and timetable() == ""
+
+    top.copy_file("scheduled/a/post.txt", "draft/a/post.txt")
+    top.remove_tree("scheduled/a")
+    expect layout_soon() == "draft/a"
+  })
+}
+
 test "a copy is a move if its original goes in the last second of the wait" {
   watching(() => {
     bring("a", "approved")
