@@ -642,6 +642,39 @@ fn act(action: Action, steps: [Step], number: Int) {
   }
 }
 
+// It rests after each of its steps, and deletes each file either at once or when all are copied.
+test "between any two stages and at any pace, copying and deleting does what a drag does" {
+  from: Step = each(0..4)
+  to: Step = each(0..4)
+  if from == to { return }
+
+  pause = each(100ms, 900ms, 1500ms, 2500ms)
+  deletes_as_it_goes = each(false, true)
+  files: List<Text> = ["cup.gif", "post.txt"]
+  original = "{stages[from]}/a"
+  watching(() => {
+    top = io.Folder.open_to_edit("posts")
+    top.make_folders("draft/a")
+    top.save("draft/a/cup.gif", "GIF89a")
+    bring("a", stages[from])
+
+    top.make_folders("{stages[to]}/a")
+    for name in files {
+      wait(pause)
+      top.copy_file("{original}/{name}", "{stages[to]}/a/{name}")
+      if deletes_as_it_goes { top.remove("{original}/{name}") }
+    }
+
+    for path in files.map(name => "{original}/{name}") + [original] {
+      wait(pause)
+      top.remove(path)
+    }
+
+    place = "{stages[step_after_move(from, to)]}/a"
+    expect layout_soon() == place and top.list_names(place) == files
+  })
+}
+
 type Settle = Int where 100 <= it <= 2000
 type CopyWait = Int where 100 <= it <= 12_000
 type Percent = Int where 0 <= it < 100
