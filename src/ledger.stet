@@ -60,10 +60,11 @@ pub fn Ledger.reconcile(
   // A post is forgotten exactly when its folder is gone for good.
   claim every folder, _ in old @posts { @posts.has(folder) == not found.has_lost(folder) }
 
-  // Each folder that has settled is judged, unless it or a namesake may be a copy that's under way.
+  // Each folder that has settled is judged, unless it may be either half of a move by copying.
   claim every folder, sighting in found.folders {
     match @posts.get(folder) {
-      some(post) => is_up_to_date(post, sighting) or has_new_namesake(post, @posts, found)
+      some(post) =>
+        is_up_to_date(post, sighting) or may_be_original(post, sighting, @posts, found, copy_wait)
       none => may_be_copying(sighting, old @posts, found, copy_wait)
     }
   }
@@ -71,7 +72,8 @@ pub fn Ledger.reconcile(
   // Then any edit after approval sends it back to review, and a step that breaks no rule stands.
   claim every folder, was in old @posts {
     if found.folders.get(folder) is some(sighting) and @posts.get(folder) is some(post) {
-      is_fairly_judged(was, post, sighting, known) or has_new_namesake(was, @posts, found)
+      is_fairly_judged(was, post, sighting, known)
+        or may_be_original(was, sighting, @posts, found, copy_wait)
     }
   }
 
@@ -82,7 +84,7 @@ pub fn Ledger.reconcile(
   @follow_copies(found)
   @posts.retain((folder, _) => not found.has_lost(folder))
   @admit_newcomers(found, copy_wait)
-  @judge_posts(found, known, now)
+  @judge_posts(found, known, copy_wait, now)
   @calendar = @calendar.updated(@requests(), known, now)
 }
 
@@ -125,8 +127,18 @@ pub fn Ledger.returns(self, found: Survey) -> List<Return> {
   moves
 }
 
+// Returns true if something is only waiting for time to pass, or for a file to be closed.
+pub fn Ledger.is_waiting(self, found: Survey) -> Bool {
+  not found.just_gone.is_empty() or found.folders.any((folder, sighting) => {
+    post = @posts.get(folder) else return true
+    contents = sighting.contents else return true
+    (post.is_returning and sighting.has_writer)
+      or (post.standing.approval() is some(approved) and approved != contents)
+  })
+}
+
 // The places of the folders that the ledger doesn't know yet.
-pub fn Ledger.newcomers(self, found: Survey) -> List<Place> {
+fn Ledger.newcomers(self, found: Survey) -> List<Place> {
   found.folders.filter_map((folder, seen) => if @posts.has(folder) { none } else { seen.place })
 }
 
@@ -210,11 +222,11 @@ fn Ledger.admit_newcomers(edit self, found: Survey, copy_wait: Duration) {
   }
 }
 
-fn Ledger.judge_posts(edit self, found: Survey, known: Channels, now: Moment) {
+fn Ledger.judge_posts(edit self, found: Survey, known: Channels, copy_wait: Duration, now: Moment) {
   claim every folder, post in @posts {
     (old @posts).get(folder) is some(was)
       and may_become(was, post, found.folders.get(folder), known)
-      and has_had_its_turn(was, post, folder, old @posts, found, known)
+      and has_had_its_turn(was, post, folder, old @posts, found, known, copy_wait)
   }
 
   claim every folder, _ in old @posts { @posts.has(folder) }
@@ -228,7 +240,7 @@ fn Ledger.judge_posts(edit self, found: Survey, known: Channels, now: Moment) {
           judged == was
         } else {
           may_become(was, judged, found.folders.get(other), known)
-            and has_had_its_turn(was, judged, other, old @posts, found, known)
+            and has_had_its_turn(was, judged, other, old @posts, found, known, copy_wait)
         }
     }
 
@@ -237,6 +249,7 @@ fn Ledger.judge_posts(edit self, found: Survey, known: Channels, now: Moment) {
     if names_in_transit.has(post.name) { continue }
 
     sighting = found.folders.get(folder) else continue
+    if post.may_be_leaving_for_draft(sighting, found, copy_wait) { continue }
 
     // A return is over before the folder settles, or a prompt drag would be undone too.
     if sighting.place.stage == post.standing.stage() { post.is_returning = false }
@@ -253,6 +266,22 @@ fn Ledger.judge_posts(edit self, found: Survey, known: Channels, now: Moment) {
 
     post.judge(sighting.place, contents, problems)
   }
+}
+
+// A copy in draft is admitted at once, and a file manager may still be deleting its original.
+fn Post.may_be_leaving_for_draft(
+  self,
+  sighting: Sighting,
+  found: Survey,
+  copy_wait: Duration,
+) -> Bool {
+  approved = @standing.approval() else return false
+  contents = sighting.contents else return false
+  sighting.place.stage is not :draft
+    and contents.has_only_lost_files(approved)
+    and found.folders.any((_, other) => {
+      other.place.stage is :draft and other.place.name == @name and other.still_for < copy_wait
+    })
 }
 
 fn Post.judge(edit self, place: Place, contents: Contents, problems: [Text]) {

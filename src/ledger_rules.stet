@@ -103,6 +103,17 @@ spec fn is_fairly_judged(was: Post, post: Post, sighting: Sighting, known: Chann
     and if breaks_no_rule { post.standing.stage() == stage }
 }
 
+// A file manager may be about to delete this folder, having copied it.
+spec fn may_be_original(
+  post: Post,
+  sighting: Sighting,
+  posts: Map<FolderId, Post>,
+  found: Survey,
+  copy_wait: Duration,
+) -> Bool {
+  has_new_namesake(post, posts, found) or post.may_be_leaving_for_draft(sighting, found, copy_wait)
+}
+
 // A folder that isn't in `posts` has the post's name.
 spec fn has_new_namesake(post: Post, posts: Map<FolderId, Post>, found: Survey) -> Bool {
   any folder, sighting in found.folders {
@@ -153,10 +164,11 @@ spec fn has_had_its_turn(
   posts: Map<FolderId, Post>,
   found: Survey,
   known: Channels,
+  copy_wait: Duration,
 ) -> Bool {
   sighting = found.folders.get(folder) else return true
   (is_up_to_date(post, sighting) and is_fairly_judged(was, post, sighting, known))
-    or (post == was and has_new_namesake(was, posts, found))
+    or (post == was and may_be_original(was, sighting, posts, found, copy_wait))
 }
 
 spec fn has_only_followed_copies(

@@ -268,6 +268,22 @@ test "a slow file manager moves a scheduled post to draft in one piece" {
   })
 }
 
+test "a new draft of the same name delays only a removal, and only for the copy wait" {
+  watching(() => {
+    bring("a", "scheduled")
+    name = each("a", "b")
+    write("draft/{name}", tea)
+    is_removal = each(false, true)
+    if is_removal { io.remove("posts/scheduled/a/post.txt") } else { write("scheduled/a", coffee) }
+
+    wait()
+    expect places().has("scheduled/a") == (is_removal and name == "a") and timetable() == ""
+
+    wait(7s)
+    expect layout_soon() == "draft/{name} review/a"
+  })
+}
+
 test "a copy is a move if its original goes in the last second of the wait" {
   watching(() => {
     bring("a", "approved")

@@ -79,7 +79,7 @@ fn Watcher.pause(edit self, why: Str) {
   @posts.withdraw_timetable() catch e { @troubles.add("can't withdraw the timetable {e}") }
 }
 
-// Returns true if something is only waiting for time to pass, or for a file to be closed.
+// Returns true if the next round shouldn't wait for an event.
 fn Watcher.round(edit self) -> Bool {
   // Each decision is on the disk before a folder is moved because of it.
   claim before Board.move_back(_, _) { Watcher.decide returned _ }
@@ -102,11 +102,7 @@ fn Watcher.round(edit self) -> Bool {
     @troubles.add("can't update the note {e}")
   })
 
-  not found.just_gone.is_empty()
-    or not @ledger.newcomers(found).is_empty()
-    or found.folders.any((folder, seen) => {
-      seen.contents is none or (seen.has_writer and @ledger.posts.get(folder)?.is_returning == true)
-    })
+  @ledger.is_waiting(found)
 }
 
 fn Watcher.make_returns(edit self, edit found: Survey) {
