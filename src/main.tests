@@ -454,6 +454,15 @@ test "nothing in a post is touched, even if it's named like a note or linked to 
   })
 }
 
+test "a link that has a second name in scheduled is moved back" {
+  watching(() => {
+    file_details.make_symlink("elsewhere", "posts/draft/a")
+    file_details.make_hard_link("posts/draft/a", "posts/scheduled/b")
+    wait()
+    expect io.list_names("posts/scheduled").is_empty()
+  })
+}
+
 test "a board that nobody touches isn't written to" {
   watching(() => {
     bring("a", "scheduled")
