@@ -95,3 +95,24 @@ test "a folder that has been seen again gets the whole wait the next time that i
     _ = tasks.sleep(5s)
   }
 }
+
+test "on a board that nobody touches everything settles, however many names it has" (
+  stages: List<Stage>,
+) {
+  posts = board_with_post()
+  file_details.make_symlink("elsewhere", "shortcut")
+  for number, stage in stages.first_items(6) {
+    file_details.make_hard_link("shortcut", "posts/{stage.name}/{number}")
+  }
+
+  var surveyor = Surveyor.new(1s)
+  _ = surveyor.look(posts, [], _ => {})
+  _ = tasks.sleep(1s)
+  found = surveyor.look(posts, [], _ => {})
+  expect found.folders.all((_, seen) => seen.contents is not none)
+
+  // The name that's furthest on stands for them all, since it's the one to be moved back.
+  for stage in stages.first_items(6) {
+    expect found.folders.any((_, seen) => seen.place.stage.step >= stage.step)
+  }
+}
