@@ -45,26 +45,27 @@ pub fn Surveyor.look(
 }
 
 fn Surveyor.track(edit self, posts: Board) {
-  var glances = List<(Place, Glance)>()
+  // A link can have several names, and the one that's furthest on stands for them all.
+  var glances = Map<FolderId, (Place, Glance)>()
   for stage in Stage.all {
     stage_folder = posts.stage(stage)
     for name in stage_folder.list_names() {
       if name.starts_with(".") { continue }
       glance = post_folder.glance(stage_folder, name) else continue
-      glances.push((Place { stage, name }, glance))
+      glances[glance.id] = (Place { stage, name }, glance)
     }
   }
 
   now = Clock.monotonic()
   var earlier = replace(edit @tracked, Map())
-  for (place, glance) in take glances {
+  for id, (place, glance) in take glances {
     var folder = Tracked { place, glance, since: now }
-    if take earlier.swap_remove(folder.glance.id) is some(was) and was.glance == folder.glance {
+    if take earlier.swap_remove(id) is some(was) and was.glance == folder.glance {
       if was.place == folder.place { folder.since = was.since }
       folder.reading = was.reading
     }
 
-    @tracked[folder.glance.id] = folder
+    @tracked[id] = folder
   }
 }
 
