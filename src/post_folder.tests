@@ -33,6 +33,16 @@ test "every byte of a large file counts" {
   expect held().changes_since(before) == ["cup.gif was changed."]
 }
 
+fn bytes_read() -> Int {
+  Disk.read_at.calls.sum(call => if call.result is :ok(count) { count } else { 0 })
+    + Disk.read_at_yielding.calls.sum(call => if call.result is :ok(count) { count } else { 0 })
+}
+
+test "a video isn't read through" {
+  io.save("draft/launch/tour.mp4", List.filled(1_000_000, u8(0)))
+  expect kinds() == "post.txt: text, tour.mp4: other" and 0 < bytes_read() < 100
+}
+
 test "the order in which files were made or are listed doesn't count" {
   for name in ["b.txt", "a.txt", "a/z.txt"] { Fs.files["draft/launch/{name}"] = [] }
   expect held().files.map(file => file.path) == ["a", "a.txt", "a/z.txt", "b.txt", "post.txt"]
