@@ -43,6 +43,19 @@ test "a video isn't read through" {
   expect kinds() == "post.txt: text, tour.mp4: other" and 0 < bytes_read() < 100
 }
 
+type Depth = Int where 0 <= it <= 60
+
+test "what can't be part of a post costs little, however large or deep it is" (depth: Depth) {
+  (name, start) = each(("a.mp4", ""), ("a.gif", ""), ("a.gif", "GIF89a"), ("a.txt", ""))
+  Fs.files["draft/launch/{"old/".repeat(depth)}{name}"] =
+    concat([start, List.filled(10_000, u8(0))])
+
+  files = held().files
+  could_be_posted = depth == 0 and (start == "GIF89a" or name == "a.txt")
+  expect files.all(file => file.kind is :text | :picture) == could_be_posted
+  expect (bytes_read() > 10_000) == could_be_posted and files.size <= 20
+}
+
 test "the order in which files were made or are listed doesn't count" {
   for name in ["b.txt", "a.txt", "a/z.txt"] { Fs.files["draft/launch/{name}"] = [] }
   expect held().files.map(file => file.path) == ["a", "a.txt", "a/z.txt", "b.txt", "post.txt"]
