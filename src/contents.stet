@@ -1,10 +1,10 @@
 // What a post's folder holds. Two folders hold the same post exactly if their Contents are equal.
 
-// `other` is any other file, a link or a subfolder.
+// `other` is any other file, a link, a subfolder or a file in one.
 pub type Kind = text | picture | other | unreadable
 
-// `path` is relative to the post's folder. `digest` is the SHA-256 of a regular file's bytes, in
-// hex.
+// `path` is relative to the post's folder. `digest` is the SHA-256 of a text's or a picture's
+// bytes, in hex.
 pub data File { path: Text, kind: Kind, digest: Text = "" }
 
 // `files` is sorted by path. `text` is what post.txt says, if it's there and can be read as text.

@@ -12,6 +12,9 @@ const text_name = "post.txt"
 const max_text_bytes = 1_000_000
 const signature_bytes = 12
 
+// A subfolder rules a post out, and is only entered to see whether a copy is still filling it.
+const max_depth = 16
+
 // Any write to a file changes its stamp, since no program can put `changed` back as it can
 // `modified`.
 pub data Stamp {
@@ -62,7 +65,7 @@ fn identify(folder: io.Folder) -> FolderId {
 
 fn stamps_in(folder: io.Folder) -> List<Stamp> {
   var stamps = List<Stamp>()
-  for entry in folder.walk(enter: _ => true) {
+  for entry in folder.walk(enter: below => below.count("/") < max_depth) {
     if entry.stat.kind is not :file {
       stamps.push(Stamp { path: entry.name, kind: entry.stat.kind })
     } else if not is_clutter(entry.name) {
@@ -115,10 +118,19 @@ fn Reading.add_file(edit self, stage: io.Folder, name: Str, path: Str) {
   full_path = "{name}/{path}"
   if stage.is_open_for_writing(full_path) == true { @has_writer = true }
 
+  // The whole board waits for this, so a file that can never be approved isn't read through.
+  file = stage.open(full_path)
+  var signature = List<u8>()
+  file.read_with(max_bytes: signature_bytes, chunk => signature.extend(chunk))
+  if path.contains("/") or kind_of(path, signature) is :other {
+    @contents.files.push(File { path, kind: :other })
+    return
+  }
+
   // One pass gives both the digest and the text, so they can't disagree.
   wanted = if path == text_name { max_text_bytes + 1 } else { signature_bytes }
   var hash = sha256.Sha256.new(), start = List<u8>()
-  stage.open(full_path).read_with(chunk => {
+  file.read_with(chunk => {
     hash.add(chunk)
     start.extend(chunk.first_items(wanted - start.size))
   })

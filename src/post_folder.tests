@@ -120,7 +120,7 @@ test "links and subfolders are seen, and links aren't followed" {
   io.make_folders("draft/launch/old")
   io.save("draft/launch/old/a.gif", "GIF89a")
   file_details.make_symlink("old/a.gif", "draft/launch/b.gif")
-  expect kinds() == "b.gif: other, old: other, old/a.gif: picture, post.txt: text"
+  expect kinds() == "b.gif: other, old: other, old/a.gif: other, post.txt: text"
 
   file_details.make_symlink("launch", "draft/shortcut")
   expect kinds("shortcut") == "shortcut: other" and look("shortcut").id != look().id
