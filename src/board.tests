@@ -38,6 +38,13 @@ test "nothing is moved if the judged folder has gone, or another has taken its p
   expect posts.top.list_names("review").is_empty()
 }
 
+test "no time is spent on a folder's files between knowing it and moving it" {
+  posts = new_board()
+  move = posts.judged_post()
+  listings = Fs.list_with_stat.calls.size
+  expect posts.move_back(move) is not none and Fs.list_with_stat.calls.size == listings
+}
+
 test "nobody else may open the ledger's folder, where an approval could be forged" {
   expect file_details.metadata_in(new_board().top, own_folder)?.mode == 0o700
 }
