@@ -87,6 +87,9 @@ pub fn Board.move_back(self, move: Return) -> Place? {
       and io.Folder.rename_new.calls.size < Board.folder_at.calls.size
   }
 
+  // Nothing that takes longer for a larger folder comes between the two.
+  claim io.Folder.walk never called and io.Folder.list never called
+
   claim if succeeds and result is some(to) { to.stage == move.to }
 
   var to = Place { stage: move.to, name: move.from.name }, attempt = 1
