@@ -107,7 +107,7 @@ pub fn Board.move_back(self, move: Return) -> Place? {
 }
 
 fn Board.folder_at(self, place: Place) -> FolderId? {
-  post_folder.glance(@stage(place.stage), place.name)?.id
+  post_folder.id_at(@stage(place.stage), place.name)
 }
 
 // Makes the notes on disk match `wanted`. One that can't be written doesn't stop the others.

@@ -31,26 +31,44 @@ pub data Glance { id: FolderId, stamps: List<Stamp> }
 // `has_writer` is true if some program had one of the files open for writing.
 pub data Reading { contents: Contents, has_writer: Bool }
 
-// Returns none if `name` isn't a folder or a link. A link could pass for a post in a file manager,
-// so it counts as one that meets no requirement.
-pub fn glance(stage: io.Folder, name: Str) -> Glance? {
+// A link could pass for a post in a file manager, so it counts as one that meets no requirement.
+type Occupant = opened(io.Folder) | unopened(FolderId, system.FileKind)
+
+// Returns none if `name` isn't a folder or a link.
+fn occupant(stage: io.Folder, name: Str) -> Occupant? {
   entry = try stage.stat(name)
   if entry.kind is not (:folder | :link) { return none }
 
   folder = stage.subfolder(name) catch e {
     if e.reason is :missing { return none }
     if e.reason is not (:denied | :link | :not_folder) { fail e }
-    stamp = Stamp { path: name, kind: if entry.kind is :link { :link } else { :unknown } }
-    return Glance { id: FolderId { inode: entry.inode, created: none }, stamps: [stamp] }
+    id = FolderId { inode: entry.inode, created: none }
+    return :unopened(id, if entry.kind is :link { :link } else { :unknown })
   }
 
-  // One folder that's locked, too deep or being deleted mustn't stop the survey of the others.
-  stamps = stamps_in(folder) catch e {
-    if e.reason is not (:denied | :invalid | :missing | :not_folder | :link) { fail e }
-    [Stamp { path: name, kind: :unknown }]
-  }
+  :opened(folder)
+}
 
-  Glance { id: identify(folder), stamps }
+pub fn id_at(stage: io.Folder, name: Str) -> FolderId? {
+  match try occupant(stage, name) {
+    :opened(folder) => identify(folder)
+    :unopened(id, _) => id
+  }
+}
+
+pub fn glance(stage: io.Folder, name: Str) -> Glance? {
+  match try occupant(stage, name) {
+    :opened(folder) => {
+      // One folder that's locked, too deep or being deleted mustn't stop the survey of the others.
+      stamps = stamps_in(folder) catch e {
+        if e.reason is not (:denied | :invalid | :missing | :not_folder | :link) { fail e }
+        [Stamp { path: name, kind: :unknown }]
+      }
+
+      Glance { id: identify(folder), stamps }
+    }
+    :unopened(id, kind) => Glance { id, stamps: [Stamp { path: name, kind }] }
+  }
 }
 
 fn identify(folder: io.Folder) -> FolderId {
