@@ -30,11 +30,6 @@ pub fn Contents.changes_since(self, earlier: Contents) -> List<Text> {
 }
 
 pub fn Contents.has_only_lost_files(self, earlier: Contents) -> Bool {
-  // No file that was added or changed passes for a loss.
-  claim if result {
-    every file in @files { earlier.files.has(file) }
-  }
-
   @files.size < earlier.files.size and @files.all(file => earlier.files.has(file))
 }
 

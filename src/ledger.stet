@@ -294,7 +294,7 @@ fn Post.judge(edit self, place: Place, contents: Contents, problems: [Text]) {
   }
 
   claim @is_returning == (@standing.stage().step < place.stage.step)
-  claim if @standing.approval() is some(approved) { approved == contents }
+  claim workflow.is_as_seen(@standing, contents)
 
   was = @standing.stage()
   requested = if @is_returning and place.stage.step > was.step { was } else { place.stage }

@@ -79,19 +79,19 @@ spec fn has_rightly_returned(was: Post, post: Post, seen: Sighting?) -> Bool {
   }
 }
 
-// If its folder has settled, the post is approved only with what that holds now, and is either
+// If its folder has settled, the post is recorded with what that holds now, and is either
 // where it belongs or marked to be moved back there.
 spec fn is_up_to_date(post: Post, sighting: Sighting) -> Bool {
   if sighting.contents is some(contents) {
     belongs = post.standing.stage()
-    (post.standing.approval() is none or post.standing.approval() == contents)
+    workflow.is_as_seen(post.standing, contents)
       and belongs.step <= sighting.place.stage.step
       and post.is_returning == (belongs != sighting.place.stage)
   }
 }
 
 spec fn is_fairly_judged(was: Post, post: Post, sighting: Sighting, known: Channels) -> Bool {
-  contents = sighting.contents else return true
+  contents = sighting.contents else return post.standing == was.standing
   stage = sighting.place.stage
   is_edited = was.standing.approval() is some(approved) and approved != contents
   breaks_no_rule = not was.is_returning
@@ -111,7 +111,16 @@ spec fn may_be_original(
   found: Survey,
   copy_wait: Duration,
 ) -> Bool {
-  has_new_namesake(post, posts, found) or post.may_be_leaving_for_draft(sighting, found, copy_wait)
+  has_new_namesake(post, posts, found)
+    or (holds_nothing_new(post, sighting) and any _, other in found.folders {
+      other.place.stage is :draft and other.place.name == post.name and other.still_for < copy_wait
+    })
+}
+
+spec fn holds_nothing_new(post: Post, sighting: Sighting) -> Bool {
+  post.standing.approval() is some(approved)
+    and sighting.contents is some(contents)
+    and every file in contents.files { approved.files.has(file) }
 }
 
 // A folder that isn't in `posts` has the post's name.

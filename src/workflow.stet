@@ -42,8 +42,8 @@ pub data Verdict { standing: Standing, refusal: Reason? = none }
 // Decides about a post that stood at `was`, and whose folder is now in `stage` with `contents`.
 // `problems` lists the requirements of that stage that it doesn't meet.
 pub fn judge(was: Standing, stage: Stage, contents: Contents, problems: [Text]) -> Verdict {
-  // A post is only approved or scheduled with the contents that it has now.
-  claim if result.standing.approval() is some(approved) { approved == contents }
+  // A post is only in review, approved or scheduled with the contents that it has now.
+  claim is_as_seen(result.standing, contents)
 
   // It had that approval already, or it was dragged to approved with what was seen in review.
   claim if result.standing.approval() is some(approved) {
