@@ -67,6 +67,8 @@ touch -r time posts/scheduled/sly/cup.gif
 wait_for test -d posts/review/sly
 
 # A duplicate goes to draft, even if it takes the place of the original, and so perhaps its inode.
+# The restart costs another post neither its approval nor its time.
+booked=$(grep 'copied$' posts/schedule.txt)
 bring twin review approved
 cp -a posts/approved/twin spare
 kill -KILL $watcher
@@ -75,6 +77,8 @@ rm -r posts/approved/twin log
 cp -a spare posts/approved/twin
 start
 wait_for test -d posts/draft/twin
+wait_for grep -qxF "$booked" posts/schedule.txt
+test -d posts/scheduled/copied
 
 kill -TERM $watcher
 wait $watcher
