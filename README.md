@@ -10,7 +10,8 @@ note beside it that says why.
       schedule.txt                              what goes out when: time, channel and folder
 
 ## Running it
-It needs Linux, and the board on one local disk. Build it with `stet release -o out/greenlight`.
+It needs Linux, the board on one local disk, and permission to write to each post's folder, without
+which Linux won't let it move one. Build it with `stet release -o out/greenlight`.
 
     out/greenlight posts &       # sets the board up if it's new, and logs to standard error
     sleep 1
@@ -26,7 +27,7 @@ It needs Linux, and the board on one local disk. Build it with `stet release -o 
     sleep 2; cat posts/review/launch.greenlight.txt     # it has to be approved again
     kill $!
 
-A folder is judged once it has been still for a second (`--settle`), so leave that long between two
+A folder is judged once it has been still for a second (`--settle`), so leave two seconds between two
 drags. Some file managers move a folder by copying it and deleting the original. So a copy with the
 same name in another stage gets ten seconds (`--copy-wait`) for its original to go. Any other copy is
 a duplicate, and starts in draft.
@@ -68,13 +69,15 @@ channels.json apply at once. The last three limits here are optional.
 **The workflow.** These are proved of each survey of the board, given what it found. Noticing edits,
 telling folders apart, and knowing a picture or an editor's swap file are only tested.
 - Each folder that has settled is judged, unless it or a folder of its name may be a copy that's under
-  way. It's then approved or scheduled only with the contents that it has. A known folder that changed
-  after approval goes back to review, if it wasn't dragged to draft.
+  way: one that's unsettled, has changed within the copy wait, or whose original has just vanished.
+  It's then in review, approved or scheduled only with the contents that it has. A known folder that
+  changed after approval goes back to review, if it wasn't dragged to draft.
 - A post gains approval only by going from review to approved unchanged. It advances one step at a
   time, and only if it meets that stage's requirements in the table above. Reading the channel and the
   text from post.txt, finding a word in it and counting its characters are only tested.
 - A step by a known folder that breaks no rule stands. A refused post has a reason, and is listed for a
-  move back once it has settled. What its note says is only tested.
+  note, and for a move back once it has settled, unless it's new and has a file open for writing. What
+  its note says, and that no two posts share one, is only tested.
 - A post that's being moved back can't advance, wherever its folder or a copy is found, until it has
   been seen where it belongs. No move that the watcher decides on is forward.
 - A new folder is a draft, unless it takes over from a post of its name whose own folder is gone and
@@ -87,7 +90,8 @@ zones, and turning the timetable's lines into text.
   and no other. Its line has its own channel, and its time in that channel's calendar.
 - Any two lines for a channel in channels.json keep its spacing, unless both times have passed.
 - A post that's still to go out also keeps the spacing from those that have gone out, which are
-  remembered for 366 days. A post counts as gone out once a survey finds that its time has come.
+  remembered for 366 days. A post counts as gone out while the clock is past its time. That it stays
+  so if it leaves scheduled and the clock is then set back is only tested.
 
 **The disk.** These are proved of the calls that the program makes. That they're enough to survive a
 power cut is only tested.
