@@ -2,6 +2,7 @@
 // one.
 import clock { FakeRandom }
 import file_details
+import sim
 import sockets { FakeSignals }
 import system { Disks, FakeDisk, FakeEnv, FakeLog }
 import unix { FakeWatch }
@@ -709,6 +710,7 @@ test "whatever the timing, a copy is a move if its original goes within the wait
   copy_wait: CopyWait,
   lateness: Percent,
 ) {
+  sim.set_max_delay(0ms)  // A delayed delete could end after the wait.
   Env.arguments += ["--settle", "{settle}ms", "--copy-wait", "{copy_wait}ms"]
   watching(() => {
     bring("a", "approved")
