@@ -1,48 +1,50 @@
 # Notes
 
 ## Open questions about the spec
-- **Who may approve?** The spec names nobody, and Linux doesn't say who moved a folder. So anyone who
-  can drag a folder into approved may. Use the folders' permissions to narrow that.
-- **What does each stage require, and what's a suitable time?** The spec leaves both open. README.md
-  gives the choices, and the numbers are the team's, in channels.json.
-- **Who publishes?** Not the watcher. A post stays in scheduled after its time, until someone takes it out.
-  It counts as gone out even if nobody sent it, so a publisher that catches up has to keep the spacing.
-- **When is a copy a move?** Until the original is deleted, the two look the same. A copy counts as a
-  move if it has the same name, is in another stage, and the original goes within the copy wait.
-  In any doubt it's a new draft, since a lost approval costs less than a false one. So a board that's
-  restored from a backup, or copied to another disk, starts again from draft, and so does a post whose
-  file manager rests for longer than the wait, or copies other posts for that long before it deletes.
-- **Should what's done while the watcher is stopped count?** It does, as one drag from the first stage
-  to the last. So a copy is a move however late its original went, and a post that was dragged to draft
-  and back keeps its approval. The alternative is to refuse every step forward that wasn't watched.
-- **Should schedule.txt go when the watcher stops?** It stays, so that publishing can go on, and may then
-  list a post that has since been edited. Removing it would stop the publisher instead.
-- **Does a post whose time has come stay gone out if the clock is set back?** Only if it had left scheduled.
-  Otherwise it's due again, and taking it out frees its time, so the next post can follow too soon. Marking
-  it for good would let a clock that's briefly far ahead mark every post.
-- **Is there a limit to a post's size?** None is set, and the watcher does nothing else while it reads
-  pictures and text, at about a second a gigabyte. Until it's done, an edited post stays in schedule.txt.
-  A program that won't give up its lease on a file holds it up in the same way, for 45 seconds.
-- **May clutter be added after approval?** It may, or looking at a post would send it back. Clutter is
-  known by its name alone (see below), so a publisher has to skip those names, even for a picture.
-- **Should a name that can't be printed be refused?** It's accepted, and schedule.txt shows "?" for each
-  such character, as in a name that isn't UTF-8. A publisher then can't find the folder by that line.
+- **What's "a date" in a line further down?** Anything of the form 2027-03-05 after the label's colon, even
+  if there's no such day. So "Not before: 5 March" there is ordinary text, as is a label with no colon
+  anywhere, and such an embargo is missed. Refusing more would refuse sentences that pass today.
+- **What about a post that was approved before these lines meant anything?** They're read like any other
+  post's. If they rule out its time it's placed again, and if review would refuse them it goes back to
+  approved, unless it has gone out. The alternative is to miss an embargo that's written in the post.
 
 ## Rules that must always hold
 1. A scheduled post has exactly the contents that were approved, and any edit sends it back to review.
 2. A duplicated folder never inherits approval.
-3. Posts on one channel keep the required spacing.
+3. Posts on one channel keep the required spacing, exact times included.
 4. The watcher's own moves never count as someone's decision, even if it's stopped halfway through one.
 5. No post skips a step or advances to a stage whose requirements it doesn't meet. One that tries is moved
    back with a note saying why.
 6. The watcher never changes, replaces or deletes anything in a post.
+7. A post that's still to go out never has a time that its approved lines rule out.
+8. Every post that stays in scheduled has a time, and making way never leaves another post without one.
 
 ## Other rules that a user would notice
+- Anyone who can drag a folder into approved may approve. Use the folders' permissions to narrow that.
+- Each stage's requirements and what's a suitable time are as README.md gives them, and the numbers are
+  the team's, in channels.json.
+- The watcher doesn't publish. A post stays in scheduled after its time, until someone takes it out. It
+  counts as gone out even if nobody sent it, so a publisher that catches up has to keep the spacing.
+- A copy counts as a move if it has the same name, is in another stage, and the original goes within the
+  copy wait. In any doubt it's a new draft. So a board that's restored from a backup, or copied to another
+  disk, starts again from draft, and so does a post whose file manager rests for longer than the wait, or
+  copies other posts for that long before it deletes.
+- What's done while the watcher is stopped counts. So a copy is then a move however late its original
+  went, and a post that was dragged to draft and back keeps its approval.
+- schedule.txt stays when the watcher stops, and may then list a post that has since been edited.
+- If the clock is set back, a post whose time had come stays gone out only if it had left scheduled.
+  Otherwise it's due again, and taking it out frees its time, so the next post can follow too soon.
+- A post's size has no limit, and the watcher does nothing else while it reads pictures and text, at about
+  a second a gigabyte. Until it's done, an edited post stays in schedule.txt. A program that won't give up
+  its lease on a file holds it up in the same way, for 45 seconds.
+- A name that can't be printed is accepted, and schedule.txt shows "?" for each such character, as in a
+  name that isn't UTF-8. A publisher then can't find the folder by that line.
 - A post's contents are its files' names and bytes. Their times and modes, and the folder's own name,
   don't count. The ledger keeps the text and the SHA-256 of each .txt file and picture, and no copy
   of the pictures.
 - .DS_Store, .directory, Thumbs.db, desktop.ini, Vim's .NAME.swp and LibreOffice's .~lock.NAME# are
-  no part of a post. Any other hidden file is.
+  no part of a post. Any other hidden file is. This clutter is known by its name alone, even if it's a
+  picture, and may be added after approval.
 - In a stage, plain files and names that begin with a dot are ignored. A link counts as a post that
   meets no requirement.
 - Drags that come before a folder has settled, or while the watcher is stopped, count as one drag from
@@ -62,14 +64,31 @@
   .greenlight.txt is the watcher's, to rewrite or remove. In a note's name, a post's name of over 220
   bytes is cut short and ends in a digest. Until a post has been moved, its note says that it has to go back.
 - post.txt has to be UTF-8 and at most 1 MB. Its length is counted in the characters that a person
-  sees, without the first line. A picture is known by its first bytes, and isn't decoded.
+  sees, without the Channel line and the timing lines ("Not before", "Not after" and "Exactly at"). A
+  picture is known by its first bytes, and isn't decoded.
+- A timing line holds just a date as 2027-03-05, or that and a time as 09:00. Spaces around the parts don't
+  matter. The first line that's anything else, even a blank one, begins the text. A note gives the first
+  mistake in the timing lines.
 - A channel's name is in lower case in channels.json, and in any case in a post. Its spacing is from
   a minute to 366 days.
-- Posts that reach scheduled together get their times in the order of their names.
+- Posts that need times at once get them in this order: exact ones, by name; those with "Not after",
+  soonest first and then by name; and the rest, by name.
+- Only if none of its times is free, a post takes the earliest at which all that are too close can be moved.
+  Those all give up their times first, and then each gets its earliest free one, which may be sooner than
+  its old one. A post that has an exact time, or has gone out, never makes way.
+- A post that gets no time goes back to approved with its approval, and stays until it's dragged again. Its
+  note says what the trouble was at that moment, and names a post that couldn't be moved if it can.
+- A post holds its time, or goes on asking for one, until it has been judged or forgotten. So one that's
+  left without a time isn't sent back until it has settled, and one that has just been edited or deleted
+  can still be in another's way.
+- No time is given after the end of the year 9999, in the board's time zone or in UTC.
 - A time that a change of the clocks skips isn't used that day, and one that it repeats is used once.
 - A post that has gone out and left scheduled keeps others at a distance, even if the clock is set back.
-- New settings move only the future times that they rule out. A scheduled post that no longer meets
-  its channel's limits goes back to approved, unless its time has come.
+- New settings move only the future times that they rule out, and the timing lines are read in the new time
+  zone. Of two posts that are now too close, the earlier keeps its time at first. A post that loses its time
+  is placed like a new one, so others may make way for it.
+- A scheduled post that no longer meets its channel's limits, or whose lines give a time that the new time
+  zone skips, goes back to approved, unless its time has come.
 - A mistake in channels.json leaves the earlier settings in force. At the start, that or a damaged
   .greenlight/ledger.json ends the watcher with exit code 1, as does a second watcher on the board.
   If there's no ledger at the start, every post goes to draft.
