@@ -1,11 +1,13 @@
 // What each stage requires of a post. A stage also requires all that the earlier ones do.
 import unicode
+import zone
 import ./channels { Channel, Channels }
 import ./contents { Contents }
+import ./timing_lines { Line, Window }
 import ./workflow { Stage }
 
-// post.txt is a line such as "Channel: mastodon", and then the words to publish.
-pub data Caption { channel: Text, words: Text }
+// post.txt is a line such as "Channel: mastodon", any timing lines, and then the words to publish.
+pub data Caption { channel: Text, timing: List<Line> = [], words: Text }
 
 const placeholders: List<Text> = ["TODO", "TBD", "FIXME"]
 
@@ -14,8 +16,14 @@ pub fn caption(contents: Contents) -> Caption? {
   (first_line, rest) = text.trim_prefix("\u{feff}").cut('\n')
   (label, name) = first_line.cut(':')
   if not label.trim().equals_no_case_ascii("channel") { return none }
-  words = unicode.trim(rest else "").replace("\r\n", "\n")
-  Caption { channel: channels.normal_name(try name), words }
+  (timing, body) = timing_lines.split(rest else "")
+  words = unicode.trim(body).replace("\r\n", "\n")
+  Caption { channel: channels.normal_name(try name), timing, words }
+}
+
+// Returns none if there's a mistake in the timing lines.
+pub fn Caption.window(self, time_zone: zone.Zone) -> Window? {
+  timing_lines.read(@timing, @words, time_zone) catch _ { none }
 }
 
 // Returns a sentence for each requirement of `stage` that the post doesn't meet.
@@ -33,7 +41,15 @@ pub fn problems(stage: Stage, post: Contents, known: Channels) -> List<Text> {
   written = caption(post)
     else return found + ["post.txt has to begin with a line such as \"Channel: mastodon\"."]
 
-  if written.words.is_empty() { found.push("post.txt has no text after its first line.") }
+  if written.words.is_empty() {
+    heading = if written.timing.is_empty() { "line" } else { "{written.timing.size + 1} lines" }
+    found.push("post.txt has no text after its first {heading}.")
+  }
+
+  _ = timing_lines.read(written.timing, written.words, known.time_zone) catch e {
+    found.push(e.why)
+  }
+
   channel = known.by_name.get(written.channel) else {
     names = known.by_name.keys().join(", ")
     return found + ["\"{written.channel}\" isn't a channel. The channels are: {names}."]
@@ -49,6 +65,7 @@ spec fn is_ready(stage: Stage, post: Contents, known: Channels) -> Bool {
   written = caption(post) else return false
   channel = known.by_name.get(written.channel) else return false
   not written.words.is_empty()
+    and written.window(known.time_zone) is not none
     and (every file in post.files { file.kind is :text | :picture })
     and (stage is :review
       or can_be_published(written.words, post.files.count(file => file.kind is :picture), channel))

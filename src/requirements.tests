@@ -81,3 +81,18 @@ test "approval needs the number of pictures that the channel takes" {
   expect found(:approved, with_pictures(text, 11))
     == ["It has 11 pictures, and instagram allows 10."]
 }
+
+test "the timing lines are no part of the text or its length" {
+  heading = "Channel: mastodon\nNot before: 2027-03-03 13:00\nNot after: 2027-03-05\n"
+  expect found(:approved, saying(heading + "a".repeat(500))).is_empty()
+  expect found(:approved, saying(heading + "a".repeat(501)))
+    == ["The text has 501 characters, and mastodon allows 500."]
+  expect found(:review, saying(heading)) == ["post.txt has no text after its first 3 lines."]
+}
+
+test "a mistake in the timing lines keeps a post out of every stage but draft" {
+  post = saying("Channel: mastodon\nNot before: 2027-02-30\nHello")
+  expect found(:draft, post).is_empty()
+  expect found(each(Stage.review, :approved, :scheduled), post)
+    == [`"Not before" gives 2027-02-30, a date that doesn't exist.`]
+}
