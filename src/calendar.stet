@@ -1,7 +1,10 @@
 // Gives each scheduled post a time on its channel.
+part lineup
+
 import time
 import zone
 import ./channels { Channel, Channels }
+import ./timing_lines { Window }
 
 // A post keeps its number when its folder is renamed or replaced by a copy.
 pub data PostId { number: Int }
@@ -14,32 +17,45 @@ pub data Booking { at: Moment, post: PostId? }
 fn Booking.has_gone_out(self, now: Moment) -> Bool { @at <= now or @post is none }
 
 // A post in scheduled.
-pub data Request { post: PostId, channel: Text }
+pub data Request { post: PostId, channel: Text, window: Window = timing_lines.any_time }
+
+// Why a post has no time.
+pub type Trouble = passed | none_left | in_the_way(List<PostId>)
 
 pub data Calendar { by_channel: Map<Text, List<Booking>> = Map() }
 
 const memory = Duration.from_seconds(channels.max_spacing_minutes * 60)
 
-// Returns the calendar for the posts that are now in scheduled. Those without a time get one in the
-// order of `requests`.
-pub fn Calendar.updated(self, requests: [Request], known: Channels, now: Moment) -> Calendar {
+// A later time would be printed as this one.
+const end_of_time = Moment.from_ms(time.max_millis)
+
+// Brings the calendar in line with the posts that are now in scheduled, and returns those that get
+// no time. Of two that are equally urgent, the one that's first in `requests` chooses first.
+pub fn Calendar.update(
+  edit self,
+  requests: [Request],
+  known: Channels,
+  now: Moment,
+) -> Map<PostId, Trouble> {
   // On every channel, each post that's still to go out keeps the spacing from all the others.
-  claim result.keeps_spacing(known, now)
+  claim @keeps_spacing(known, now)
 
   // No post follows too soon after one that has gone out, whether or not that's remembered.
-  claim result.respects(self, known, now)
+  claim @respects(old self, known, now)
 
   // A post is only booked on the channel that it asked for.
-  claim every channel, bookings in result.by_channel {
+  claim every channel, bookings in @by_channel {
     every booking in bookings {
-      if booking.post is some(post) { requests.has(Request { post, channel }) }
+      if booking.post is some(post) {
+        any request in requests { request.post == post and request.channel == channel }
+      }
     }
   }
 
   var names = Set.of(@by_channel.keys())
   names.extend(requests.map(request => request.channel))
 
-  var by_channel = Map<Text, List<Booking>>()
+  var by_channel = Map<Text, List<Booking>>(), troubles = Map<PostId, Trouble>()
   for name in names {
     // Each channel that's done is planned from its own earlier bookings.
     invariant every done, bookings in by_channel {
@@ -49,14 +65,19 @@ pub fn Calendar.updated(self, requests: [Request], known: Channels, now: Moment)
     invariant every other, _ in @by_channel { _rest.has(other) or by_channel.has(other) }
 
     earlier = @by_channel.get(name) else []
-    posts = requests.filter(request => request.channel == name).map(request => request.post)
+    asked = requests.filter(request => request.channel == name)
     by_channel[name] = match known.by_name.get(name) {
-      some(channel) => plan(earlier, posts, channel, known.time_zone, now)
-      none => published(earlier, posts, now)
+      some(channel) => plan(earlier, asked, channel, known.time_zone, now, edit troubles)
+      none => {
+        bookings = published(earlier, asked, now)
+        for request in unbooked(asked, bookings) { troubles[request.post] = :none_left }
+        bookings
+      }
     }
   }
 
-  Calendar { by_channel }
+  @by_channel = by_channel
+  troubles
 }
 
 pub fn Calendar.times(self) -> Map<PostId, Moment> {
@@ -144,54 +165,83 @@ spec fn follows(bookings: [Booking], earlier: [Booking], spacing: Duration, now:
   }
 }
 
-spec fn books_only(bookings: [Booking], posts: [PostId]) -> Bool {
+spec fn books_only(bookings: [Booking], asked: [Request]) -> Bool {
   every booking in bookings {
-    if booking.post is some(post) { posts.has(post) }
+    if booking.post is some(post) {
+      any request in asked { request.post == post }
+    }
   }
 }
 
 fn plan(
   earlier: [Booking],
-  posts: [PostId],
+  asked: [Request],
   channel: Channel,
   time_zone: zone.Zone,
   now: Moment,
+  edit troubles: Map<PostId, Trouble>,
 ) -> List<Booking> {
   claim is_spaced(result, channel.spacing(), now)
   claim remembers(result, earlier, now)
   claim follows(result, earlier, channel.spacing(), now)
-  claim books_only(result, posts)
+  claim books_only(result, asked)
 
   spacing = channel.spacing()
-  var bookings = published(earlier, posts, now)
+  var bookings = published(earlier, asked, now)
 
-  // A post keeps its time, unless the channel's settings have changed and now rule it out.
-  wanted = Set.of(posts)
+  // A post keeps its time, unless the settings have changed and now rule it out.
+  windows = Map.of(asked, request => (request.post, request.window))
   for booking in earlier.sorted_by(booking => booking.at) {
-    is_wanted = booking.at > now and booking.post is some(post) and wanted.has(post)
-    if is_wanted and is_posting_time(booking.at, channel, time_zone) {
-      if is_clear(bookings, booking.at, spacing) { bookings.push(booking) }
+    window = pending_window(booking, windows, now) else continue
+    is_suitable = window is :exactly(_) or is_posting_time(booking.at, channel, time_zone)
+    if is_suitable and window.allows(booking.at) and is_clear(bookings, booking.at, spacing) {
+      bookings.push(booking)
     }
   }
 
-  booked = Set.of(bookings.filter_map(booking => booking.post))
-  var search_from = now
-  for post in posts {
-    if booked.has(post) { continue }
-    at = next_clear_time(bookings, channel, time_zone, search_from) else break
-    bookings.push(Booking { at, post })
-    search_from = at
+  waiting = unbooked(asked, bookings)
+  if waiting.is_empty() { return bookings }
+
+  var lineup = Lineup { channel, time_zone, now }
+  for booking in bookings {
+    lineup.add(booking, pending_window(booking, windows, now) else :exactly(booking.at))
   }
 
-  bookings
+  for request in waiting.sorted_by(request => urgency(request.window)) {
+    if lineup.place(request.post, request.window) is some(trouble) {
+      troubles[request.post] = trouble
+    }
+  }
+
+  lineup.seats.map(seat => seat.booking)
 }
 
-fn published(earlier: [Booking], posts: [PostId], now: Moment) -> List<Booking> {
+// Returns none if the booking's post has gone out or left scheduled.
+fn pending_window(booking: Booking, windows: Map<PostId, Window>, now: Moment) -> Window? {
+  if booking.at <= now { return none }
+  try windows.get(try booking.post)
+}
+
+fn unbooked(asked: [Request], bookings: [Booking]) -> List<Request> {
+  booked = Set.of(bookings.filter_map(booking => booking.post))
+  asked.filter(request => not booked.has(request.post))
+}
+
+// Exact times sort first, then deadlines, soonest first, and then the rest.
+fn urgency(window: Window) -> (Int, Int) {
+  match window {
+    :exactly(_) => (0, 0)
+    :between(_, some(latest)) => (1, latest.micros())
+    :between(_, none) | :nothing => (2, 0)
+  }
+}
+
+fn published(earlier: [Booking], asked: [Request], now: Moment) -> List<Booking> {
   claim every booking in result { not is_pending(booking, now) }
   claim remembers(result, earlier, now)
-  claim books_only(result, posts)
+  claim books_only(result, asked)
 
-  wanted = Set.of(posts)
+  wanted = Set.of(asked.map(request => request.post))
   var kept = List<Booking>()
   for booking in earlier {
     if not booking.has_gone_out(now) { continue }
@@ -210,18 +260,13 @@ fn is_clear(bookings: [Booking], at: Moment, spacing: Duration) -> Bool {
 }
 
 // Returns none only if there's no such time before the year 10000.
-fn next_clear_time(
-  bookings: [Booking],
-  channel: Channel,
-  time_zone: zone.Zone,
-  after: Moment,
-) -> Moment? {
-  claim if result is some(at) { at > after and is_clear(bookings, at, channel.spacing()) }
+fn next_posting_time(after: Moment, channel: Channel, time_zone: zone.Zone) -> Moment? {
+  claim if result is some(at) { at > after }
 
   var date = time_zone.to_local(after).date
   loop {
     for at in posting_times(date, channel, time_zone) {
-      if at > after and is_clear(bookings, at, channel.spacing()) { return at }
+      if after < at <= end_of_time { return at }
     }
 
     date = try date.plus_days(1)

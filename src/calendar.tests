@@ -1,3 +1,5 @@
+import ./timing_lines { any_time }
+
 fn moment(text: Str) -> Moment { time.parse("{text}:00Z") else panic("not a time") }
 
 // 1 March 2027 is a Monday.
@@ -10,6 +12,12 @@ fn settings(from: Str = "UTC", to: Str = "UTC") -> Channels {
 
 fn on_mastodon(numbers: [Int]) -> List<Request> {
   numbers.map(number => Request { post: PostId { number }, channel: "mastodon" })
+}
+
+fn Calendar.updated(take self, requests: [Request], known: Channels, now: Moment) -> Calendar {
+  var calendar = self
+  _ = calendar.update(requests, known, now)
+  calendar
 }
 
 fn Calendar.shown(self) -> Text {
@@ -129,6 +137,83 @@ test "the spacing counts to the minute" {
 test "the search ends with the year 9999" {
   expect Calendar {}.updated(on_mastodon([1, 2]), settings(), moment("9999-12-31T16:00")).shown()
     == "1: Fri 17:00"
+}
+
+// The requests of posts 1, 2 and so on.
+fn asking(windows: [Window]) -> List<Request> {
+  List.filled_by(windows.size, index => {
+    Request { post: PostId { number: index + 1 }, channel: "mastodon", window: windows[index] }
+  })
+}
+
+// The posts reach an empty calendar together, on Monday at 08:00.
+fn together(windows: [Window]) -> Text {
+  Calendar {}.updated(asking(windows), settings(), monday("08:00")).shown()
+}
+
+// The posts reach it one after another. Returns it, and what the last one's trouble was.
+fn in_turn(windows: [Window]) -> (Calendar, Trouble?) {
+  var calendar = Calendar {}, trouble: Trouble? = none
+  for count in 1..=windows.size {
+    troubles = calendar.update(asking(windows[..count]), settings(), monday("08:00"))
+    trouble = troubles.get(PostId { number: count })
+  }
+
+  (calendar, trouble)
+}
+
+fn exactly(time_of_day: Str) -> Window { :exactly(monday(time_of_day)) }
+
+fn not_before(time_of_day: Str) -> Window { :between(monday(time_of_day), none) }
+
+fn not_after(time_of_day: Str) -> Window { :between(none, monday(time_of_day)) }
+
+fn blocked_by(numbers: [Int]) -> Trouble { :in_the_way(numbers.map(number => PostId { number })) }
+
+test "both bounds are inclusive" {
+  expect together([not_before("13:00")]) == "1: Mon 13:00"
+  expect together([not_before("13:01")]) == "1: Mon 15:00"
+  expect together([not_after("09:00")]) == "1: Mon 09:00"
+  expect together([not_after("08:59")]) == ""
+}
+
+test "an embargo doesn't hold up the posts after it" {
+  expect together([not_before("16:00"), any_time]) == "1: Mon 17:00, 2: Mon 09:00"
+}
+
+test "an exact time needn't be one of the channel's, and keeps the spacing on both sides" {
+  expect together([exactly("12:01"), any_time, any_time])
+    == "1: Mon 12:01, 2: Mon 09:00, 3: Mon 17:00"
+  expect together([exactly("11:59"), any_time]) == "1: Mon 11:59, 2: Mon 15:00"
+}
+
+test "exact times go first, then the soonest deadlines, and ties go in order" {
+  expect together([any_time, not_after("23:00"), not_after("22:00"), exactly("09:00")])
+    == "1: Tue 09:00, 2: Mon 17:00, 3: Mon 13:00, 4: Mon 09:00"
+  expect together([exactly("12:00"), exactly("11:00")]) == "1: Mon 12:00"
+  expect together([not_after("23:00"), not_after("23:00")]) == "1: Mon 09:00, 2: Mon 13:00"
+}
+
+test "a post that gets no time is told why" {
+  expect in_turn([each(exactly("08:00"), not_after("08:00"))]).1 == :passed
+  expect in_turn([not_after("08:01")]).1 == :none_left
+  expect in_turn([:between(monday("09:01"), monday("10:59"))]).1 == :none_left
+  expect in_turn([exactly("10:30"), exactly("20:00"), exactly("13:29")]).1 == blocked_by([1])
+}
+
+test "a post loses a time that its lines now rule out, unless it has gone out" {
+  requests = asking([not_before("10:00"), :nothing, exactly("17:00")])
+  expect three_booked().updated(requests, settings(), monday("08:10")).shown()
+    == "1: Mon 11:00, 3: Mon 17:00"
+  expect three_booked().updated(requests, settings(), monday("13:00")) == three_booked()
+}
+
+test "no time is given that's in the year 10000 in UTC, since it couldn't be printed" {
+  honolulu = settings("UTC", "Pacific/Honolulu")
+  last = moment("9999-12-31T23:00")
+  from_last: Window = :between(last, none)
+  requests = asking([from_last, from_last, :exactly(last + 5h)])
+  expect Calendar {}.updated(requests, honolulu, monday("08:00")).times().values() == [last]
 }
 
 type Event = schedule | withdraw(position: u8) | wait(hours: u8)

@@ -3,6 +3,7 @@
 part ledger_rules
 
 import json { Json }
+import zone
 import ./calendar { Calendar, PostId, Request }
 import ./channels { Channels }
 import ./contents { Contents }
@@ -85,7 +86,7 @@ pub fn Ledger.reconcile(
   @posts.retain((folder, _) => not found.has_lost(folder))
   @admit_newcomers(found, copy_wait)
   @judge_posts(found, known, copy_wait, now)
-  @calendar = @calendar.updated(@requests(), known, now)
+  _ = @calendar.update(@requests(known.time_zone), known, now)
 }
 
 pub fn Ledger.returns(self, found: Survey) -> List<Return> {
@@ -305,8 +306,8 @@ fn Post.judge(edit self, place: Place, contents: Contents, problems: [Text]) {
   @is_returning = @standing.stage() != place.stage
 }
 
-// Posts that are dragged to scheduled together get their times in the order of their names.
-fn Ledger.requests(self) -> List<Request> {
+// They're in the order of their names, which breaks ties for a time.
+fn Ledger.requests(self, time_zone: zone.Zone) -> List<Request> {
   claim every request in result {
     any _, post in @posts {
       post.id == request.post and post.is_scheduled_on(request.channel)
@@ -317,7 +318,10 @@ fn Ledger.requests(self) -> List<Request> {
   for _, post in @posts {
     :scheduled(contents) = post.standing else continue
     caption = requirements.caption(contents) else continue
-    named.push((post.name, Request { post: post.id, channel: caption.channel }))
+
+    // A new time zone can spoil the lines, and the post may have to settle before it's sent back.
+    window = caption.window(time_zone) else :nothing
+    named.push((post.name, Request { post: post.id, channel: caption.channel, window }))
   }
 
   named.sorted_by(((name, _)) => name[..]).map(((_, request)) => request)

@@ -12,9 +12,25 @@ pub table Label | title: Str {
 pub data Line { label: Label, value: Text }
 
 // The times that a post's lines allow. Both bounds are inclusive.
-pub type Window = exactly(Moment) | between(earliest: Moment?, latest: Moment?)
+pub type Window = exactly(Moment) | between(earliest: Moment?, latest: Moment?) | nothing
 
 pub const any_time: Window = :between(none, none)
+
+pub fn Window.allows(self, at: Moment) -> Bool {
+  match self {
+    :exactly(exact) => at == exact
+    :between(earliest, latest) => (earliest else at) <= at <= (latest else at)
+    :nothing => false
+  }
+}
+
+pub fn Window.deadline(self) -> Moment? {
+  match self {
+    :exactly(at) => at
+    :between(_, latest) => latest
+    :nothing => none
+  }
+}
 
 pub data Mistake { why: Text }
 
