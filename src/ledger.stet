@@ -4,12 +4,12 @@ part ledger_rules
 
 import json { Json }
 import zone
-import ./calendar { Calendar, PostId, Request }
+import ./calendar { Calendar, PostId, Request, Trouble }
 import ./channels { Channels }
 import ./contents { Contents }
 import ./requirements
 import ./survey { FolderId, Place, Sighting, Survey }
-import ./workflow { Reason, Stage, Standing }
+import ./workflow { NoTime, Reason, Stage, Standing }
 
 pub data Post {
   id: PostId,
@@ -86,7 +86,8 @@ pub fn Ledger.reconcile(
   @posts.retain((folder, _) => not found.has_lost(folder))
   @admit_newcomers(found, copy_wait)
   @judge_posts(found, known, copy_wait, now)
-  _ = @calendar.update(@requests(known.time_zone), known, now)
+  troubles = @calendar.update(@requests(known.time_zone), known, now)
+  @refuse_timeless(troubles, found)
 }
 
 pub fn Ledger.returns(self, found: Survey) -> List<Return> {
@@ -304,6 +305,45 @@ fn Post.judge(edit self, place: Place, contents: Contents, problems: [Text]) {
   @name = place.name
   @standing = verdict.standing
   @is_returning = @standing.stage() != place.stage
+}
+
+// A post that has no time goes back to approved. One that couldn't be judged has to wait, as it may
+// be on its way elsewhere, and asks for a time again in the next round.
+fn Ledger.refuse_timeless(edit self, troubles: Map<PostId, Trouble>, found: Survey) {
+  if troubles.is_empty() { return }
+
+  names = @names_in_scheduled(found)
+  names_in_transit = Set.of(@newcomers(found).map(place => place.name))
+  for folder, edit post in @posts {
+    trouble = troubles.get(post.id) else continue
+    sighting = found.folders.get(folder) else continue
+    if names_in_transit.has(post.name) or sighting.place.stage is not :scheduled { continue }
+
+    if post.standing is :scheduled(approved) and sighting.contents == approved {
+      post.standing = :approved(approved)
+      post.refusal = :no_time(explain(trouble, names))
+      post.is_returning = true
+    }
+  }
+}
+
+fn Ledger.names_in_scheduled(self, found: Survey) -> Map<PostId, Text> {
+  var names = Map<PostId, Text>()
+  for folder, sighting in found.folders {
+    post = @posts.get(folder) else continue
+    if sighting.place.stage is :scheduled { names[post.id] = sighting.place.name }
+  }
+
+  names
+}
+
+fn explain(trouble: Trouble, names: Map<PostId, Text>) -> NoTime {
+  match trouble {
+    :passed => :passed
+    :none_left => :none_left
+    :in_the_way(posts) =>
+      :in_the_way(posts.first_where(post => names.has(post)).map(post => names[post]))
+  }
 }
 
 // They're in the order of their names, which breaks ties for a time.

@@ -296,3 +296,116 @@ test "an edited post that's copied to approved isn't approved by being sent back
   desk.settle()
   expect desk.stage(2) == :review
 }
+
+const at_noon = "Channel: mastodon\nExactly at: 2027-03-01 12:00\nTea"
+
+// Takes a new folder through each stage up to `last`.
+fn Desk.bring(edit self, inode: Int, name: Str, text: Str, last: Stage = :scheduled) {
+  for stage in Stage.all.first_items(last.step) {
+    @put(inode, stage, text, name)
+    @settle()
+  }
+}
+
+test "a post with no time goes back to approved, and stays there until it's dragged again" {
+  var desk = Desk {}
+  desk.bring(1, "a", at_noon)
+  desk.bring(2, "b", at_noon)
+  desk.delete(1)
+  desk.settle()
+  expect desk.stage(2) == :approved and desk.post(2).refusal == :no_time(:in_the_way("a"))
+
+  desk.put(2, :scheduled, at_noon, "b")
+  desk.settle()
+  expect desk.stage(2) == :scheduled and desk.post(2).refusal is none
+}
+
+test "a post that hasn't yet been moved back doesn't take a time that has become free" {
+  var desk = Desk {}
+  desk.bring(1, "a", at_noon)
+  desk.bring(2, "b", at_noon, :approved)
+  desk.put(2, :scheduled, at_noon, "b")
+  desk.decide()
+  desk.delete(1)
+  desk.settle()
+  expect desk.stage(2) == :approved and desk.ledger.calendar.times().is_empty()
+}
+
+test "a post in the way is only named if it's still in scheduled" {
+  var desk = Desk {}
+  desk.bring(1, "a", tea)
+  desk.now += 2h
+  way = each(0..4)
+  match way {
+    0 => desk.put(1, :scheduled, none, "renamed")
+    1 => desk.put(1, :draft, none, "a")
+    else => desk.delete(1)
+  }
+
+  if way == 2 { desk.found.just_gone.add(id(1)) }
+  desk.bring(2, "b", at_noon)
+  expect desk.post(2).refusal == :no_time(:in_the_way(if way == 0 { "renamed" } else { none }))
+}
+
+test "a post that new settings leave without a time isn't sent back until it has settled" {
+  var desk = Desk {}
+  desk.bring(1, "a", at_noon)
+  desk.settings = desk.settings.replace("UTC", "Asia/Tokyo")
+  desk.put(1, :scheduled, none, "a")
+  desk.settle()
+  expect desk.post(1).standing is :scheduled(_) and desk.ledger.calendar.times().is_empty()
+
+  desk.put(1, :scheduled, at_noon, "a")
+  desk.settle()
+  expect desk.stage(1) == :approved and desk.post(1).refusal == :no_time(:passed)
+}
+
+test "a post that loses its time while it's being copied to approved keeps its approval" {
+  var desk = Desk {}
+  desk.bring(1, "a", at_noon)
+  desk.put(2, :approved, at_noon, "a")
+  desk.settings = desk.settings.replace("UTC", "Asia/Tokyo")
+  desk.settle()
+  desk.delete(1)
+  desk.outwait_copies()
+  expect desk.stage(2) == :approved and desk.post(2).refusal is none
+}
+
+test "a time that a new time zone skips is lost at once, unless the post has gone out" {
+  text = "Channel: mastodon\nExactly at: 2027-03-28 02:30\nTea"
+  var desk = Desk {}
+  desk.bring(1, "a", text)
+  is_published = each(false, true)
+  if is_published { desk.now += 24h * 30 }
+  desk.settings = desk.settings.replace("UTC", "Europe/Berlin")
+  desk.put(1, :scheduled, none, "a")
+  desk.settle()
+  expect desk.ledger.calendar.times().is_empty() != is_published
+
+  desk.put(1, :scheduled, text, "a")
+  desk.settle()
+  expect desk.stage(1) == if is_published { :scheduled } else { :approved }
+  expect (desk.post(1).refusal is some(:unmet(_))) != is_published
+}
+
+// The program saved this before there were timing lines. Its folders' identities, its digests and
+// one date have been changed to suit a Desk.
+const old_ledger: Str = embed "old-ledger.json"
+
+test "a board from before the timing lines carries on, and any that it has now count" {
+  var desk = Desk { ledger: json.decode_saved<Ledger>(old_ledger) }
+  desk.now = Moment.from_seconds(1_799_395_200)  // Friday 8 January 2027, 08:00
+  have_gone_out = each(false, true)
+  if have_gone_out { desk.now += 12h }
+  before = desk.ledger.calendar.times().values()
+
+  desk.put(1, :scheduled, tea, "a")
+  desk.put(2, :scheduled, "Channel: mastodon\nNot before: 2027-01-11\nTea", "b")
+  desk.put(3, :scheduled, "Channel: mastodon\nTea\nNot before: 2027-01-11", "c")
+  desk.put(4, :draft, "", "d")
+  desk.settle()
+  expect desk.ledger.calendar.times().values()
+    == if have_gone_out { before } else { [before[0], before[0] + 72h] }
+  expect desk.stage(3) == if have_gone_out { :scheduled } else { :approved }
+  expect desk.post(4).refusal is some(:unmet(_))
+}

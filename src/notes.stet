@@ -5,7 +5,7 @@ import sha256
 import zone
 import ./ledger { Ledger }
 import ./survey { Place, Survey }
-import ./workflow { Reason, Stage }
+import ./workflow { NoTime, Reason, Stage }
 
 // Every file in a stage whose name ends like this is the watcher's.
 pub const suffix = ".greenlight.txt"
@@ -65,10 +65,21 @@ fn refusal_note(place: Place, belongs: Stage, reason: Reason) -> Text {
       "It changed just as it left review, so look at it once more:\n{bullets(changes)}"
     :changed_since_approval(changes) =>
       "It changed after it was approved, so it has to be approved again:\n{bullets(changes)}"
+    :no_time(trouble) =>
+      "{why_no_time(trouble)}\nIt's still approved, and can be dragged to scheduled again.\n"
   }
 
   action = if place.stage == belongs { "was sent" } else { "has to go" }
   "\"{place.name}\" {action} back to {belongs.name}.\n\n{why}"
+}
+
+fn why_no_time(trouble: NoTime) -> Text {
+  match trouble {
+    :passed => "Its time has passed."
+    :none_left => "The channel has no time left within its bounds."
+    :in_the_way(some(name)) => "Other posts are in the way, such as \"{name}\"."
+    :in_the_way(none) => "Other posts are in the way, though they have since left scheduled."
+  }
 }
 
 fn bullets(sentences: [Text]) -> Text { sentences.map(sentence => "- {sentence}\n").join("") }

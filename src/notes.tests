@@ -53,3 +53,20 @@ test "each refused post has a note of its own, under a name that Linux takes" (l
     expect notes.count((_, note) => note.starts_with("\"{place.name}\"")) == 1
   }
 }
+
+test "a note says why a post got no time" {
+  (trouble, why) = each(
+    (NoTime.passed, "Its time has passed."),
+    (NoTime.none_left, "The channel has no time left within its bounds."),
+    (NoTime.in_the_way("b"), `Other posts are in the way, such as "b".`),
+    (NoTime.in_the_way(none), "Other posts are in the way, though they have since left scheduled."),
+  )
+
+  expect refusal_note(Place { stage: :approved, name: "a" }, :approved, :no_time(trouble)) == """
+    "a" was sent back to approved.
+
+    {why}
+    It's still approved, and can be dragged to scheduled again.
+
+    """
+}

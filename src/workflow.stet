@@ -35,6 +35,10 @@ pub type Reason =
   | unmet(problems: List<Text>)
   | changed_since_review(changes: List<Text>)
   | changed_since_approval(changes: List<Text>)
+  | no_time(why: NoTime)
+
+// `name` is one of the posts, if any of them was still in scheduled.
+pub type NoTime = passed | none_left | in_the_way(name: Text?)
 
 // The folder has to be moved back to its standing's stage exactly if there's a `refusal`.
 pub data Verdict { standing: Standing, refusal: Reason? = none }
