@@ -201,6 +201,48 @@ test "a post that gets no time is told why" {
   expect in_turn([exactly("10:30"), exactly("20:00"), exactly("13:29")]).1 == blocked_by([1])
 }
 
+test "nobody makes way while one of a post's times is free" {
+  expect in_turn([any_time, any_time, not_after("17:00")]).0.shown()
+    == "1: Mon 09:00, 2: Mon 13:00, 3: Mon 17:00"
+}
+
+test "those that make way get new times in the order of their old ones" {
+  expect in_turn([not_before("13:00"), any_time, exactly("11:00")]).0.shown()
+    == "1: Tue 09:00, 2: Mon 15:00, 3: Mon 11:00"
+}
+
+test "a post takes its earliest time at which the others can be moved" {
+  expect in_turn([not_after("09:00"), any_time, any_time, not_after("17:00")]).0.shown()
+    == "1: Mon 09:00, 2: Tue 09:00, 3: Mon 17:00, 4: Mon 13:00"
+}
+
+test "a post may make way by going out sooner" {
+  calendar = in_turn([any_time, not_after("13:00")]).0
+  requests = asking([any_time, not_after("13:00"), exactly("14:00")])
+  expect calendar.updated(requests[1..], settings(), monday("08:00")).shown()
+    == "2: Mon 09:00, 3: Mon 14:00"
+}
+
+test "if one post can't make way then none moves, and that one is listed first" {
+  second = each(exactly("13:00"), not_after("13:00"))
+  (calendar, trouble) = in_turn([any_time, second, exactly("11:00")])
+  expect calendar.shown() == "1: Mon 09:00, 2: Mon 13:00" and trouble == blocked_by([2, 1])
+}
+
+test "a post that makes way moves no further post" {
+  (calendar, trouble) = in_turn([not_after("13:00"), any_time, not_after("09:00")])
+  expect calendar.shown() == "1: Mon 09:00, 2: Mon 13:00" and trouble is some(:in_the_way(_))
+}
+
+test "a post that has gone out never makes way, even if it has left and the clock is set back" {
+  requests = asking([any_time, exactly("11:00")])
+  gone = Calendar {}.updated(requests[..1], settings(), monday("08:00"))
+  expect gone.updated(requests, settings(), monday("09:00")) == gone
+
+  left = gone.updated([], settings(), monday("09:00"))
+  expect left.updated(requests[1..], settings(), monday(each("09:00", "08:00"))) == left
+}
+
 test "a post loses a time that its lines now rule out, unless it has gone out" {
   requests = asking([not_before("10:00"), :nothing, exactly("17:00")])
   expect three_booked().updated(requests, settings(), monday("08:10")).shown()

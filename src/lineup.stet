@@ -19,7 +19,7 @@ fn Lineup.add(edit self, booking: Booking, window: Window) {
   @seats.insert(@seats.partition_point(other => other.booking.at <= booking.at), seat)
 }
 
-// Gives a post its time, or else says why there's none.
+// Gives a post its time, for which others may have to make way, or else says why there's none.
 fn Lineup.place(edit self, post: PostId, window: Window) -> Trouble? {
   if @first_free(window) is some(at) {
     @add(Booking { at, post }, window)
@@ -29,16 +29,36 @@ fn Lineup.place(edit self, post: PostId, window: Window) -> Trouble? {
   var at = @next_time(window, @now)
     else return if window.deadline() is some(last) and last <= @now { :passed } else { :none_left }
 
-  var in_the_way = Set<PostId>()
+  var stuck = Set<PostId>(), too_close = Set<PostId>()
   loop {
-    in_the_way.extend(@too_close_to(at).filter_map(seat => seat.booking.post))
-    at = @next_time(window, at) else return :in_the_way(in_the_way.keys())
+    leaving = @seats.filter(seat => not @is_apart(seat, at))
+    var trial = Lineup { ..self, seats: @seats.filter(seat => @is_apart(seat, at)) }
+    trial.add(Booking { at, post }, window)
+    unmoved = trial.add_again(leaving) else {
+      self = trial
+      return none
+    }
+
+    if unmoved.post is some(other) { stuck.add(other) }
+    too_close.extend(leaving.filter_map(seat => seat.booking.post))
+    at = @next_time(window, at) else return :in_the_way(stuck.union(too_close).keys())
   }
 }
 
-fn Lineup.too_close_to(self, at: Moment) -> List<Seat> {
+// Gives each post that makes way its earliest free time, and stops at the first that can't move.
+fn Lineup.add_again(edit self, leaving: [Seat]) -> Booking? {
+  for seat in leaving {
+    if seat.window is :exactly(_) { return seat.booking }
+    at = @first_free(seat.window) else return seat.booking
+    @add(Booking { ..seat.booking, at }, seat.window)
+  }
+
+  none
+}
+
+fn Lineup.is_apart(self, seat: Seat, at: Moment) -> Bool {
   spacing = @channel.spacing()
-  @seats.filter(seat => at < seat.booking.at + spacing and seat.booking.at < at + spacing)
+  seat.booking.at + spacing <= at or at + spacing <= seat.booking.at
 }
 
 fn Lineup.first_free(self, window: Window) -> Moment? {
