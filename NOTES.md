@@ -73,6 +73,9 @@
   a minute to 366 days.
 - Posts that need times at once get them in this order: exact ones, by name; those with "Not after",
   soonest first and then by name; and the rest, by name.
+- A drag of several folders isn't instant. So a post that has settled in scheduled waits for its time, for
+  the copy wait at most, while one that comes before it in that order is still arriving there. Neither of
+  two posts without timing lines waits for the other.
 - Only if none of its times is free, a post takes the earliest at which all that are too close can be moved.
   Those all give up their times first, and then each gets its earliest free one, which may be sooner than
   its old one. A post that has an exact time, or has gone out, never makes way.

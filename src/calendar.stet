@@ -207,7 +207,7 @@ fn plan(
     lineup.add(booking, pending_window(booking, windows, now) else :exactly(booking.at))
   }
 
-  for request in waiting.sorted_by(request => urgency(request.window)) {
+  for request in waiting.sorted_by(request => request.urgency()) {
     if lineup.place(request.post, request.window) is some(trouble) {
       troubles[request.post] = trouble
     }
@@ -228,8 +228,8 @@ fn unbooked(asked: [Request], bookings: [Booking]) -> List<Request> {
 }
 
 // Exact times sort first, then deadlines, soonest first, and then the rest.
-fn urgency(window: Window) -> (Int, Int) {
-  match window {
+pub fn Request.urgency(self) -> (Int, Int) {
+  match @window {
     :exactly(_) => (0, 0)
     :between(_, some(latest)) => (1, latest.micros())
     :between(_, none) | :nothing => (2, 0)

@@ -9,6 +9,7 @@ import ./channels { Channels }
 import ./contents { Contents }
 import ./requirements
 import ./survey { FolderId, Place, Sighting, Survey }
+import ./timing_lines { any_time }
 import ./workflow { NoTime, Reason, Stage, Standing }
 
 pub data Post {
@@ -86,7 +87,7 @@ pub fn Ledger.reconcile(
   @posts.retain((folder, _) => not found.has_lost(folder))
   @admit_newcomers(found, copy_wait)
   @judge_posts(found, known, copy_wait, now)
-  troubles = @calendar.update(@requests(known.time_zone), known, now)
+  troubles = @calendar.update(@requests(found, known.time_zone, copy_wait), known, now)
   @refuse_timeless(troubles, found)
 }
 
@@ -346,23 +347,62 @@ fn explain(trouble: Trouble, names: Map<PostId, Text>) -> NoTime {
   }
 }
 
+data Applicant { name: Text, request: Request }
+
 // They're in the order of their names, which breaks ties for a time.
-fn Ledger.requests(self, time_zone: zone.Zone) -> List<Request> {
+fn Ledger.requests(
+  self,
+  found: Survey,
+  time_zone: zone.Zone,
+  copy_wait: Duration,
+) -> List<Request> {
   claim every request in result {
     any _, post in @posts {
       post.id == request.post and post.is_scheduled_on(request.channel)
     }
   }
 
-  var named = List<(Text, Request)>()
-  for _, post in @posts {
-    :scheduled(contents) = post.standing else continue
-    caption = requirements.caption(contents) else continue
+  times = @calendar.times()
+  arriving = @arrivals(found, time_zone)
+  var named = List<Applicant>()
+  for folder, post in @posts {
+    if post.standing is not :scheduled(_) { continue }
+    applicant = post.applicant(time_zone) else continue
 
-    // A new time zone can spoil the lines, and the post may have to settle before it's sent back.
-    window = caption.window(time_zone) else :nothing
-    named.push((post.name, Request { post: post.id, channel: caption.channel, window }))
+    // Folders that are dragged together can settle a round apart, which mustn't change their order.
+    is_new = not times.has(post.id)
+      and found.folders.get(folder) is some(sighting)
+      and sighting.still_for < copy_wait
+    if is_new and arriving.any(other => other.goes_before(applicant)) { continue }
+
+    named.push(applicant)
   }
 
-  named.sorted_by(((name, _)) => name[..]).map(((_, request)) => request)
+  named.sorted_by(applicant => applicant.name[..]).map(applicant => applicant.request)
+}
+
+// The approved posts that are in scheduled, or have a copy there, and have yet to be judged.
+fn Ledger.arrivals(self, found: Survey, time_zone: zone.Zone) -> List<Applicant> {
+  copied =
+    Set.of(@newcomers(found).filter(place => place.stage is :scheduled).map(place => place.name))
+  @posts.filter_map((folder, post) => {
+    if post.standing is not :approved(_) or post.is_returning { return none }
+    is_there = found.folders.get(folder)?.place.stage == :scheduled or copied.has(post.name)
+    if is_there { post.applicant(time_zone) } else { none }
+  })
+}
+
+// Neither of two posts without timing lines waits for the other.
+fn Applicant.goes_before(self, other: Applicant) -> Bool {
+  @request.channel == other.request.channel
+    and (@request.window != any_time or other.request.window != any_time)
+    and (@request.urgency(), @name[..]) < (other.request.urgency(), other.name[..])
+}
+
+fn Post.applicant(self, time_zone: zone.Zone) -> Applicant? {
+  caption = try requirements.caption(try @standing.approval())
+
+  // A new time zone can spoil the lines, and the post may have to settle before it's sent back.
+  window = caption.window(time_zone) else :nothing
+  Applicant { name: @name, request: Request { post: @id, channel: caption.channel, window } }
 }

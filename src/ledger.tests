@@ -409,3 +409,59 @@ test "a board from before the timing lines carries on, and any that it has now c
   expect desk.stage(3) == if have_gone_out { :scheduled } else { :approved }
   expect desk.post(4).refusal is some(:unmet(_))
 }
+
+const by_noon = "Channel: mastodon\nNot after: 2027-03-01 12:00\nTea"
+const by_friday = "Channel: mastodon\nNot after: 2027-03-05\nTea"
+
+// Folder 1, "b", has settled in scheduled, and folder 2 is still in approved.
+fn desk_with_rival(text: Str, rival: Str, name: Str) -> Desk {
+  var desk = Desk {}
+  desk.bring(1, "b", text, :approved)
+  desk.bring(2, name, rival, :approved)
+  desk.put(1, :scheduled, text, "b")
+  desk
+}
+
+fn Desk.has_time(self, inode: Int) -> Bool { @ledger.calendar.times().has(@post(inode).id) }
+
+test "a post waits for its time only while one that goes before it is arriving" {
+  (text, rival, name, waits) = each(
+    (tea, by_friday, "c", true),
+    (by_friday, by_noon, "c", true),
+    (by_friday, by_friday, "a", true),
+    (by_friday, by_friday, "c", false),
+    (by_friday, tea, "a", false),
+    (tea, tea, "a", false),
+  )
+
+  var desk = desk_with_rival(text, rival, name)
+  folder = each(2, 3)  // It's dragged, or copied.
+  desk.put(folder, :scheduled, none, name)
+  desk.settle()
+  expect desk.has_time(1) != waits and desk.ledger.is_waiting(desk.found)
+
+  desk.delete(2)
+  desk.put(folder, :scheduled, rival, name)
+  desk.settle()
+  times = desk.ledger.calendar.times()
+  expect (times[desk.post(folder).id] < times[desk.post(1).id]) == waits
+}
+
+test "a rival that stays in approved, or never settles, doesn't keep a post from its time" {
+  var desk = desk_with_rival(tea, by_noon, "a")
+  if each(false, true) {
+    desk.put(2, :scheduled, none, "a")
+    desk.found.folders[id(1)].still_for = 10s
+  }
+
+  desk.settle()
+  expect desk.has_time(1)
+}
+
+test "a post that has a time keeps it while a rival is arriving" {
+  var desk = desk_with_rival(tea, by_noon, "a")
+  desk.settle()
+  desk.put(2, :scheduled, none, "a")
+  desk.settle()
+  expect desk.has_time(1)
+}
