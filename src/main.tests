@@ -1,6 +1,6 @@
 // These tests run the real main on a fake disk, in simulated time. The scripts in test/ use a real
 // one.
-import clock { FakeRandom }
+import clock { FakeClock, FakeRandom }
 import file_details
 import sim
 import sockets { FakeSignals }
@@ -779,5 +779,223 @@ test "two drags with no pause between them count as one" {
     drag("draft/b", "review/b")
     drag("review/b", "approved/b")
     expect layout_soon() == "draft/b approved/a"
+  })
+}
+
+const berlin = """
+  \{"time_zone": "Europe/Berlin", "channels": \{"mastodon": \{
+    "days": ["mon", "tue", "wed", "thu", "fri"], "times": ["09:00", "13:00", "17:00"],
+    "spacing_minutes": 180, "max_characters": 3}}}
+  """
+
+// It's 08:00 on Monday 1 March 2027 in Berlin.
+fn berlin_morning() -> FakeClock { FakeClock { ms: 1_803_884_400_000 } }
+
+fn watching_in_berlin(team: concurrent fn() fails io.Error) {
+  io.make_folders("posts")
+  io.save("posts/channels.json", berlin)
+  watching(team)
+}
+
+fn timed(lines: Str) -> Text {
+  if lines.is_empty() { "Channel: mastodon\nTea" } else { "Channel: mastodon\n{lines}\nTea" }
+}
+
+// Each post has a name and its timing lines. They take each step up to `last` together.
+fn bring_timed(posts: [(Str, Str)], last: Str = "scheduled") {
+  for (name, lines) in posts { write("draft/{name}", timed(lines)) }
+  for step in 1..=(stages.find(last) else panic("not a stage")) {
+    wait()
+    for (name, _) in posts { drag("{stages[step - 1]}/{name}", "{stages[step]}/{name}") }
+  }
+
+  wait()
+}
+
+fn schedule(name: Str, lines: Str = "") { bring_timed([(name, lines)]) }
+
+// Gives each line of the timetable as a name, a day of the month and a time.
+fn agenda() -> Text {
+  timetable().lines().map(line => "{line.cut_last('\t').1 else ""} {line[8..16]}").join(", ")
+}
+
+test "an embargo is kept, and is approved with the post" with Clock = berlin_morning() {
+  watching_in_berlin(() => {
+    schedule("a", "Not before: 2027-03-03 13:00")
+    schedule("b", "not before: 2027-03-06")
+    schedule("c")
+    expect agenda() == "c 01T09:00, a 03T13:00, b 08T09:00"
+
+    write("scheduled/a", timed("Not before: 2027-03-04 13:00"))
+    expect layout_soon() == "review/a scheduled/b scheduled/c"
+  })
+}
+
+test "exact times keep the spacing, and the loser waits in approved" with Clock = berlin_morning() {
+  watching_in_berlin(() => {
+    schedule("a", "Exactly at: 2027-03-06 10:30")
+    schedule("b", "Exactly at: 2027-03-06 13:29")
+    schedule("c", "Exactly at: 2027-03-06 13:30")
+    expect agenda() == "a 06T10:30, c 06T13:30"
+    expect note("approved/b").contains(`in the way, such as "a"`)
+
+    for name in ["a", "c"] { io.remove_tree("posts/scheduled/{name}") }
+    wait(1m)
+    expect layout() == "approved/b" and agenda() == ""
+
+    drag("approved/b", "scheduled/b")
+    expect layout_soon() == "scheduled/b" and agenda() == "b 06T13:29"
+  })
+}
+
+test "a full queue makes way for urgent posts" with Clock = berlin_morning() {
+  last = "e 01T09:00, f 01T15:00, d 02T09:00, a 02T13:00, b 02T17:00, c 03T09:00, g 03T13:00"
+  watching_in_berlin(() => {
+    for name in ["a", "b", "c", "d"] { schedule(name) }
+    expect agenda() == "a 01T09:00, b 01T13:00, c 01T17:00, d 02T09:00"
+
+    schedule("e", "Not after: 2027-03-01")
+    expect agenda() == "e 01T09:00, b 01T13:00, c 01T17:00, d 02T09:00, a 02T13:00"
+    expect note("scheduled/a") == "\"a\" is scheduled for Tuesday 2 March 2027, 13:00 CET.\n"
+
+    schedule("f", "Exactly at: 2027-03-01 15:00")
+    schedule("g", "Not after: 2027-03-03")
+    expect agenda() == last
+  })
+
+  watching(() => {})
+  expect agenda() == last and times_logged("moved") == 0
+}
+
+test "a post makes way only within its own bounds" with Clock = berlin_morning() {
+  watching_in_berlin(() => {
+    for name in ["a", "b", "c", "d"] { schedule(name, "Not after: 2027-03-01") }
+    expect agenda() == "a 01T09:00, b 01T13:00, c 01T17:00"
+
+    io.remove_tree("posts/scheduled/c")
+    schedule("e", "Not after: 2027-03-01 09:00")
+    expect agenda() == "e 01T09:00, b 01T13:00, a 01T17:00"
+
+    schedule("f", "Exactly at: 2027-03-01 11:00")
+    expect agenda() == "e 01T09:00, b 01T13:00, a 01T17:00"
+    expect layout() == "approved/d approved/f scheduled/a scheduled/b scheduled/e"
+  })
+}
+
+test "of posts that arrive together, the most urgent go first" with Clock = berlin_morning() {
+  watching_in_berlin(() => {
+    bring_timed([
+      ("a", ""),
+      ("b", "Not after: 2027-03-05"),
+      ("c", "Not after: 2027-03-02"),
+      ("d", "Exactly at: 2027-03-01 09:00"),
+    ])
+
+    expect agenda() == "d 01T09:00, c 01T13:00, b 01T17:00, a 02T09:00"
+  })
+}
+
+test "a mistake in the timing lines sends a post back to draft" with Clock = berlin_morning() {
+  (lines, why) = each(
+    ("Not before: 2027-02-30", "doesn't exist"),
+    ("Not before: tomorrow", "followed by a date"),
+    ("Exactly at: 2027-03-06", "needs a time of day"),
+    ("Exactly at: 2027-03-28 02:30", "the clocks skip"),
+    ("Not after: 2027-03-05\nNot after: 2027-03-06", "more than once"),
+    ("Exactly at: 2027-03-06 10:30\nNot before: 2027-03-05", "can't be used with"),
+    ("Not before: 2027-03-05\nNot after: 2027-03-04", "is later than"),
+    ("\nNot before: 2027-03-05", "directly under the Channel line"),
+  )
+
+  watching_in_berlin(() => {
+    bring_timed([("a", lines), ("b", "\nNot before: coffee")], "review")
+    expect layout() == "draft/a review/b" and note("draft/a").contains(why)
+  })
+}
+
+test "only entering scheduled depends on the clock" with Clock = berlin_morning() {
+  watching_in_berlin(() => {
+    schedule("a", "Exactly at: 2027-02-28 10:00")
+    schedule("b", "Not before: 2027-03-06\nNot after: 2027-03-07")
+    schedule("c", "Exactly at: 2027-10-31 02:30")
+    expect note("approved/a").contains("Its time has passed.")
+    expect note("approved/b").contains("no time left within its bounds")
+    expect timetable() == "2027-10-31T02:30:00+02:00\tmastodon\tc\n"
+  })
+}
+
+test "a post that new settings displace is placed by the same rules" with Clock = berlin_morning() {
+  watching_in_berlin(() => {
+    schedule("a")
+    schedule("b", "Exactly at: 2027-03-01 12:00")
+    expect agenda() == "a 01T09:00, b 01T12:00"
+
+    wider = berlin.replace("180", "240")
+    io.save("posts/channels.json", wider)
+    wait()
+    expect agenda() == "b 01T12:00, a 01T17:00"
+
+    io.save("posts/channels.json", wider.replace("Berlin", "London"))
+    wait()
+    expect timetable()
+      == "2027-03-01T12:00:00+00:00\tmastodon\tb\n2027-03-01T17:00:00+00:00\tmastodon\ta\n"
+  })
+}
+
+test "settings that change while the watcher is off can send a post back" {
+  watching_in_berlin(() => {
+    schedule("a", "Exactly at: 2027-03-02 15:00")
+    schedule("b", "Exactly at: 2027-03-02 12:00")
+  })
+
+  io.save("posts/channels.json", berlin.replace("180", "240"))
+  watching(() => {})
+  expect agenda() == "b 02T12:00" and note("approved/a").contains(`such as "b"`)
+}
+
+test "whenever the power fails, making way is all or nothing" with Clock = berlin_morning() {
+  watching_in_berlin(() => {
+    bring_timed([("a", ""), ("b", "")])
+    bring_timed(
+      [("c", "Exactly at: 2027-03-01 11:00"), ("d", "Not after: 2027-03-01 13:00")],
+      "approved",
+    )
+  })
+
+  for name in ["c", "d"] { drag("approved/{name}", "scheduled/{name}") }
+  changes = each(0..50)
+  Disk.power_loss_after = changes
+  _ = run_for(4s)
+  expect changes < 49 or Disk.power_loss_after > 0  // The last run got to the end.
+  Disk.restart(each(0..3))
+  watching(() => {})
+  expect agenda() == "c 01T11:00, a 01T17:00, b 02T09:00"
+  expect note("approved/d").contains(`such as "c"`)
+}
+
+test "when several people drag at once, one gets a contested time, and no plain post loses out" (
+  first: Pause,
+  second: Pause,
+  third: Pause,
+) with Clock = berlin_morning() {
+  posts: List<(Str, Str)> = [
+    ("x", "Exactly at: 2027-03-01 09:00"),
+    ("y", "Not after: 2027-03-01 09:00"),
+    ("z", ""),
+  ]
+
+  watching_in_berlin(() => {
+    schedule("a")
+    bring_timed(posts, "approved")
+    _ = tasks.map_index(3, person => {
+      wait(Duration.from_ms([first, second, third][person]))
+      drag("approved/{posts[person].0}", "scheduled/{posts[person].0}")
+    })
+
+    wait()
+    (winner, loser) = if agenda().starts_with("x") { ("x", "y") } else { ("y", "x") }
+    expect layout() == "approved/{loser} scheduled/a scheduled/{winner} scheduled/z"
+    expect agenda().trim_prefix("{winner} 01T09:00, ") is "a 01T13:00, z 01T17:00"
+      | "z 01T13:00, a 01T17:00"
   })
 }
