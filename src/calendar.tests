@@ -1,3 +1,4 @@
+import random
 import ./timing_lines { any_time }
 
 fn moment(text: Str) -> Moment { time.parse("{text}:00Z") else panic("not a time") }
@@ -288,5 +289,150 @@ test "the calendar agrees with a search hour by hour" (events: Events) {
     calendar = calendar.updated(on_mastodon(hours.keys()), known, monday("00:00") + 1h * hour)
     expect calendar.times()
       == Map.of_pairs(hours.map((post, at) => (PostId { number: post }, monday("00:00") + 1h * at)))
+  }
+}
+
+// A plain model of one channel, written from the ticket. It counts hours from Monday's midnight.
+data ModelPost { number: Int, wish: Wish, at: Int? = none }
+data Model { now: Int = 0, spacing: Int = 3, hours: List<Int>, posts: List<ModelPost> = [] }
+
+type Wish = plain | exact(Int) | from(Int) | until(Int) | within(Int, Int)
+
+// A post that has gone out and left scheduled has this number.
+const departed = -1
+
+fn Model.times_of(self, wish: Wish) -> List<Int> {
+  (first, last) = match wish {
+    :exact(at) => return if at > @now { [at] } else { [] }
+    :plain => (0, @now + 1000)
+    :from(first) => (first, first + 1000)
+    :until(last) => (0, last)
+    :within(first, last) => (first, last)
+  }
+
+  var times = List<Int>()
+  for at in first..=last {
+    if at > @now and at / 24 % 7 < 5 and @hours.has(at % 24) { times.push(at) }
+  }
+
+  times
+}
+
+// Returns positions in `posts`, in order of time.
+fn Model.too_close(self, at: Int) -> List<Int> {
+  List
+    .filled_by(@posts.size, index => index)
+    .filter(index => @posts[index].at is some(other) and (other - at).abs() < @spacing)
+    .sorted_by(index => @posts[index].at else 0)
+}
+
+fn Model.take_free_time(edit self, index: Int) -> Bool {
+  free =
+    @times_of(@posts[index].wish).first_where(at => @too_close(at).is_empty()) else return false
+  @posts[index].at = free
+  true
+}
+
+fn Model.place(edit self, index: Int) {
+  if @take_free_time(index) { return }
+
+  for at in @times_of(@posts[index].wish) {
+    others = @too_close(at)
+    if others.any(other => @posts[other].wish is :exact(_) or (@posts[other].at else 0) <= @now) {
+      continue
+    }
+
+    var trial = copy self, have_moved = true
+    for other in others { trial.posts[other].at = none }
+    trial.posts[index].at = at
+    for other in others { have_moved = have_moved and trial.take_free_time(other) }
+    if have_moved {
+      self = trial
+      return
+    }
+  }
+}
+
+// Returns the posts that go back to approved.
+fn Model.update(edit self) -> List<ModelPost> {
+  in_order = List.filled_by(@posts.size, index => index).sorted_by(index => @posts[index].at else 0)
+  before = copy @posts
+  for edit post in @posts {
+    if post.at is some(at) and at > @now { post.at = none }
+  }
+
+  for index in in_order {
+    if before[index].at is some(at) and @times_of(before[index].wish).has(at) {
+      if @too_close(at).is_empty() { @posts[index].at = at }
+    }
+  }
+
+  waiting = in_order.filter(index => @posts[index].at is none).sorted_by(index => {
+    match @posts[index].wish {
+      :exact(_) => (-1, index)
+      :until(last) | :within(_, last) => (last, index)
+      :plain | :from(_) => (1_000_000, index)
+    }
+  })
+
+  for index in waiting { @place(index) }
+  refused = @posts.filter(post => post.at is none)
+  @posts.retain(post => post.at is not none)
+  refused
+}
+
+fn at_hour(hour: Int) -> Moment { monday("00:00") + 1h * hour }
+
+fn ModelPost.request(self) -> Request {
+  window: Window = match @wish {
+    :plain => any_time
+    :exact(at) => :exactly(at_hour(at))
+    :from(first) => :between(at_hour(first), none)
+    :until(last) => :between(none, at_hour(last))
+    :within(first, last) => :between(at_hour(first), at_hour(last))
+  }
+
+  Request { post: PostId { number: @number }, channel: "mastodon", window }
+}
+
+// Changes the model in one of the ways that a board can change.
+fn Model.disturb(edit self, number: Int, edit rng: random.Rng) {
+  soon = @now + rng.below(40)
+  wishes: List<Wish> = [:plain, :exact(soon), :from(soon), :until(soon), :within(soon, soon + 24)]
+  match rng.below(11) {
+    0 => @spacing = 1 + rng.below(7)
+    1 => @hours = if @hours.size == 3 { [9, 11, 13, 15, 17] } else { [9, 13, 17] }
+    2 | 3 => if not @posts.is_empty() {
+      post = @posts.remove(rng.below(@posts.size))
+      if post.at is some(at) and at <= @now { @posts.push(ModelPost { ..post, number: departed }) }
+    }
+    else => @posts.push(ModelPost { number, wish: wishes[rng.below(5)] })
+  }
+}
+
+test "with bounds, exact times and new settings, the calendar agrees with a plain model" {
+  var rng = random.new(each(0..500)), known = settings(), calendar = Calendar {}
+  var model = Model { hours: [9, 13, 17] }
+  for round in 0..20 {
+    // Time passes first, since a post that's found gone after its time counts as gone out.
+    if rng.below(5) == 0 { model.now += rng.below(12) }
+    for change in 0..=rng.below(3) { model.disturb(round * 3 + change, edit rng) }
+    edit channel = known.by_name["mastodon"]
+    channel.spacing_minutes = model.spacing * 60
+    channel.times = model.hours.map(hour => time.time_of_day(at_hour(hour)))
+    requests = model.posts.filter(post => post.number != departed).map(post => post.request())
+    troubles = calendar.update(requests, known, at_hour(model.now))
+
+    refused = model.update()
+    staying = model.posts.filter(post => post.number != departed)
+    expect calendar.times()
+      == Map.of(staying, post => (post.request().post, at_hour(post.at else 0)))
+    expect troubles.size == refused.size
+    for post in refused {
+      has_passed = post.wish is :exact(last) | :until(last) | :within(_, last) and last <= model.now
+      trouble = troubles[post.request().post]
+      expect (trouble is :passed) == has_passed
+      expect (trouble is :in_the_way(_)) != model.times_of(post.wish).is_empty()
+    }
   }
 }
