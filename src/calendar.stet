@@ -207,9 +207,16 @@ fn plan(
     lineup.add(booking, pending_window(booking, windows, now) else :exactly(booking.at))
   }
 
+  // A search that fails is the slowest kind, and would fail again until a post has been placed.
+  var failed = Map<Window, Trouble>()
   for request in waiting.sorted_by(request => request.urgency()) {
-    if lineup.place(request.post, request.window) is some(trouble) {
+    if failed.get(request.window) is some(trouble) {
       troubles[request.post] = trouble
+    } else if lineup.place(request.post, request.window) is some(trouble) {
+      troubles[request.post] = trouble
+      failed[request.window] = trouble
+    } else {
+      failed.clear()
     }
   }
 
@@ -259,35 +266,32 @@ fn is_clear(bookings: [Booking], at: Moment, spacing: Duration) -> Bool {
   bookings.all(booking => booking.at + spacing <= at or at + spacing <= booking.at)
 }
 
+// A time that the clocks show twice is used once, and one that they skip isn't used that day.
 // Returns none only if there's no such time before the year 10000.
 fn next_posting_time(after: Moment, channel: Channel, time_zone: zone.Zone) -> Moment? {
-  claim if result is some(at) { at > after }
+  claim if result is some(at) { after < at <= end_of_time }
 
-  var date = time_zone.to_local(after).date
+  start = time_zone.to_local(after)
+  var date = start.date
+  var first = channel.times.partition_point(time_of_day => {
+    time_of_day.ms_since_midnight() < start.time.ms_since_midnight()
+  })
+
   loop {
-    for at in posting_times(date, channel, time_zone) {
-      if after < at <= end_of_time { return at }
+    if channel.days.any(day => day.number == date.weekday()) {
+      for time_of_day in channel.times[first..] {
+        match time_zone.to_moment(zone.LocalTime { date, time: time_of_day }) {
+          :unique(at) | :ambiguous(at, _) => if after < at <= end_of_time { return at }
+          :skipped(_, _) => {}
+        }
+      }
     }
 
     date = try date.plus_days(1)
+    first = 0
   }
 }
 
 fn is_posting_time(at: Moment, channel: Channel, time_zone: zone.Zone) -> Bool {
-  posting_times(time_zone.to_local(at).date, channel, time_zone).has(at)
-}
-
-// A time that the clocks show twice is used once, and one that they skip isn't used that day.
-fn posting_times(date: time.Date, channel: Channel, time_zone: zone.Zone) -> List<Moment> {
-  if not channel.days.any(day => day.number == date.weekday()) { return [] }
-
-  var times = List<Moment>()
-  for time_of_day in channel.times {
-    match time_zone.to_moment(zone.LocalTime { date, time: time_of_day }) {
-      :unique(at) | :ambiguous(at, _) => times.push(at)
-      :skipped(_, _) => {}
-    }
-  }
-
-  times.sorted()
+  next_posting_time(at - 1us, channel, time_zone) == at
 }

@@ -31,7 +31,7 @@ pub data Channel {
   max_pictures: Size? = none,
 } where min_pictures <= (max_pictures else min_pictures), "min_pictures is above max_pictures"
 
-// Each name in `by_name` is in lower case.
+// Each name in `by_name` is in lower case, and each channel's times are in order.
 pub data Channels { time_zone: zone.Zone, by_name: Map<Text, Channel> }
 
 data ChannelsFile is Json { time_zone: Text, channels: Map<Text, Channel> }
@@ -52,7 +52,12 @@ pub fn parse(source: [u8]) -> Channels {
     }
   }
 
-  Channels { time_zone, by_name: file.channels }
+  var by_name = file.channels
+  for _, edit channel in by_name {
+    channel.times = channel.times.sorted_by(time_of_day => time_of_day.ms_since_midnight())
+  }
+
+  Channels { time_zone, by_name }
 }
 
 // A post may spell its channel's name in any case.

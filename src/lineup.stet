@@ -31,8 +31,10 @@ fn Lineup.place(edit self, post: PostId, window: Window) -> Trouble? {
 
   var stuck = Set<PostId>(), too_close = Set<PostId>()
   loop {
-    leaving = @seats.filter(seat => not @is_apart(seat, at))
-    var trial = Lineup { ..self, seats: @seats.filter(seat => @is_apart(seat, at)) }
+    (first, end) = @too_close_to(at)
+    leaving = @seats[first..end]
+    var trial = copy self
+    trial.seats.remove_range(first, end)
     trial.add(Booking { at, post }, window)
     unmoved = trial.add_again(leaving) else {
       self = trial
@@ -56,9 +58,11 @@ fn Lineup.add_again(edit self, leaving: [Seat]) -> Booking? {
   none
 }
 
-fn Lineup.is_apart(self, seat: Seat, at: Moment) -> Bool {
+// Returns a range of `seats`.
+fn Lineup.too_close_to(self, at: Moment) -> (Int, Int) {
   spacing = @channel.spacing()
-  seat.booking.at + spacing <= at or at + spacing <= seat.booking.at
+  first = @seats.partition_point(seat => seat.booking.at + spacing <= at)
+  (first, @seats.partition_point(seat => seat.booking.at < at + spacing))
 }
 
 fn Lineup.first_free(self, window: Window) -> Moment? {
