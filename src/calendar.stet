@@ -43,14 +43,19 @@ pub fn Calendar.update(
   // No post follows too soon after one that has gone out, whether or not that's remembered.
   claim @respects(old self, known, now)
 
-  // A post is only booked on the channel that it asked for.
+  // A post is only booked on the channel that it asked for, and for a time that its lines allow.
   claim every channel, bookings in @by_channel {
     every booking in bookings {
-      if booking.post is some(post) {
-        any request in requests { request.post == post and request.channel == channel }
+      if booking.post is not none {
+        any request in requests {
+          request.channel == channel and fulfills(booking, request, now)
+        }
       }
     }
   }
+
+  // Each post gets a time, or else a reason.
+  claim every request in requests { @has_time(request.post) or result.has(request.post) }
 
   var names = Set.of(@by_channel.keys())
   names.extend(requests.map(request => request.channel))
@@ -64,15 +69,17 @@ pub fn Calendar.update(
 
     invariant every other, _ in @by_channel { _rest.has(other) or by_channel.has(other) }
 
+    invariant every request in requests {
+      _rest.has(request.channel)
+        or troubles.has(request.post)
+        or (by_channel.get(request.channel) is some(bookings) and books(bookings, request.post))
+    }
+
     earlier = @by_channel.get(name) else []
     asked = requests.filter(request => request.channel == name)
     by_channel[name] = match known.by_name.get(name) {
       some(channel) => plan(earlier, asked, channel, known.time_zone, now, edit troubles)
-      none => {
-        bookings = published(earlier, asked, now)
-        for request in unbooked(asked, bookings) { troubles[request.post] = :none_left }
-        bookings
-      }
+      none => plan_unknown(earlier, asked, now, edit troubles)
     }
   }
 
@@ -95,8 +102,38 @@ pub fn Calendar.times(self) -> Map<PostId, Moment> {
   times
 }
 
+pub fn Calendar.booked(self) -> Set<PostId> {
+  claim every post: PostId { result.has(post) == @has_time(post) }
+
+  var booked = Set<PostId>()
+  for _, bookings in @by_channel {
+    invariant every post in booked { @has_time(post) }
+    invariant every channel, done in @by_channel {
+      _rest.has(channel) or every booking in done {
+        if booking.post is some(post) { booked.has(post) }
+      }
+    }
+
+    booked.extend(bookings.filter_map(booking => booking.post))
+  }
+
+  booked
+}
+
 pub spec fn Calendar.has(self, channel: Text, post: PostId, at: Moment) -> Bool {
   @by_channel.get(channel) is some(bookings) and bookings.has(Booking { at, post })
+}
+
+pub spec fn Calendar.has_time(self, post: PostId) -> Bool {
+  any _, bookings in @by_channel { books(bookings, post) }
+}
+
+spec fn books(bookings: [Booking], post: PostId) -> Bool {
+  any booking in bookings { booking.post == post }
+}
+
+spec fn fulfills(booking: Booking, request: Request, now: Moment) -> Bool {
+  booking.post == request.post and if booking.at > now { not request.window.rules_out(booking.at) }
 }
 
 pub spec fn Calendar.keeps_spacing(self, known: Channels, now: Moment) -> Bool {
@@ -136,12 +173,13 @@ spec fn are_apart(one: Moment, other: Moment, spacing: Duration) -> Bool {
 }
 
 // Two posts that have both gone out can't be helped, as when the spacing was raised after them.
+spec fn may_both_stand(one: Booking, other: Booking, spacing: Duration, now: Moment) -> Bool {
+  not (is_pending(one, now) or is_pending(other, now)) or are_apart(one.at, other.at, spacing)
+}
+
 spec fn is_spaced(bookings: [Booking], spacing: Duration, now: Moment) -> Bool {
   every j in 0..bookings.size {
-    every i in 0..j {
-      not (is_pending(bookings[i], now) or is_pending(bookings[j], now))
-        or are_apart(bookings[i].at, bookings[j].at, spacing)
-    }
+    every i in 0..j { may_both_stand(bookings[i], bookings[j], spacing, now) }
   }
 }
 
@@ -165,12 +203,22 @@ spec fn follows(bookings: [Booking], earlier: [Booking], spacing: Duration, now:
   }
 }
 
-spec fn books_only(bookings: [Booking], asked: [Request]) -> Bool {
+spec fn books_only(bookings: [Booking], asked: [Request], now: Moment) -> Bool {
   every booking in bookings {
-    if booking.post is some(post) {
-      any request in asked { request.post == post }
-    }
+    booking.post is none or any request in asked { fulfills(booking, request, now) }
   }
+}
+
+spec fn fit_windows(bookings: [Booking], windows: Map<PostId, Window>, now: Moment) -> Bool {
+  every booking in bookings {
+    not is_pending(booking, now) or fits_window(booking, windows)
+  }
+}
+
+spec fn fits_window(booking: Booking, windows: Map<PostId, Window>) -> Bool {
+  booking.post is some(post)
+    and windows.get(post) is some(window)
+    and not window.rules_out(booking.at)
 }
 
 fn plan(
@@ -184,13 +232,66 @@ fn plan(
   claim is_spaced(result, channel.spacing(), now)
   claim remembers(result, earlier, now)
   claim follows(result, earlier, channel.spacing(), now)
-  claim books_only(result, asked)
+  claim books_only(result, asked, now)
+  claim every request in asked { books(result, request.post) or troubles.has(request.post) }
+  claim every post, _ in old troubles { troubles.has(post) }
+
+  windows = Map.of(asked, request => (request.post, request.window))
+  gone_out = published(earlier, asked, now)
+  kept = with_kept_times(gone_out, earlier, windows, channel, time_zone, now)
+  waiting = unbooked(asked, kept).sorted_by(request => request.urgency())
+  bookings = with_new_times(kept, waiting, windows, channel, time_zone, now, edit troubles)
+  proof spacing_covers_the_past(bookings, gone_out, earlier, channel.spacing(), now)
+  bookings
+}
+
+// A channel that isn't in channels.json has no times to give.
+fn plan_unknown(
+  earlier: [Booking],
+  asked: [Request],
+  now: Moment,
+  edit troubles: Map<PostId, Trouble>,
+) -> List<Booking> {
+  claim remembers(result, earlier, now) and books_only(result, asked, now)
+  claim every request in asked { books(result, request.post) or troubles.has(request.post) }
+  claim every post, _ in old troubles { troubles.has(post) }
+
+  bookings = published(earlier, asked, now)
+  for request in unbooked(asked, bookings) { troubles[request.post] = :none_left }
+  bookings
+}
+
+// A time that has been forgotten is further back than any spacing can reach.
+proof fn spacing_covers_the_past(
+  bookings: [Booking],
+  gone_out: [Booking],
+  earlier: [Booking],
+  spacing: Duration,
+  now: Moment,
+) {
+  require is_spaced(bookings, spacing, now) and 0s < spacing <= memory
+  require remembers(gone_out, earlier, now)
+  require every booking in gone_out { not is_pending(booking, now) and bookings.has(booking) }
+  claim remembers(bookings, earlier, now) and follows(bookings, earlier, spacing, now)
+}
+
+// A post keeps its time, unless the settings have changed and now rule it out.
+fn with_kept_times(
+  gone_out: [Booking],
+  earlier: [Booking],
+  windows: Map<PostId, Window>,
+  channel: Channel,
+  time_zone: zone.Zone,
+  now: Moment,
+) -> List<Booking> {
+  proved require every booking in gone_out { not is_pending(booking, now) }
+
+  claim is_spaced(result, channel.spacing(), now) and fit_windows(result, windows, now)
+  claim every booking in gone_out { result.has(booking) }
+  claim every booking in result { gone_out.has(booking) or is_pending(booking, now) }
 
   spacing = channel.spacing()
-  var bookings = published(earlier, asked, now)
-
-  // A post keeps its time, unless the settings have changed and now rule it out.
-  windows = Map.of(asked, request => (request.post, request.window))
+  var bookings = copy gone_out
   for booking in earlier.sorted_by(booking => booking.at) {
     window = pending_window(booking, windows, now) else continue
     is_suitable = window is :exactly(_) or is_posting_time(booking.at, channel, time_zone)
@@ -199,28 +300,42 @@ fn plan(
     }
   }
 
-  waiting = unbooked(asked, bookings)
-  if waiting.is_empty() { return bookings }
+  bookings
+}
+
+fn with_new_times(
+  kept: [Booking],
+  waiting: [Request],
+  windows: Map<PostId, Window>,
+  channel: Channel,
+  time_zone: zone.Zone,
+  now: Moment,
+  edit troubles: Map<PostId, Trouble>,
+) -> List<Booking> {
+  proved require is_spaced(kept, channel.spacing(), now) and fit_windows(kept, windows, now)
+
+  claim is_spaced(result, channel.spacing(), now)
+
+  // No post that has kept a time is left without one, and none that has gone out is moved.
+  claim every was in kept {
+    result.has(was) or (is_pending(was, now) and was.post is some(post) and books(result, post))
+  }
+
+  claim every booking in result {
+    kept.has(booking)
+      or fits_window(booking, windows)
+      or any request in waiting { fulfills(booking, request, now) }
+  }
+
+  claim every request in waiting { books(result, request.post) or troubles.has(request.post) }
+  claim every post, _ in old troubles { troubles.has(post) }
+
+  if waiting.is_empty() { return kept }
 
   var lineup = Lineup { channel, time_zone, now }
-  for booking in bookings {
-    lineup.add(booking, pending_window(booking, windows, now) else :exactly(booking.at))
-  }
-
-  // A search that fails is the slowest kind, and would fail again until a post has been placed.
-  var failed = Map<Window, Trouble>()
-  for request in waiting.sorted_by(request => request.urgency()) {
-    if failed.get(request.window) is some(trouble) {
-      troubles[request.post] = trouble
-    } else if lineup.place(request.post, request.window) is some(trouble) {
-      troubles[request.post] = trouble
-      failed[request.window] = trouble
-    } else {
-      failed.clear()
-    }
-  }
-
-  lineup.seats.map(seat => seat.booking)
+  lineup.add_all(kept, windows)
+  lineup.place_all(waiting, edit troubles)
+  lineup.bookings()
 }
 
 // Returns none if the booking's post has gone out or left scheduled.
@@ -246,7 +361,7 @@ pub fn Request.urgency(self) -> (Int, Int) {
 fn published(earlier: [Booking], asked: [Request], now: Moment) -> List<Booking> {
   claim every booking in result { not is_pending(booking, now) }
   claim remembers(result, earlier, now)
-  claim books_only(result, asked)
+  claim books_only(result, asked, now)
 
   wanted = Set.of(asked.map(request => request.post))
   var kept = List<Booking>()

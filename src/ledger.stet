@@ -9,7 +9,7 @@ import ./channels { Channels }
 import ./contents { Contents }
 import ./requirements
 import ./survey { FolderId, Place, Sighting, Survey }
-import ./timing_lines { any_time }
+import ./timing_lines { Window, any_time }
 import ./workflow { NoTime, Reason, Stage, Standing }
 
 pub data Post {
@@ -71,10 +71,12 @@ pub fn Ledger.reconcile(
     }
   }
 
-  // Then any edit after approval sends it back to review, and a step that breaks no rule stands.
+  // Then any edit after approval sends it back to review, and a step that breaks no rule stands,
+  // unless it's to scheduled and the post gets no time.
   claim every folder, was in old @posts {
     if found.folders.get(folder) is some(sighting) and @posts.get(folder) is some(post) {
       is_fairly_judged(was, post, sighting, known)
+        or is_refused_a_time(was, post, sighting)
         or may_be_original(was, sighting, @posts, found, copy_wait)
     }
   }
@@ -83,12 +85,20 @@ pub fn Ledger.reconcile(
   claim @books_own_channels()
   claim @calendar.keeps_spacing(known, now) and @calendar.respects(old @calendar, known, now)
 
+  // No post that's still to go out has a time that its approved lines rule out.
+  claim @keeps_timing_lines(known, now)
+
+  // Each post that stays in scheduled has a time.
+  claim @leaves_none_without_time(found, copy_wait)
+
   @follow_copies(found)
   @posts.retain((folder, _) => not found.has_lost(folder))
   @admit_newcomers(found, copy_wait)
   @judge_posts(found, known, copy_wait, now)
-  troubles = @calendar.update(@requests(found, known.time_zone, copy_wait), known, now)
-  @refuse_timeless(troubles, found)
+  spec judged = @posts
+  prove are_judged(old @posts, judged, found, known, copy_wait)
+  @give_times(found, known, copy_wait, now)
+  proof refusals_break_no_rule(old @posts, judged, @posts, found, known, copy_wait)
 }
 
 pub fn Ledger.returns(self, found: Survey) -> List<Return> {
@@ -308,14 +318,41 @@ fn Post.judge(edit self, place: Place, contents: Contents, problems: [Text]) {
   @is_returning = @standing.stage() != place.stage
 }
 
+fn Ledger.give_times(edit self, found: Survey, known: Channels, copy_wait: Duration, now: Moment) {
+  claim has_only_refused_times(old @posts, @posts, found)
+  claim @books_own_channels() and @keeps_timing_lines(known, now)
+  claim @calendar.keeps_spacing(known, now) and @calendar.respects(old @calendar, known, now)
+  claim @leaves_none_without_time(found, copy_wait)
+
+  troubles = @calendar.update(@requests(found, known.time_zone, copy_wait), known, now)
+  @refuse_timeless(troubles, found)
+}
+
 // A post that has no time goes back to approved. One that couldn't be judged has to wait, as it may
 // be on its way elsewhere, and asks for a time again in the next round.
 fn Ledger.refuse_timeless(edit self, troubles: Map<PostId, Trouble>, found: Survey) {
+  claim has_only_refused_times(old @posts, @posts, found)
+  claim every folder, was in old @posts {
+    @posts.get(folder) is some(post)
+      and has_had_its_answer(was, post, folder, old self, troubles, found)
+  }
+
   if troubles.is_empty() { return }
 
+  booked = @calendar.booked()
   names = @names_in_scheduled(found)
   names_in_transit = Set.of(@newcomers(found).map(place => place.name))
   for folder, edit post in @posts {
+    invariant every other, answered in @posts {
+      (old @posts).get(other) is some(was)
+        and if _rest.has(other) {
+          answered == was
+        } else {
+          has_had_its_answer(was, answered, other, old self, troubles, found)
+        }
+    }
+
+    if booked.has(post.id) { continue }
     trouble = troubles.get(post.id) else continue
     sighting = found.folders.get(folder) else continue
     if names_in_transit.has(post.name) or sighting.place.stage is not :scheduled { continue }
@@ -356,21 +393,32 @@ fn Ledger.requests(
   time_zone: zone.Zone,
   copy_wait: Duration,
 ) -> List<Request> {
-  claim every request in result {
-    any _, post in @posts {
-      post.id == request.post and post.is_scheduled_on(request.channel)
+  claim every request in result { @is_own_request(request, time_zone) }
+
+  claim every folder, post in @posts {
+    if post.has_settled_in_scheduled(found.folders.get(folder)) {
+      @may_give_precedence(folder, found, copy_wait)
+        or any request in result { request.post == post.id }
     }
   }
 
-  times = @calendar.times()
+  booked = @calendar.booked()
   arriving = @arrivals(found, time_zone)
   var named = List<Applicant>()
   for folder, post in @posts {
+    invariant every applicant in named { @is_own_request(applicant.request, time_zone) }
+    invariant every done, other in @posts {
+      if not _rest.has(done) and other.has_settled_in_scheduled(found.folders.get(done)) {
+        @may_give_precedence(done, found, copy_wait)
+          or any applicant in named { applicant.request.post == other.id }
+      }
+    }
+
     if post.standing is not :scheduled(_) { continue }
     applicant = post.applicant(time_zone) else continue
 
     // Folders that are dragged together can settle a round apart, which mustn't change their order.
-    is_new = not times.has(post.id)
+    is_new = not booked.has(post.id)
       and found.folders.get(folder) is some(sighting)
       and sighting.still_for < copy_wait
     if is_new and arriving.any(other => other.goes_before(applicant)) { continue }
@@ -383,13 +431,21 @@ fn Ledger.requests(
 
 // The approved posts that are in scheduled, or have a copy there, and have yet to be judged.
 fn Ledger.arrivals(self, found: Survey, time_zone: zone.Zone) -> List<Applicant> {
+  claim result.is_empty() or @has_arrival(found)
+
   copied =
     Set.of(@newcomers(found).filter(place => place.stage is :scheduled).map(place => place.name))
-  @posts.filter_map((folder, post) => {
-    if post.standing is not :approved(_) or post.is_returning { return none }
-    is_there = found.folders.get(folder)?.place.stage == :scheduled or copied.has(post.name)
-    if is_there { post.applicant(time_zone) } else { none }
-  })
+  var arriving = List<Applicant>()
+  for folder, post in @posts {
+    invariant arriving.is_empty() or @has_arrival(found)
+
+    if post.standing is not :approved(_) or post.is_returning { continue }
+    if found.folders.get(folder)?.place.stage == :scheduled or copied.has(post.name) {
+      arriving.push(post.applicant(time_zone) else continue)
+    }
+  }
+
+  arriving
 }
 
 // Neither of two posts without timing lines waits for the other.

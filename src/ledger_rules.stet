@@ -103,6 +103,16 @@ spec fn is_fairly_judged(was: Post, post: Post, sighting: Sighting, known: Chann
     and if breaks_no_rule { post.standing.stage() == stage }
 }
 
+// It goes back to approved, and keeps the approval that it had.
+spec fn is_refused_a_time(was: Post, post: Post, sighting: Sighting) -> Bool {
+  sighting.place.stage is :scheduled
+    and post.standing is :approved(approved)
+    and was.standing.approval() == approved
+    and sighting.contents == approved
+    and post.refusal is some(:no_time(_))
+    and post.is_returning
+}
+
 // A file manager may be about to delete this folder, having copied it.
 spec fn may_be_original(
   post: Post,
@@ -164,6 +174,68 @@ pub spec fn Post.is_scheduled_on(self, channel: Text) -> Bool {
     and caption.channel == channel
 }
 
+pub spec fn Ledger.keeps_timing_lines(self, known: Channels, now: Moment) -> Bool {
+  opaque
+
+  every _, bookings in @calendar.by_channel {
+    every booking in bookings {
+      if booking.post is some(id) and booking.at > now {
+        any _, post in @posts {
+          post.id == id and not post.window(known.time_zone).rules_out(booking.at)
+        }
+      }
+    }
+  }
+}
+
+// What the approved post.txt allows. One with a mistake in its lines allows nothing.
+pub spec fn Post.window(self, time_zone: zone.Zone) -> Window {
+  approved = @standing.approval() else return :nothing
+  caption = requirements.caption(approved) else return :nothing
+  caption.window(time_zone) else :nothing
+}
+
+spec fn Ledger.leaves_none_without_time(self, found: Survey, copy_wait: Duration) -> Bool {
+  opaque
+
+  every folder, post in @posts {
+    if post.has_settled_in_scheduled(found.folders.get(folder)) {
+      @calendar.has_time(post.id)
+        or has_new_namesake(post, @posts, found)
+        or @may_give_precedence(folder, found, copy_wait)
+    }
+  }
+}
+
+spec fn Post.has_settled_in_scheduled(self, seen: Sighting?) -> Bool {
+  @standing is :scheduled(approved)
+    and requirements.caption(approved) is not none
+    and seen is some(sighting)
+    and sighting.place.stage is :scheduled
+    and sighting.contents == approved
+}
+
+// The folder has come lately, and another post is following it.
+spec fn Ledger.may_give_precedence(
+  self,
+  folder: FolderId,
+  found: Survey,
+  copy_wait: Duration,
+) -> Bool {
+  found.folders.get(folder) is some(sighting)
+    and sighting.still_for < copy_wait
+    and @has_arrival(found)
+}
+
+spec fn Ledger.has_arrival(self, found: Survey) -> Bool {
+  any folder, post in @posts {
+    post.standing is :approved(_)
+      and not post.is_returning
+      and (found.folders.get(folder)?.place.stage == :scheduled
+        or has_new_namesake(post, @posts, found))
+  }
+}
+
 // The rest are what the steps of `reconcile` do.
 
 spec fn has_had_its_turn(
@@ -203,4 +275,88 @@ spec fn has_only_admitted_drafts(
 ) -> Bool {
   (every folder, was in earlier { posts.get(folder) == was })
     and every folder, post in posts { earlier.has(folder) or is_new_draft(post, folder, found) }
+}
+
+// The claims of `reconcile` about the posts, which hold before and after the times are given.
+spec fn are_judged(
+  earlier: Map<FolderId, Post>,
+  posts: Map<FolderId, Post>,
+  found: Survey,
+  known: Channels,
+  copy_wait: Duration,
+) -> Bool {
+  (every folder, post in posts { is_accounted_for(folder, post, earlier, found, known) })
+    and (every folder, _ in earlier { posts.has(folder) == not found.has_lost(folder) })
+    and (every folder, sighting in found.folders {
+      match posts.get(folder) {
+        some(post) =>
+          is_up_to_date(post, sighting) or may_be_original(post, sighting, posts, found, copy_wait)
+        none => may_be_copying(sighting, earlier, found, copy_wait)
+      }
+    })
+    and every folder, was in earlier {
+      if found.folders.get(folder) is some(sighting) and posts.get(folder) is some(post) {
+        is_fairly_judged(was, post, sighting, known)
+          or is_refused_a_time(was, post, sighting)
+          or may_be_original(was, sighting, posts, found, copy_wait)
+      }
+    }
+}
+
+proof fn refusals_break_no_rule(
+  earlier: Map<FolderId, Post>,
+  judged: Map<FolderId, Post>,
+  posts: Map<FolderId, Post>,
+  found: Survey,
+  known: Channels,
+  copy_wait: Duration,
+) {
+  require are_judged(earlier, judged, found, known, copy_wait)
+  require has_only_refused_times(judged, posts, found)
+  claim are_judged(earlier, posts, found, known, copy_wait)
+}
+
+spec fn Ledger.is_own_request(self, request: Request, time_zone: zone.Zone) -> Bool {
+  any _, post in @posts {
+    post.id == request.post
+      and post.is_scheduled_on(request.channel)
+      and request.window == post.window(time_zone)
+  }
+}
+
+spec fn has_only_refused_times(
+  earlier: Map<FolderId, Post>,
+  posts: Map<FolderId, Post>,
+  found: Survey,
+) -> Bool {
+  (every folder, _ in earlier { posts.has(folder) }) and every folder, post in posts {
+    earlier.get(folder) is some(was)
+      and (post == was or is_sent_back(was, post, found.folders.get(folder)))
+  }
+}
+
+spec fn is_sent_back(was: Post, post: Post, seen: Sighting?) -> Bool {
+  was.standing is :scheduled(_)
+    and post.id == was.id
+    and post.name == was.name
+    and seen is some(sighting)
+    and is_refused_a_time(was, post, sighting)
+}
+
+spec fn has_had_its_answer(
+  was: Post,
+  post: Post,
+  folder: FolderId,
+  before: Ledger,
+  troubles: Map<PostId, Trouble>,
+  found: Survey,
+) -> Bool {
+  seen = found.folders.get(folder)
+  has_time = before.calendar.has_time(was.id)
+  if post != was { return is_sent_back(was, post, seen) and not has_time }
+
+  has_time
+    or not troubles.has(was.id)
+    or not was.has_settled_in_scheduled(seen)
+    or has_new_namesake(was, before.posts, found)
 }

@@ -5,22 +5,118 @@ part of calendar
 // far enough after this one, and is kept so that a search can pass a long queue quickly.
 data Seat { booking: Booking, window: Window, next_clear: Moment? }
 
-// `seats` is in order of time.
 type Lineup {
   channel: read Channel,
   time_zone: read zone.Zone,
   now: Moment,
   seats: List<Seat> = [],
 }
+  // The seats are in order of time, and each post that's still to go out keeps the spacing.
+  claim every j in 0..@seats.size {
+    every i in 0..j {
+      may_precede(@seats[i].booking, @seats[j].booking, @channel.spacing(), @now)
+    }
+  }
+
+  claim every seat in @seats {
+    suits(seat.booking, seat.window, @now)
+      and if seat.next_clear is some(next) {
+        seat.booking.at + @channel.spacing() <= next <= end_of_time
+      }
+  }
+
+fn Lineup.bookings(self) -> List<Booking> {
+  claim is_spaced(result, @channel.spacing(), @now)
+  claim result == @seats.map(seat => seat.booking)
+
+  @seats.map(seat => seat.booking)
+}
 
 fn Lineup.add(edit self, booking: Booking, window: Window) {
+  proved require suits(booking, window, @now)
+  proved require every seat in @seats {
+    may_both_stand(seat.booking, booking, @channel.spacing(), @now)
+  }
+
+  claim every seat in old @seats { @seats.has(seat) }
+  claim any seat in @seats { seat.booking == booking and seat.window == window }
+  claim every seat in @seats {
+    (old @seats).has(seat) or (seat.booking == booking and seat.window == window)
+  }
+
   too_soon = booking.at + @channel.spacing() - 1us
   seat = Seat { booking, window, next_clear: next_posting_time(too_soon, @channel, @time_zone) }
   @seats.insert(@seats.partition_point(other => other.booking.at <= booking.at), seat)
 }
 
+fn Lineup.add_all(edit self, bookings: [Booking], windows: Map<PostId, Window>) {
+  proved require @seats.is_empty()
+  proved require is_spaced(bookings, @channel.spacing(), @now)
+    and fit_windows(bookings, windows, @now)
+
+  claim every booking in bookings {
+    any seat in @seats { seat.booking == booking }
+  }
+
+  claim every seat in @seats {
+    bookings.has(seat.booking) and has_own_window(seat, windows, @now)
+  }
+
+  for index, booking in bookings {
+    invariant every i in 0..index {
+      any seat in @seats { seat.booking == bookings[i] }
+    }
+
+    invariant every seat in @seats {
+      has_own_window(seat, windows, @now) and any i in 0..index { seat.booking == bookings[i] }
+    }
+
+    @add(booking, pending_window(booking, windows, @now) else :exactly(booking.at))
+  }
+}
+
+fn Lineup.place_all(edit self, waiting: [Request], edit troubles: Map<PostId, Trouble>) {
+  claim keeps_seats(@seats, old @seats, @now)
+  claim @now == old @now and @channel.spacing_minutes == (old @channel).spacing_minutes
+  claim comes_from(@seats, old @seats, waiting, @now)
+  claim every request in waiting { is_answered(request, @seats, troubles) }
+  claim every post, _ in old troubles { troubles.has(post) }
+
+  // A search that fails is the slowest kind, and would fail again until a post has been placed.
+  var failed = Map<Window, Trouble>()
+  for index, request in waiting {
+    invariant keeps_seats(@seats, old @seats, @now)
+    invariant comes_from(@seats, old @seats, waiting, @now)
+    invariant every i in 0..index { is_answered(waiting[i], @seats, troubles) }
+
+    if failed.get(request.window) is some(trouble) {
+      troubles[request.post] = trouble
+    } else if @place(request.post, request.window) is some(trouble) {
+      troubles[request.post] = trouble
+      failed[request.window] = trouble
+    } else {
+      failed.clear()
+    }
+  }
+}
+
 // Gives a post its time, for which others may have to make way, or else says why there's none.
 fn Lineup.place(edit self, post: PostId, window: Window) -> Trouble? {
+  // Making way leaves no post without a time, and moves none that's exact or has gone out.
+  claim keeps_seats(@seats, old @seats, @now)
+  claim @now == old @now and @channel.spacing_minutes == (old @channel).spacing_minutes
+
+  // The post gets a time, or else nothing moves.
+  claim if result is none {
+    any seat in @seats { is_new_seat(seat, post, window, @now) }
+  } else {
+    @seats == old @seats
+  }
+
+  claim every seat in @seats {
+    is_new_seat(seat, post, window, @now) or any was in old @seats { stands_for(seat, was, @now) }
+  }
+
   if @first_free(window) is some(at) {
     @add(Booking { at, post }, window)
     return none
@@ -31,10 +127,10 @@ fn Lineup.place(edit self, post: PostId, window: Window) -> Trouble? {
 
   var stuck = Set<PostId>(), too_close = Set<PostId>()
   loop {
-    (first, end) = @too_close_to(at)
-    leaving = @seats[first..end]
+    invariant @now < at <= end_of_time and not window.rules_out(at)
+
     var trial = copy self
-    trial.seats.remove_range(first, end)
+    leaving = trial.clear_around(at)
     trial.add(Booking { at, post }, window)
     unmoved = trial.add_again(leaving) else {
       self = trial
@@ -49,6 +145,15 @@ fn Lineup.place(edit self, post: PostId, window: Window) -> Trouble? {
 
 // Gives each post that makes way its earliest free time, and stops at the first that can't move.
 fn Lineup.add_again(edit self, leaving: [Seat]) -> Booking? {
+  proved require every seat in leaving { suits(seat.booking, seat.window, @now) }
+
+  claim every seat in old @seats { @seats.has(seat) }
+  claim if result is none { keeps_seats(@seats, leaving, @now) }
+
+  claim every seat in @seats {
+    (old @seats).has(seat) or any was in leaving { stands_for(seat, was, @now) }
+  }
+
   for seat in leaving {
     if seat.window is :exactly(_) { return seat.booking }
     at = @first_free(seat.window) else return seat.booking
@@ -58,17 +163,34 @@ fn Lineup.add_again(edit self, leaving: [Seat]) -> Booking? {
   none
 }
 
-// Returns a range of `seats`.
-fn Lineup.too_close_to(self, at: Moment) -> (Int, Int) {
+// Takes out the seats that are too close to `at`, and returns them in order of time.
+fn Lineup.clear_around(edit self, at: Moment) -> List<Seat> {
+  proved require at <= end_of_time
+
+  claim has_room(@seats, at, @channel.spacing())
+  claim every seat in old @seats { @seats.has(seat) or result.has(seat) }
+  claim every seat in @seats { (old @seats).has(seat) }
+  claim every seat in result { (old @seats).has(seat) }
+
   spacing = @channel.spacing()
   first = @seats.partition_point(seat => seat.booking.at + spacing <= at)
-  (first, @seats.partition_point(seat => seat.booking.at < at + spacing))
+  end = @seats.partition_point(seat => seat.booking.at < at + spacing)
+  leaving = copy @seats[first..end]
+  @seats.remove_range(first, end)
+  leaving
 }
 
 fn Lineup.first_free(self, window: Window) -> Moment? {
+  claim if result is some(at) {
+    at > @now and not window.rules_out(at) and has_room(@seats, at, @channel.spacing())
+  }
+
   spacing = @channel.spacing()
   var at = try @next_time(window, @now)
-  for seat in @seats {
+  for index, seat in @seats {
+    invariant @now < at <= end_of_time and not window.rules_out(at)
+    invariant every i in 0..index { @seats[i].booking.at + spacing <= at }
+
     if at + spacing <= seat.booking.at { break }
     if at < seat.booking.at + spacing {
       at = try seat.next_clear
@@ -81,6 +203,8 @@ fn Lineup.first_free(self, window: Window) -> Moment? {
 
 // Returns the next time that a post with this window could have on an empty channel.
 fn Lineup.next_time(self, window: Window, after: Moment) -> Moment? {
+  claim if result is some(at) { after < at <= end_of_time and not window.rules_out(at) }
+
   at = match window {
     :exactly(exact) => exact
     :between(none, _) => try next_posting_time(after, @channel, @time_zone)
@@ -90,4 +214,51 @@ fn Lineup.next_time(self, window: Window, after: Moment) -> Moment? {
   }
 
   if after < at <= end_of_time and window.allows(at) { at } else { none }
+}
+
+// The rest are the terms of the claims above.
+
+spec fn may_precede(one: Booking, other: Booking, spacing: Duration, now: Moment) -> Bool {
+  one.at <= other.at and may_both_stand(one, other, spacing, now)
+}
+
+spec fn suits(booking: Booking, window: Window, now: Moment) -> Bool {
+  if is_pending(booking, now) { not window.rules_out(booking.at) } else { window is :exactly(_) }
+}
+
+// `seat` is `was`, unless that was free to make way and has a time that's still to come.
+spec fn stands_for(seat: Seat, was: Seat, now: Moment) -> Bool {
+  seat.booking.post == was.booking.post
+    and seat.window == was.window
+    and (seat.booking.at == was.booking.at
+      or (was.window is not :exactly(_) and is_pending(seat.booking, now)))
+}
+
+spec fn is_new_seat(seat: Seat, post: PostId, window: Window, now: Moment) -> Bool {
+  seat.booking.post == post and seat.window == window and seat.booking.at > now
+}
+
+spec fn keeps_seats(seats: [Seat], earlier: [Seat], now: Moment) -> Bool {
+  every was in earlier {
+    any seat in seats { stands_for(seat, was, now) }
+  }
+}
+
+spec fn comes_from(seats: [Seat], earlier: [Seat], waiting: [Request], now: Moment) -> Bool {
+  every seat in seats {
+    (any was in earlier { stands_for(seat, was, now) })
+      or any request in waiting { is_new_seat(seat, request.post, request.window, now) }
+  }
+}
+
+spec fn is_answered(request: Request, seats: [Seat], troubles: Map<PostId, Trouble>) -> Bool {
+  troubles.has(request.post) or any seat in seats { seat.booking.post == request.post }
+}
+
+spec fn has_own_window(seat: Seat, windows: Map<PostId, Window>, now: Moment) -> Bool {
+  if seat.booking.post is some(post) and seat.booking.at > now { windows.get(post) == seat.window }
+}
+
+spec fn has_room(seats: [Seat], at: Moment, spacing: Duration) -> Bool {
+  every seat in seats { are_apart(seat.booking.at, at, spacing) }
 }

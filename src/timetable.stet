@@ -45,6 +45,13 @@ pub fn entries(current: Ledger, found: Survey) -> List<Entry> {
     }
   }
 
+  // If the calendar keeps to each post's timing lines, so does each line that's still to come.
+  claim every known: Channels {
+    every now: Moment {
+      if current.keeps_timing_lines(known, now) { keeps_timing_lines(result, current, known, now) }
+    }
+  }
+
   times = current.calendar.times()
   var listed = List<Entry>()
   for folder, sighting in found.folders {
@@ -67,6 +74,14 @@ pub fn entries(current: Ledger, found: Survey) -> List<Entry> {
     lines_keep_spacing(listed, current, known, now)
   }
 
+  prove every known: Channels {
+    every now: Moment {
+      if current.keeps_timing_lines(known, now) { keeps_timing_lines(listed, current, known, now) }
+    }
+  } by {
+    lines_keep_timing(listed, current, known, now)
+  }
+
   listed
 }
 
@@ -74,6 +89,20 @@ pub fn entries(current: Ledger, found: Survey) -> List<Entry> {
 pub spec fn keeps_spacing(listed: [Entry], known: Channels, now: Moment) -> Bool {
   every j in 0..listed.size {
     every i in 0..j { are_apart(listed[i], listed[j], known, now) }
+  }
+}
+
+pub spec fn keeps_timing_lines(
+  listed: [Entry],
+  current: Ledger,
+  known: Channels,
+  now: Moment,
+) -> Bool {
+  opaque
+
+  every entry in listed {
+    current.posts.get(entry.folder) is some(post)
+      and (entry.at <= now or not post.window(known.time_zone).rules_out(entry.at))
   }
 }
 
@@ -100,6 +129,12 @@ proof fn lines_keep_spacing(listed: [Entry], current: Ledger, known: Channels, n
 
   require current.calendar.keeps_spacing(known, now)
   claim keeps_spacing(listed, known, now)
+}
+
+proof fn lines_keep_timing(listed: [Entry], current: Ledger, known: Channels, now: Moment) {
+  require every entry in listed { is_booked(entry, current) }
+  require current.keeps_timing_lines(known, now)
+  claim keeps_timing_lines(listed, current, known, now)
 }
 
 // A line for each post, in order of time. A tab or a line break in a name can't forge another.

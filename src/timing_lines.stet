@@ -16,7 +16,17 @@ pub type Window = exactly(Moment) | between(earliest: Moment?, latest: Moment?) 
 
 pub const any_time: Window = :between(none, none)
 
+// What claims go by, in place of `allows`.
+pub spec fn Window.rules_out(self, at: Moment) -> Bool {
+  self is :nothing
+    or (self is :exactly(exact) and at != exact)
+    or (self is :between(some(earliest), _) and at < earliest)
+    or (self is :between(_, some(latest)) and at > latest)
+}
+
 pub fn Window.allows(self, at: Moment) -> Bool {
+  claim result != @rules_out(at)
+
   match self {
     :exactly(exact) => at == exact
     :between(earliest, latest) => (earliest else at) <= at <= (latest else at)

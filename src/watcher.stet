@@ -84,12 +84,21 @@ fn Watcher.round(edit self) -> Bool {
   // Each decision is on the disk before a folder is moved because of it.
   claim before Board.move_back(_, _) { Watcher.decide returned _ }
 
-  // The timetable that's written keeps the spacing that's in force.
+  // The timetable that's written keeps the spacing that's in force, and the posts' timing lines.
   claim before Board.update_timetable(_, text) {
     last Watcher.decide(watcher, _, now) returned _
       and last timetable.text(listed, _) returned written
       and text == written
       and timetable.keeps_spacing(listed, watcher.known, now)
+  }
+
+  claim before Board.update_timetable(_, text) {
+    last Watcher.decide(watcher, _, now) returned _
+      and last timetable.entries(current, _) returned listed
+      and last timetable.text(shown, _) returned written
+      and shown == listed
+      and text == written
+      and timetable.keeps_timing_lines(listed, current, watcher.known, now)
   }
 
   @reload_channels()
@@ -135,6 +144,7 @@ fn Watcher.decide(edit self, found: Survey, now: Moment) {
     or any Board.save_ledger(_, saved) returned _ { identical(saved, @ledger) }
   claim if succeeds { @ledger.books_own_channels() }
   claim if succeeds { @ledger.calendar.keeps_spacing(@known, now) }
+  claim if succeeds { @ledger.keeps_timing_lines(@known, now) }
 
   var next = copy @ledger
   next.reconcile(found, @known, @timing.copy_wait, now)
