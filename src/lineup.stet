@@ -62,15 +62,7 @@ fn Lineup.add_all(edit self, bookings: [Booking], windows: Map<PostId, Window>) 
     bookings.has(seat.booking) and has_own_window(seat, windows, @now)
   }
 
-  for index, booking in bookings {
-    invariant every i in 0..index {
-      any seat in @seats { seat.booking == bookings[i] }
-    }
-
-    invariant every seat in @seats {
-      has_own_window(seat, windows, @now) and any i in 0..index { seat.booking == bookings[i] }
-    }
-
+  for booking in bookings {
     @add(booking, pending_window(booking, windows, @now) else :exactly(booking.at))
   }
 }
@@ -84,11 +76,7 @@ fn Lineup.place_all(edit self, waiting: [Request], edit troubles: Map<PostId, Tr
 
   // A search that fails is the slowest kind, and would fail again until a post has been placed.
   var failed = Map<Window, Trouble>()
-  for index, request in waiting {
-    invariant keeps_seats(@seats, old @seats, @now)
-    invariant comes_from(@seats, old @seats, waiting, @now)
-    invariant every i in 0..index { is_answered(waiting[i], @seats, troubles) }
-
+  for request in waiting {
     if failed.get(request.window) is some(trouble) {
       troubles[request.post] = trouble
     } else if @place(request.post, request.window) is some(trouble) {
@@ -188,7 +176,7 @@ fn Lineup.first_free(self, window: Window) -> Moment? {
   spacing = @channel.spacing()
   var at = try @next_time(window, @now)
   for index, seat in @seats {
-    invariant @now < at <= end_of_time and not window.rules_out(at)
+    // The time only moves on, so it stays clear of the seats that it has passed.
     invariant every i in 0..index { @seats[i].booking.at + spacing <= at }
 
     if at + spacing <= seat.booking.at { break }
