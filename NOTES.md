@@ -84,6 +84,8 @@
 - A post holds its time, or goes on asking for one, until it has been judged or forgotten. So one that's
   left without a time isn't sent back until it has settled, and one that has just been edited or deleted
   can still be in another's way.
+- The watcher does nothing else while it looks for times. That's slowest for posts that don't fit: 600 at
+  once, with 100 different deadlines, took 8 seconds on a full channel with a time every quarter of an hour.
 - No time is given after the end of the year 9999, in the board's time zone or in UTC.
 - A time that a change of the clocks skips isn't used that day, and one that it repeats is used once.
 - A post that has gone out and left scheduled keeps others at a distance, even if the clock is set back.

@@ -34,19 +34,23 @@ a duplicate, and starts in draft.
 
 greenlight doesn't publish. Whoever does should go by schedule.txt, which a post leaves at the first
 sign of a change. Nothing is checked while greenlight is stopped, and it catches up when it starts.
+A post's time can change when it makes way for another, so a publisher should read that file afresh.
+It has to skip the Channel line of post.txt and any timing lines directly under it. It also has to skip
+the clutter files, which nobody has approved: .DS_Store, .directory, Thumbs.db, desktop.ini, .NAME.swp
+and .~lock.NAME#.
 
 ## The stages
 | To enter | A post needs |
 |-|-|
 | draft | nothing |
-| review | a post.txt with a line such as `Channel: mastodon` and then its text, and besides that only .txt files and pictures (PNG, JPEG, GIF or WebP) |
+| review | a post.txt with a line such as `Channel: mastodon`, any timing lines without a mistake, and then its text, and besides that only .txt files and pictures (PNG, JPEG, GIF or WebP) |
 | approved | all that, the contents that it had in review, no TODO, TBD or FIXME, and a length and a number of pictures that its channel allows |
-| scheduled | all that, and exactly the contents that were approved |
+| scheduled | all that, exactly the contents that were approved, and a time |
 
 A post may be dragged back any number of steps. It loses its approval in review or draft.
 
-A scheduled post gets its channel's earliest time that's still to come, and is at least
-`spacing_minutes` from the channel's other posts, including those that have gone out. Edits to
+A scheduled post gets its channel's earliest time that's still to come, is within its bounds, and is at
+least `spacing_minutes` from the channel's other posts, including those that have gone out. Edits to
 channels.json apply at once. The last three limits here are optional.
 
 ```json
@@ -65,6 +69,28 @@ channels.json apply at once. The last three limits here are optional.
 }
 ```
 
+## Saying when a post goes out
+Directly under its Channel line, post.txt may have these timing lines, each at most once, in any order
+and in any case. They're approved with the post, but aren't part of its text or its length.
+
+| Line | The post gets |
+|-|-|
+| `Not before: 2027-03-03 13:00` | one of the channel's times, no earlier than that |
+| `Not after: 2027-03-05` | one of the channel's times, no later than that |
+| `Exactly at: 2027-03-06 10:30` | just that time, even if it isn't one of the channel's |
+
+Times are in the board's time zone, and one that the clocks repeat means the first. A date alone covers
+that whole day. "Exactly at" needs a time of day, and excludes the other two. A post can't enter review
+with a date that doesn't exist, a time that the clocks skip, "Not before" later than "Not after", or a
+line further down that begins with one of these labels and a date.
+
+Of posts that need times at once, exact ones go first, then those with "Not after", soonest first, and
+then the rest. Ties go by name. If none of a post's times is free, it takes the earliest at which the
+posts that are too close can each be moved to a free time within their own bounds. They keep their
+approval. A post that has an exact time, or has gone out, never makes way. If that fails too, nothing
+else moves, and the post goes back to approved with a note, until someone drags it again. A post whose
+time is ruled out by new settings is placed again in the same way.
+
 ## What's proved, and what's only tested
 **The workflow.** These are proved of each survey of the board, given what it found. Noticing edits,
 telling folders apart, and knowing a picture or an editor's swap file are only tested.
@@ -73,22 +99,33 @@ telling folders apart, and knowing a picture or an editor's swap file are only t
   It's then in review, approved or scheduled only with the contents that it has. A known folder that
   changed after approval goes back to review, if it wasn't dragged to draft.
 - A post gains approval only by going from review to approved unchanged. It advances one step at a
-  time, and only if it meets that stage's requirements in the table above. Reading the channel and the
-  text from post.txt, finding a word in it and counting its characters are only tested.
-- A step by a known folder that breaks no rule stands. A refused post has a reason, and is listed for a
-  note, and for a move back once it has settled, unless it's new and has a file open for writing. What
-  its note says, and that no two posts share one, is only tested.
+  time, and only if it meets that stage's requirements in the table above. Reading the channel, the
+  timing lines and the text from post.txt, finding a word in it and counting its characters are only tested.
+- A step by a known folder that breaks no rule stands, unless it's to scheduled and the post is given no
+  time. That post goes back to approved, with its approval. A refused post has a reason, and is listed
+  for a note, and for a move back once it has settled, unless it's new and has a file open for writing.
+  What its note says, and that no two posts share one, is only tested.
 - A post that's being moved back can't advance, wherever its folder or a copy is found, until it has
   been seen where it belongs. No move that the watcher decides on is forward.
 - A new folder is a draft, unless it takes over from a post of its name whose own folder is gone and
   belonged in another stage. Only one copy can do that, and it stands no higher than the original
   could. That a copy does take over in time, and that none does in doubt, is only tested.
 
-**The times.** That each post gets a time, the earliest, and keeps it, is only tested. So are the time
-zones, and turning the timetable's lines into text.
+**The times.** That a post is given a time whenever the rules have one for it, the earliest and in the
+right order, that it keeps it, and that others make way only when they have to, is only tested, against
+a plain model. So are the time zones, reading the timing lines, and turning the timetable's lines into
+text.
+- No post that's still to go out has a time that its approved lines, as they were read, rule out, in the
+  ledger or in the timetable.
+- Each post that has settled in scheduled and stays there has a time, unless a new folder of its name is
+  waiting to be judged, or it has itself been still for less than the copy wait and another approved post
+  may be arriving.
+- When posts make way, each still has a time, and none that has an exact time or has gone out is moved.
+  If the post that they'd make way for gets no time, nothing moves.
 - The timetable has each post that has a time, is in scheduled and was found to hold what was approved,
   and no other. Its line has its own channel, and its time in that channel's calendar.
-- Any two lines for a channel in channels.json keep its spacing, unless both times have passed.
+- Any two lines for a channel in channels.json keep its spacing, exact times included, unless both times
+  have passed.
 - A post that's still to go out also keeps the spacing from those that have gone out, which are
   remembered for 366 days. A post counts as gone out while the clock is past its time. That it stays
   so if it leaves scheduled and the clock is then set back is only tested.
@@ -104,7 +141,8 @@ A saved ledger is checked when it's read: no two folders may stand for one post,
 its reason. That the watcher takes these steps in each round, and starts a round when it should, is only
 tested. src/main.tests runs the program on a fake disk against a model, with several people at once, and
 with a power cut or a disk fault at each step. The scripts in test/ use a real disk, and take 2,000
-posts through every stage, in about two seconds a stage.
+posts through every stage, in about two seconds a stage. One drags 1,000 posts with deadlines into a full
+queue.
 
 ## The code
 | In src/ | |
@@ -112,7 +150,7 @@ posts through every stage, in about two seconds a stage.
 | workflow, requirements, contents | where one post belongs |
 | ledger, survey | what's remembered about them all, and moves by copying |
 | ledger_rules | the terms of the ledger's claims |
-| calendar, channels | the times |
+| calendar, lineup, channels, timing_lines | the times |
 | notes, timetable | what people are told |
 | post_folder, surveyor, board | the disk |
 | watcher, main | the loop and the command line |
