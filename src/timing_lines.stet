@@ -89,8 +89,9 @@ pub fn read(lines: [Line], words: Str, time_zone: zone.Zone) -> Window {
 }
 
 fn parse_line(text: Str) -> Line? {
-  (title, some(value)) = text.cut(':') else return none
-  label = try Label.all.first_where(label => unicode.trim(title).equals_no_case_ascii(label.title))
+  (start, some(value)) = text.cut(':') else return none
+  title = unicode.trim(start)
+  label = try Label.all.first_where(label => title.equals_no_case_ascii(label.title))
   Line { label, value: unicode.trim(value) }
 }
 
