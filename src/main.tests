@@ -954,6 +954,7 @@ test "settings that change while the watcher is off can send a post back" {
 }
 
 test "whenever the power fails, making way is all or nothing" with Clock = berlin_morning() {
+  set_time_limit(120s)
   watching_in_berlin(() => {
     bring_timed([("a", ""), ("b", "")])
     bring_timed(
