@@ -1,12 +1,11 @@
 # Notes
 
 ## Open questions about the spec
-- **What's "a date" in a line further down?** Anything of the form 2027-03-05 after the label's colon, even
-  if there's no such day. So "Not before: 5 March" there is ordinary text, as is a label with no colon
-  anywhere, and such an embargo is missed. Refusing more would refuse sentences that pass today.
-- **What about a post that was approved before these lines meant anything?** They're read like any other
-  post's. If they rule out its time it's placed again, and if review would refuse them it goes back to
-  approved, unless it has gone out. The alternative is to miss an embargo that's written in the post.
+- **Should a post in hand keep its time against a wider spacing?** New settings aren't to move it, but rule
+  3 comes first. So if it's now too close to an earlier post that's in hand or has gone out, it loses its
+  time, and is placed again with notice or goes back to approved. The publisher may already be loading it.
+- **And against a new time zone, in which its own lines rule its time out?** Rule 7 comes first, with the
+  same result. The alternative is to publish before an embargo ends, or after a deadline.
 
 ## Rules that must always hold
 1. A scheduled post has exactly the contents that were approved, and any edit sends it back to review.
@@ -18,6 +17,8 @@
 6. The watcher never changes, replaces or deletes anything in a post.
 7. A post that's still to go out never has a time that its approved lines rule out.
 8. Every post that stays in scheduled has a time, and making way never leaves another post without one.
+9. No post is given a time, whether its first or a new one, without its channel's notice.
+10. A post that the publisher has in hand never makes way for a newly scheduled one.
 
 ## Other rules that a user would notice
 - Anyone who can drag a folder into approved may approve. Use the folders' permissions to narrow that.
@@ -69,6 +70,10 @@
 - A timing line holds just a date as 2027-03-05, or that and a time as 09:00. Spaces around the parts don't
   matter. The first line that's anything else, even a blank one, begins the text. A note gives the first
   mistake in the timing lines.
+- A line of the text that begins with a timing label and a date as 2027-03-05 is a mistake, with or without
+  the colon, and even if there's no such day.
+- Lines count even if their post was approved before they meant anything. If they rule out its time it's
+  placed again, and if review would refuse them it goes back to approved, unless it has gone out.
 - A channel's name is in lower case in channels.json, and in any case in a post. Its spacing is from
   a minute to 366 days.
 - Posts that need times at once get them in this order: exact ones, by name; those with "Not after",
@@ -78,7 +83,13 @@
   two posts without timing lines waits for the other.
 - Only if none of its times is free, a post takes the earliest at which all that are too close can be moved.
   Those all give up their times first, and then each gets its earliest free one, which may be sooner than
-  its old one. A post that has an exact time, or has gone out, never makes way.
+  its old one. A post that has an exact time, is in hand or has gone out never makes way.
+- A post is in hand while its time is no further away than the notice that's now in force. So lowering the
+  notice, or setting the clock back, can free it to make way, or to lose a time that's no longer the channel's.
+- Notice counts from when the watcher begins to look for a time, and not from the drag. The time reaches
+  schedule.txt at the end of that round, or later if the watcher is stopped or the folder is unsettled.
+- A note only asks for notice if the post has a time that's still to come and none that's far enough away,
+  whether or not those are free. It gives the notice that was in force then.
 - A post that gets no time goes back to approved with its approval, and stays until it's dragged again. Its
   note says what the trouble was at that moment, and names a post that couldn't be moved if it can.
 - A post holds its time, or goes on asking for one, until it has been judged or forgotten. So one that's
@@ -90,10 +101,10 @@
 - A time that a change of the clocks skips isn't used that day, and one that it repeats is used once.
 - A post that has gone out and left scheduled keeps others at a distance, even if the clock is set back.
 - New settings move only the future times that they rule out, and the timing lines are read in the new time
-  zone. Of two posts that are now too close, the earlier keeps its time at first. A post that loses its time
-  is placed like a new one, so others may make way for it.
-- A scheduled post that no longer meets its channel's limits, or whose lines give a time that the new time
-  zone skips, goes back to approved, unless its time has come.
+  zone. New days and times don't move a post in hand. Of two posts that are now too close, the earlier keeps
+  its time at first. A post that loses its time is placed like a new one, so others may make way for it.
+- A scheduled post that no longer meets its channel's limits, whose channel is removed, or whose lines give a
+  time that the new time zone skips, goes back to approved, even if it's in hand, unless its time has come.
 - A mistake in channels.json leaves the earlier settings in force. At the start, that or a damaged
   .greenlight/ledger.json ends the watcher with exit code 1, as does a second watcher on the board.
   If there's no ledger at the start, every post goes to draft.
