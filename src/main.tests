@@ -1000,3 +1000,14 @@ test "when several people drag at once, one gets a contested time, and no plain 
       | "z 01T13:00, a 01T17:00"
   })
 }
+
+test "an embargo that lacks its colon sends a post back to draft" with Clock = berlin_morning() {
+  above = each("", "Cake\n")
+  watching_in_berlin(() => {
+    bring_timed(
+      [("a", "{above}Not before 2027-03-05"), ("b", "{above}Not before 5 March")],
+      "review",
+    )
+    expect layout() == "draft/a review/b" and note("draft/a").contains(`"Not before" needs a colon`)
+  })
+}

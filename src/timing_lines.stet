@@ -56,11 +56,7 @@ pub fn split(text: Str) -> (List<Line>, Str) {
 
 // `words` is the post's text, in which a timing line would be missed.
 pub fn read(lines: [Line], words: Str, time_zone: zone.Zone) -> Window {
-  for text in words.split('\n') {
-    if parse_line(text) is some(line) and begins_with_date(line.value) {
-      fail line.mistake("has to be directly under the Channel line, or it would be missed")
-    }
-  }
+  for text in words.split('\n') { refuse_stray_line(unicode.trim(text)) }
 
   var earliest: Moment? = none, latest: Moment? = none, exact: Moment? = none
   for line in lines {
@@ -93,6 +89,20 @@ fn parse_line(text: Str) -> Line? {
   title = unicode.trim(start)
   label = try Label.all.first_where(label => title.equals_no_case_ascii(label.title))
   Line { label, value: unicode.trim(value) }
+}
+
+// Fails if a line of the post's text begins with a label and a date, with or without a colon.
+fn refuse_stray_line(text: Str) {
+  label = Label.all.first_where(label => {
+    text.bytes.first_items(label.title.size).equals_no_case_ascii(label.title)
+  }) else return
+
+  rest = unicode.trim(text[label.title.size..])
+  line = Line { label, value: unicode.trim(rest.trim_prefix(":")) }
+  if not begins_with_date(line.value) { return }
+
+  advice = "has to be directly under the Channel line, or it would be missed"
+  fail line.mistake(if rest.starts_with(":") { advice } else { "needs a colon, and {advice}" })
 }
 
 // A day that doesn't exist counts, since it was still meant as an embargo.

@@ -89,3 +89,25 @@ test "a line further down is a mistake if it has a date, and is otherwise text" 
   expect window("{above}{title}: {each("coffee", "2027", "")}") == any_time
   expect window("{above}Remember, {title}: 2027-03-05") == any_time
 }
+
+test "a label and a date with no colon are a mistake, wherever the line is" {
+  above = each("", "Not after: 2027-03-09\n", "\n", "Tea\r\n\u{a0} ")
+  title = each(Label.all).title
+  advice = "has to be directly under the Channel line, or it would be missed."
+  for rest in [" 2027-03-05", " 2027-03-05 13:00", "\t\u{a0}2027-02-30, please", "2027-03-05\r"] {
+    expect complaint("{above}{title.upper_ascii()}{rest}\nTea")
+      == "\"{title}\" needs a colon, and {advice}"
+  }
+}
+
+test "a label with no colon is text unless such a date comes next" {
+  above = each("", "Tea\n")
+  title = each(Label.all).title
+  for rest in [
+    "", " 5 March", " 5 March 13:00", " 2027-3-5", "hand 2027-03-05", "\n2027-03-05", "茶",
+  ] {
+    expect window("{above}{title}{rest}") == any_time
+  }
+
+  expect window("{above}{each("Remember,", "茶茶茶茶")} {title} 2027-03-05") == any_time
+}
