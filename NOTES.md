@@ -108,6 +108,7 @@
 - A mistake in channels.json leaves the earlier settings in force. At the start, that or a damaged
   .greenlight/ledger.json ends the watcher with exit code 1, as does a second watcher on the board.
   If there's no ledger at the start, every post goes to draft.
+- A mistake in channels.json is logged once, and again only if what's wrong with the file changes.
 - While a stage folder is missing or the ledger can't be saved, the watcher moves nothing and removes
   schedule.txt. That file is also empty for the first second of a run.
 - Linux can't check which folder has a name and move it in one step. One that takes a refused post's

@@ -20,7 +20,7 @@ fn Booking.has_gone_out(self, now: Moment) -> Bool { @at <= now or @post is none
 pub data Request { post: PostId, channel: Text, window: Window = timing_lines.any_time }
 
 // Why a post has no time. Of the posts in its way, those that couldn't be moved come first.
-pub type Trouble = passed | none_left | in_the_way(List<PostId>)
+pub type Trouble = passed | none_left | too_soon(notice_minutes: Int) | in_the_way(List<PostId>)
 
 pub data Calendar { by_channel: Map<Text, List<Booking>> = Map() }
 

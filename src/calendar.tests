@@ -259,6 +259,39 @@ test "no time is given that's in the year 10000 in UTC, since it couldn't be pri
   expect Calendar {}.updated(requests, honolulu, monday("08:00")).times().values() == [last]
 }
 
+fn with_notice(minutes: channels.Notice, from: Str = "UTC", to: Str = "UTC") -> Channels {
+  var known = settings(from, to)
+  known.by_name["mastodon"].notice_minutes = minutes
+  known
+}
+
+test "a time has to be more than the notice away" {
+  requests = asking([each(any_time, exactly("09:00"), not_after("09:00"), not_before("07:00"))])
+  margin = each(0us, 1us)
+  calendar = Calendar {}.updated(requests, with_notice(60), monday("08:00") - margin)
+  expect calendar.times().values().has(monday("09:00")) == (margin > 0us)
+}
+
+test "a post is only told of the notice if it has times still to come" {
+  (window, trouble) = each(
+    (exactly("08:01"), Trouble.too_soon(120)),
+    (exactly("10:00"), Trouble.too_soon(120)),
+    (not_after("10:59"), Trouble.too_soon(120)),
+    (not_after("08:59"), Trouble.none_left),
+    (exactly("08:00"), Trouble.passed),
+  )
+
+  var calendar = Calendar {}
+  expect calendar.update(asking([window]), with_notice(120), monday("08:00")).values() == [trouble]
+}
+
+test "a post can't make way by taking a time that's too soon" {
+  calendar = in_turn([any_time, not_after("13:00")]).0
+  requests = asking([any_time, not_after("13:00"), exactly("13:00")])
+  (minutes, times) = each((59, "2: Mon 09:00, 3: Mon 13:00"), (60, "2: Mon 13:00"))
+  expect calendar.updated(requests[1..], with_notice(minutes), monday("08:00")).shown() == times
+}
+
 type Event = schedule | withdraw(position: u8) | wait(hours: u8)
 type Events = List<Event> where it.size <= 30
 

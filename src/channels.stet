@@ -22,10 +22,15 @@ pub type Spacing = Int where 1 <= it <= max_spacing_minutes
 pub type Days = List<Weekday> where not it.is_empty(), "needs at least one day"
 pub type Times = List<time.TimeOfDay> where not it.is_empty(), "needs at least one time"
 
+// Each bound has its own message, since the watcher doesn't log the same complaint twice running.
+pub type Minutes = Int where it >= 0, "can't be negative"
+pub type Notice = Minutes where it <= 10080, "can't be more than 10080, which is a week"
+
 pub data Channel {
   days: Days,
   times: Times,
   spacing_minutes: Spacing,
+  notice_minutes: Notice = 0,
   max_characters: Size? = none,
   min_pictures: Size = 0,
   max_pictures: Size? = none,
@@ -64,3 +69,8 @@ pub fn parse(source: [u8]) -> Channels {
 pub fn normal_name(name: Str) -> Text { unicode.lower(unicode.trim(name)) }
 
 pub fn Channel.spacing(self) -> Duration { Duration.from_seconds(@spacing_minutes * 60) }
+
+// Only a time after this one gives the publisher its notice.
+pub fn Channel.cutoff(self, now: Moment) -> Moment {
+  now + Duration.from_seconds(@notice_minutes * 60)
+}

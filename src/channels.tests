@@ -20,3 +20,15 @@ test "a mistake is refused, and named" {
   expect complaint(`"11:00", "15:00", "19:00"`, "").contains("needs at least one time")
   expect complaint(`"min_pictures": 1`, `"min_pictures": 11`).contains("above max_pictures")
 }
+
+test "the notice is a whole number of minutes from 0 to 10080, and 0 if it's left out" {
+  minutes = each(0, 1, 10080)
+  known = parse(starter.replace("480", "480, \"notice_minutes\": {minutes}"))
+  expect known.by_name["instagram"].notice_minutes == minutes
+  expect known.by_name["mastodon"].notice_minutes == 0
+}
+
+test "any other notice is a mistake" {
+  value = each("-1", "10081", "1.5", `"soon"`, `"60"`, "true", "null", "[]")
+  expect complaint("480", "480, \"notice_minutes\": {value}").contains("notice_minutes")
+}

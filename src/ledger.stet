@@ -379,6 +379,7 @@ fn explain(trouble: Trouble, names: Map<PostId, Text>) -> NoTime {
   match trouble {
     :passed => :passed
     :none_left => :none_left
+    :too_soon(minutes) => :too_soon(minutes)
     :in_the_way(posts) =>
       :in_the_way(posts.first_where(post => names.has(post)).map(post => names[post]))
   }

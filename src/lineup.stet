@@ -25,6 +25,8 @@ type Lineup {
       }
   }
 
+fn Lineup.cutoff(self) -> Moment { @channel.cutoff(@now) }
+
 fn Lineup.bookings(self) -> List<Booking> {
   claim is_spaced(result, @channel.spacing(), @now)
   claim result == @seats.map(seat => seat.booking)
@@ -110,9 +112,7 @@ fn Lineup.place(edit self, post: PostId, window: Window) -> Trouble? {
     return none
   }
 
-  var at = @next_time(window, @now)
-    else return if window.deadline() is some(last) and last <= @now { :passed } else { :none_left }
-
+  var at = @next_time(window, @cutoff()) else return @why_no_times(window)
   var stuck = Set<PostId>(), too_close = Set<PostId>()
   loop {
     invariant @now < at <= end_of_time and not window.rules_out(at)
@@ -129,6 +129,12 @@ fn Lineup.place(edit self, post: PostId, window: Window) -> Trouble? {
     too_close.extend(leaving.filter_map(seat => seat.booking.post))
     at = @next_time(window, at) else return :in_the_way(stuck.union(too_close).keys())
   }
+}
+
+// Says why a post with this window would get no time even on an empty channel.
+fn Lineup.why_no_times(self, window: Window) -> Trouble {
+  if @next_time(window, @now) is not none { return :too_soon(@channel.notice_minutes) }
+  if window.deadline() is some(last) and last <= @now { :passed } else { :none_left }
 }
 
 // Gives each post that makes way its earliest free time, and stops at the first that can't move.
@@ -174,7 +180,7 @@ fn Lineup.first_free(self, window: Window) -> Moment? {
   }
 
   spacing = @channel.spacing()
-  var at = try @next_time(window, @now)
+  var at = try @next_time(window, @cutoff())
   for index, seat in @seats {
     // The time only moves on, so it stays clear of the seats that it has passed.
     invariant every i in 0..index { @seats[i].booking.at + spacing <= at }

@@ -1011,3 +1011,79 @@ test "an embargo that lacks its colon sends a post back to draft" with Clock = b
     expect layout() == "draft/a review/b" and note("draft/a").contains(`"Not before" needs a colon`)
   })
 }
+
+fn set_notice(minutes: Str, settings: Str = berlin) {
+  io.save("posts/channels.json", settings.replace("}}}", ", \"notice_minutes\": {minutes}}}}"))
+  wait()
+}
+
+test "a plain post gets the first time that gives notice" with Clock = berlin_morning() {
+  (minutes, at) = each(
+    ("60", "01T13:00"),
+    ("55", "01T09:00"),
+    ("0", "01T09:00"),
+    ("", "01T09:00"),
+    ("10080", "08T09:00"),
+  )
+
+  watching_in_berlin(() => {
+    if not minutes.is_empty() { set_notice(minutes) }
+    schedule("a")
+    expect agenda() == "a {at}"
+  })
+}
+
+test "a post whose times are all too soon goes back to approved" with Clock = berlin_morning() {
+  watching_in_berlin(() => {
+    set_notice("120")
+    schedule("a", "Exactly at: 2027-03-01 09:30")
+    schedule("b", "Not after: 2027-03-01 12:00")
+    schedule("c", "Exactly at: 2027-03-01 07:00")
+    schedule("d", "Exactly at: 2027-03-01 10:30")
+  })
+
+  watching(() => {
+    expect layout() == "approved/a approved/b approved/c scheduled/d" and agenda() == "d 01T10:30"
+    for name in ["a", "b"] {
+      expect note("approved/{name}").contains("needs 120 minutes' notice")
+    }
+
+    expect note("approved/c").contains("Its time has passed.")
+
+    io.remove_tree("posts/scheduled/d")
+    set_notice("30")
+    drag("approved/a", "scheduled/a")
+    wait()
+    expect agenda() == "a 01T09:30"
+  })
+}
+
+test "a time that's freed too late is given to nobody" with Clock = berlin_morning() {
+  watching_in_berlin(() => {
+    set_notice("30")
+    for name in ["a", "b"] { schedule(name) }
+    wait(40m)
+    drag("scheduled/a", "approved/a")
+    expect layout_soon() == "approved/a scheduled/b" and agenda() == "b 01T13:00"
+
+    schedule("c", "Exactly at: 2027-03-01 13:00")
+    expect agenda() == "c 01T13:00, b 01T17:00"
+
+    drag("approved/a", "scheduled/a")
+    wait()
+    expect agenda() == "c 01T13:00, b 01T17:00, a 02T09:00"
+  })
+}
+
+test "a mistake in the notice leaves the earlier one in force" with Clock = berlin_morning() {
+  watching_in_berlin(() => {
+    set_notice("60")
+    for index, minutes in ["-1", "10081", `"soon"`] {
+      set_notice(minutes)
+      expect times_logged("notice_minutes") == index + 1
+    }
+
+    schedule("a")
+    expect agenda() == "a 01T13:00"
+  })
+}

@@ -77,6 +77,10 @@ fn why_no_time(trouble: NoTime) -> Text {
   match trouble {
     :passed => "Its time has passed."
     :none_left => "The channel has no time left within its bounds."
+    :too_soon(minutes) => {
+      unit = if minutes == 1 { "minute's" } else { "minutes'" }
+      "Every time that it could have is too soon. The channel needs {minutes} {unit} notice."
+    }
     :in_the_way(some(name)) => "Other posts are in the way, such as \"{name}\"."
     :in_the_way(none) => "Other posts are in the way, though they have since left scheduled."
   }

@@ -58,6 +58,14 @@ test "a note says why a post got no time" {
   (trouble, why) = each(
     (NoTime.passed, "Its time has passed."),
     (NoTime.none_left, "The channel has no time left within its bounds."),
+    (
+      NoTime.too_soon(1),
+      "Every time that it could have is too soon. The channel needs 1 minute's notice.",
+    ),
+    (
+      NoTime.too_soon(10080),
+      "Every time that it could have is too soon. The channel needs 10080 minutes' notice.",
+    ),
     (NoTime.in_the_way("b"), `Other posts are in the way, such as "b".`),
     (NoTime.in_the_way(none), "Other posts are in the way, though they have since left scheduled."),
   )

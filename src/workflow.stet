@@ -38,7 +38,7 @@ pub type Reason =
   | no_time(why: NoTime)
 
 // `name` is one of the posts, if any of them was still in scheduled.
-pub type NoTime = passed | none_left | in_the_way(name: Text?)
+pub type NoTime = passed | none_left | in_the_way(name: Text?) | too_soon(notice_minutes: Int)
 
 // The folder has to be moved back to its standing's stage exactly if there's a `refusal`.
 pub data Verdict { standing: Standing, refusal: Reason? = none }
