@@ -275,7 +275,8 @@ proof fn spacing_covers_the_past(
   claim remembers(bookings, earlier, now) and follows(bookings, earlier, spacing, now)
 }
 
-// A post keeps its time, unless the settings have changed and now rule it out.
+// A post keeps its time, unless the settings have changed and now rule it out. One that's in hand
+// needn't have one of the channel's times, but it does have to keep the spacing and its own lines.
 fn with_kept_times(
   gone_out: [Booking],
   earlier: [Booking],
@@ -294,7 +295,9 @@ fn with_kept_times(
   var bookings = copy gone_out
   for booking in earlier.sorted_by(booking => booking.at) {
     window = pending_window(booking, windows, now) else continue
-    is_suitable = window is :exactly(_) or is_posting_time(booking.at, channel, time_zone)
+    is_in_hand = booking.at <= channel.cutoff(now)
+    is_suitable =
+      is_in_hand or window is :exactly(_) or is_posting_time(booking.at, channel, time_zone)
     if is_suitable and window.allows(booking.at) and is_clear(bookings, booking.at, spacing) {
       bookings.push(booking)
     }

@@ -292,6 +292,31 @@ test "a post can't make way by taking a time that's too soon" {
   expect calendar.updated(requests[1..], with_notice(minutes), monday("08:00")).shown() == times
 }
 
+test "a post makes way until its time is just the notice away" {
+  requests = asking([any_time, any_time, any_time, each(exactly("09:00"), not_after("09:00"))])
+  expect three_booked().updated(requests, with_notice(30), monday("08:30") - 1us).shown()
+    == "1: Tue 09:00, 2: Mon 13:00, 3: Mon 17:00, 4: Mon 09:00"
+
+  later = asking([any_time, any_time, any_time, each(exactly("09:01"), not_after("11:00"))])
+  expect three_booked().updated(later, with_notice(30), monday("08:30")) == three_booked()
+}
+
+test "a time that's no longer the channel's is kept only by the notice now in force" {
+  all = on_mastodon([1, 2, 3])
+  held = three_booked().updated(all, with_notice(60, "09:00", "10:00"), monday("08:00"))
+  expect held == three_booked()
+  expect held.updated(all, with_notice(59, "09:00", "10:00"), monday("08:00")).shown()
+    == "1: Mon 10:00, 2: Mon 13:00, 3: Mon 17:00"
+}
+
+test "a wider spacing moves only those posts in hand that are too close to an earlier one" {
+  now = monday(each("08:00", "08:59", "09:00"))
+  expect three_booked()
+      .updated(on_mastodon([1, 2, 3]), with_notice(1500, "180", "300"), now)
+      .shown()
+    == "1: Mon 09:00, 2: Tue 11:00, 3: Mon 17:00"
+}
+
 type Event = schedule | withdraw(position: u8) | wait(hours: u8)
 type Events = List<Event> where it.size <= 30
 
@@ -327,14 +352,21 @@ test "the calendar agrees with a search hour by hour" (events: Events) {
 
 // A plain model of one channel, written from the ticket. It counts hours from Monday's midnight.
 data ModelPost { number: Int, wish: Wish, at: Int? = none }
-data Model { now: Int = 0, spacing: Int = 3, hours: List<Int>, posts: List<ModelPost> = [] }
+
+data Model {
+  now: Int = 0,
+  spacing: Int = 3,
+  notice: Int = 0,
+  hours: List<Int>,
+  posts: List<ModelPost> = [],
+}
 
 type Wish = plain | exact(Int) | from(Int) | until(Int) | within(Int, Int)
 
 // A post that has gone out and left scheduled has this number.
 const departed = -1
 
-fn Model.times_of(self, wish: Wish) -> List<Int> {
+fn Model.times_to_come(self, wish: Wish) -> List<Int> {
   (first, last) = match wish {
     :exact(at) => return if at > @now { [at] } else { [] }
     :plain => (0, @now + 1000)
@@ -349,6 +381,15 @@ fn Model.times_of(self, wish: Wish) -> List<Int> {
   }
 
   times
+}
+
+fn Model.times_of(self, wish: Wish) -> List<Int> {
+  @times_to_come(wish).filter(at => at - @now > @notice)
+}
+
+// It's exact, in hand or gone out.
+fn Model.is_fixed(self, post: ModelPost) -> Bool {
+  post.wish is :exact(_) or (post.at is some(at) and at - @now <= @notice)
 }
 
 // Returns positions in `posts`, in order of time.
@@ -371,9 +412,7 @@ fn Model.place(edit self, index: Int) {
 
   for at in @times_of(@posts[index].wish) {
     others = @too_close(at)
-    if others.any(other => @posts[other].wish is :exact(_) or (@posts[other].at else 0) <= @now) {
-      continue
-    }
+    if others.any(other => @is_fixed(@posts[other])) { continue }
 
     var trial = copy self, have_moved = true
     for other in others { trial.posts[other].at = none }
@@ -395,7 +434,8 @@ fn Model.update(edit self) -> List<ModelPost> {
   }
 
   for index in in_order {
-    if before[index].at is some(at) and @times_of(before[index].wish).has(at) {
+    at = before[index].at else continue
+    if 0 < at - @now <= @notice or @times_of(before[index].wish).has(at) {
       if @too_close(at).is_empty() { @posts[index].at = at }
     }
   }
@@ -446,12 +486,16 @@ fn Model.disturb(edit self, number: Int, edit rng: random.Rng) {
 test "with bounds, exact times and new settings, the calendar agrees with a plain model" {
   var rng = random.new(each(0..500)), known = settings(), calendar = Calendar {}
   var model = Model { hours: [9, 13, 17] }
+  has_notice = each(false, true)
   for round in 0..20 {
+    if has_notice and rng.below(4) == 0 { model.notice = rng.below(30) }
+
     // Time passes first, since a post that's found gone after its time counts as gone out.
     if rng.below(5) == 0 { model.now += rng.below(12) }
     for change in 0..=rng.below(3) { model.disturb(round * 3 + change, edit rng) }
     edit channel = known.by_name["mastodon"]
     channel.spacing_minutes = model.spacing * 60
+    channel.notice_minutes = model.notice * 60
     channel.times = model.hours.map(hour => time.time_of_day(at_hour(hour)))
     requests = model.posts.filter(post => post.number != departed).map(post => post.request())
     troubles = calendar.update(requests, known, at_hour(model.now))
@@ -466,6 +510,8 @@ test "with bounds, exact times and new settings, the calendar agrees with a plai
       trouble = troubles[post.request().post]
       expect (trouble is :passed) == has_passed
       expect (trouble is :in_the_way(_)) != model.times_of(post.wish).is_empty()
+      expect (trouble == :too_soon(model.notice * 60))
+        == (model.times_of(post.wish).is_empty() and not model.times_to_come(post.wish).is_empty())
     }
   }
 }

@@ -70,7 +70,7 @@ pub fn normal_name(name: Str) -> Text { unicode.lower(unicode.trim(name)) }
 
 pub fn Channel.spacing(self) -> Duration { Duration.from_seconds(@spacing_minutes * 60) }
 
-// Only a time after this one gives the publisher its notice.
+// Only a time after this one gives the publisher its notice. Any post up to then is in hand.
 pub fn Channel.cutoff(self, now: Moment) -> Moment {
   now + Duration.from_seconds(@notice_minutes * 60)
 }

@@ -149,7 +149,7 @@ fn Lineup.add_again(edit self, leaving: [Seat]) -> Booking? {
   }
 
   for seat in leaving {
-    if seat.window is :exactly(_) { return seat.booking }
+    if seat.window is :exactly(_) or seat.booking.at <= @cutoff() { return seat.booking }
     at = @first_free(seat.window) else return seat.booking
     @add(Booking { ..seat.booking, at }, seat.window)
   }

@@ -1087,3 +1087,104 @@ test "a mistake in the notice leaves the earlier one in force" with Clock = berl
     expect agenda() == "a 01T13:00"
   })
 }
+
+test "a post that's in hand doesn't make way" with Clock = berlin_morning() {
+  is_in_hand = each(false, true)
+  watching_in_berlin(() => {
+    set_notice("30")
+    for name in ["a", "b"] { schedule(name) }
+    wait(if is_in_hand { 40m } else { 20m })
+    schedule("c", "Exactly at: 2027-03-01 11:00")
+    if is_in_hand {
+      expect agenda() == "a 01T09:00, b 01T13:00" and note("approved/c").contains(`such as "a"`)
+    } else {
+      expect agenda() == "c 01T11:00, a 01T17:00, b 02T09:00"
+    }
+  })
+}
+
+test "raising the notice takes no post's time away" with Clock = berlin_morning() {
+  last = "a 01T09:00, c 01T13:00, b 01T17:00"
+  watching_in_berlin(() => {
+    for name in ["a", "b"] { schedule(name) }
+    set_notice("120")
+    expect agenda() == "a 01T09:00, b 01T13:00"
+
+    schedule("c", "Not after: 2027-03-01 13:00")
+    expect agenda() == last
+  })
+
+  watching(() => {})
+  expect agenda() == last
+}
+
+test "new times don't move a post that's in hand" with Clock = berlin_morning() {
+  watching_in_berlin(() => {
+    set_notice("30")
+    for name in ["a", "b"] { schedule(name) }
+    wait(40m)
+    set_notice("30", berlin.replace(`"09:00", "13:00", "17:00"`, `"14:00", "18:00"`))
+    expect agenda() == "a 01T09:00, b 01T14:00"
+  })
+
+  watching(() => wait(each(0m, 30m)))
+  expect agenda() == "a 01T09:00, b 01T14:00"
+}
+
+test "a post in hand can be deleted, and has to meet the requirements"
+    with Clock = berlin_morning() {
+  (way, place) = each((1, ""), (2, "review/a"), (3, "approved/a"), (4, "approved/a"))
+  watching_in_berlin(() => {
+    schedule("a")
+    set_notice("120")
+    match way {
+      1 => io.remove_tree("posts/scheduled/a")
+      2 => write("scheduled/a", coffee)
+      3 => set_notice("120", berlin.replace(`"max_characters": 3`, `"max_characters": 2`))
+      else => set_notice("120", berlin.replace("mastodon", "fax"))
+    }
+
+    expect layout_soon() == place and agenda() == ""
+  })
+}
+
+test "a post in hand doesn't break its lines in a new time zone" with Clock = berlin_morning() {
+  (lines, times) = each(
+    ("", "a 01T08:00"),
+    ("Not after: 2027-03-01 09:00", "a 01T08:00"),
+    ("Not before: 2027-03-01 09:00", "a 01T13:00"),
+    ("Exactly at: 2027-03-01 09:00", ""),
+  )
+
+  watching_in_berlin(() => {
+    schedule("a", lines)
+    set_notice("120", berlin.replace("Berlin", "London"))
+    expect agenda() == times and note("approved/a").contains("120 minutes") == times.is_empty()
+  })
+}
+
+test "when several people drag at once, none displaces a post in hand" (
+  first: Pause,
+  second: Pause,
+  third: Pause,
+) with Clock = berlin_morning() {
+  posts: List<(Str, Str)> = [
+    ("x", "Exactly at: 2027-03-01 11:00"),
+    ("y", "Not after: 2027-03-01 13:00"),
+    ("z", ""),
+  ]
+
+  watching_in_berlin(() => {
+    schedule("a")
+    set_notice("120")
+    bring_timed(posts, "approved")
+    _ = tasks.map_index(3, person => {
+      wait(Duration.from_ms([first, second, third][person]))
+      drag("approved/{posts[person].0}", "scheduled/{posts[person].0}")
+    })
+
+    wait()
+    expect agenda() == "a 01T09:00, y 01T13:00, z 01T17:00"
+    expect note("approved/x").contains(`such as "a"`)
+  })
+}
