@@ -43,6 +43,15 @@ pub fn Calendar.update(
   // No post follows too soon after one that has gone out, whether or not that's remembered.
   claim @respects(old self, known, now)
 
+  // No post is given a time, whether its first or a new one, without its channel's notice.
+  claim @gives_notice(old self, known, now)
+
+  // A post that's in hand keeps its time, whatever other posts ask for.
+  claim every name, earlier in old @by_channel {
+    @by_channel.get(name) is some(bookings)
+      and holds_on(name, bookings, earlier, requests, known, now)
+  }
+
   // A post is only booked on the channel that it asked for, and for a time that its lines allow.
   claim every channel, bookings in @by_channel {
     every booking in bookings {
@@ -65,6 +74,16 @@ pub fn Calendar.update(
     // Each channel that's done is planned from its own earlier bookings.
     invariant every done, bookings in by_channel {
       if @by_channel.get(done) is some(earlier) { carries_on(done, bookings, earlier, known, now) }
+    }
+
+    invariant every done, bookings in by_channel {
+      if @by_channel.get(done) is some(earlier) {
+        holds_on(done, bookings, earlier, requests, known, now)
+      }
+    }
+
+    invariant every done, bookings in by_channel {
+      every booking in bookings { is_no_surprise(booking, done, self, known, now) }
     }
 
     invariant every other, _ in @by_channel { _rest.has(other) or by_channel.has(other) }
@@ -163,6 +182,60 @@ spec fn carries_on(
     }
 }
 
+pub spec fn Calendar.gives_notice(self, before: Calendar, known: Channels, now: Moment) -> Bool {
+  opaque
+
+  every name, bookings in @by_channel {
+    every booking in bookings { is_no_surprise(booking, name, before, known, now) }
+  }
+}
+
+// The post had that time already, or it's more than the channel's notice away.
+spec fn is_no_surprise(
+  booking: Booking,
+  name: Text,
+  before: Calendar,
+  known: Channels,
+  now: Moment,
+) -> Bool {
+  post = booking.post else return true
+  before.has(name, post, booking.at)
+    or (known.by_name.get(name) is some(channel) and booking.at > channel.cutoff(now))
+}
+
+spec fn holds_on(
+  name: Text,
+  bookings: [Booking],
+  earlier: [Booking],
+  requests: [Request],
+  known: Channels,
+  now: Moment,
+) -> Bool {
+  channel = known.by_name.get(name) else return true
+  every was in earlier {
+    if is_held(was, earlier, channel, now)
+        and (any request in requests { request.post == was.post and request.channel == name })
+        and is_allowed(was, requests) {
+      bookings.has(was)
+    }
+  }
+}
+
+// The post is in hand, and no wider spacing has put it too close to one that goes out before it.
+pub spec fn is_held(booking: Booking, bookings: [Booking], channel: Channel, now: Moment) -> Bool {
+  now < booking.at <= channel.cutoff(now) and every other in bookings {
+    other == booking
+      or are_apart(other.at, booking.at, channel.spacing())
+      or (other.post is not none and other.at > booking.at)
+  }
+}
+
+spec fn is_allowed(booking: Booking, requests: [Request]) -> Bool {
+  every request in requests {
+    if request.post == booking.post { not request.window.rules_out(booking.at) }
+  }
+}
+
 // The post is still to go out.
 spec fn is_pending(booking: Booking, now: Moment) -> Bool {
   booking.post is not none and booking.at > now
@@ -190,6 +263,12 @@ spec fn remembers(bookings: [Booking], earlier: [Booking], now: Moment) -> Bool 
     if not is_pending(gone, now) and now < gone.at + 24h * 366 {
       any kept in bookings { kept.at == gone.at }
     }
+  }
+}
+
+spec fn recalls_only(bookings: [Booking], earlier: [Booking], now: Moment) -> Bool {
+  every kept in bookings {
+    any gone in earlier { gone.at == kept.at and not is_pending(gone, now) }
   }
 }
 
@@ -232,6 +311,18 @@ fn plan(
   claim is_spaced(result, channel.spacing(), now)
   claim remembers(result, earlier, now)
   claim follows(result, earlier, channel.spacing(), now)
+  claim every booking in result {
+    booking.post is none or earlier.has(booking) or booking.at > channel.cutoff(now)
+  }
+
+  claim every was in earlier {
+    if is_held(was, earlier, channel, now)
+        and (any request in asked { request.post == was.post })
+        and is_allowed(was, asked) {
+      result.has(was)
+    }
+  }
+
   claim books_only(result, asked, now)
   claim every request in asked { books(result, request.post) or troubles.has(request.post) }
   claim every post, _ in old troubles { troubles.has(post) }
@@ -253,6 +344,7 @@ fn plan_unknown(
   edit troubles: Map<PostId, Trouble>,
 ) -> List<Booking> {
   claim remembers(result, earlier, now) and books_only(result, asked, now)
+  claim every booking in result { booking.post is none or earlier.has(booking) }
   claim every request in asked { books(result, request.post) or troubles.has(request.post) }
   claim every post, _ in old troubles { troubles.has(post) }
 
@@ -286,14 +378,25 @@ fn with_kept_times(
   now: Moment,
 ) -> List<Booking> {
   proved require every booking in gone_out { not is_pending(booking, now) }
+  proved require recalls_only(gone_out, earlier, now)
 
   claim is_spaced(result, channel.spacing(), now) and fit_windows(result, windows, now)
   claim every booking in gone_out { result.has(booking) }
   claim every booking in result { gone_out.has(booking) or is_pending(booking, now) }
+  claim every booking in result { gone_out.has(booking) or earlier.has(booking) }
+  claim every was in earlier {
+    if is_held(was, earlier, channel, now) and fits_window(was, windows) { result.has(was) }
+  }
 
   spacing = channel.spacing()
   var bookings = copy gone_out
-  for booking in earlier.sorted_by(booking => booking.at) {
+  in_order = earlier.sorted_by(booking => booking.at)
+  for index, booking in in_order {
+    invariant every kept in bookings { gone_out.has(kept) or in_order[..index].has(kept) }
+    invariant every was in in_order[..index] {
+      if is_held(was, earlier, channel, now) and fits_window(was, windows) { bookings.has(was) }
+    }
+
     window = pending_window(booking, windows, now) else continue
     is_in_hand = booking.at <= channel.cutoff(now)
     is_suitable =
@@ -323,6 +426,10 @@ fn with_new_times(
   claim every was in kept {
     result.has(was) or (is_pending(was, now) and was.post is some(post) and books(result, post))
   }
+
+  // Each new time gives notice, and no post that's in hand makes way.
+  claim every booking in result { kept.has(booking) or booking.at > channel.cutoff(now) }
+  claim every was in kept { result.has(was) or was.at > channel.cutoff(now) }
 
   claim every booking in result {
     kept.has(booking)
@@ -364,7 +471,9 @@ pub fn Request.urgency(self) -> (Int, Int) {
 fn published(earlier: [Booking], asked: [Request], now: Moment) -> List<Booking> {
   claim every booking in result { not is_pending(booking, now) }
   claim remembers(result, earlier, now)
+  claim recalls_only(result, earlier, now)
   claim books_only(result, asked, now)
+  claim every booking in result { booking.post is none or earlier.has(booking) }
 
   wanted = Set.of(asked.map(request => request.post))
   var kept = List<Booking>()

@@ -72,5 +72,7 @@ pub fn Channel.spacing(self) -> Duration { Duration.from_seconds(@spacing_minute
 
 // Only a time after this one gives the publisher its notice. Any post up to then is in hand.
 pub fn Channel.cutoff(self, now: Moment) -> Moment {
+  claim result == now + 1m * @notice_minutes and result >= now
+
   now + Duration.from_seconds(@notice_minutes * 60)
 }

@@ -88,6 +88,10 @@ pub fn Ledger.reconcile(
   // No post that's still to go out has a time that its approved lines rule out.
   claim @keeps_timing_lines(known, now)
 
+  // No post is given a time without its channel's notice, and one that's in hand keeps its own.
+  claim @calendar.gives_notice(old @calendar, known, now)
+  claim keeps_times_in_hand(@posts, old @calendar, @calendar, known, now)
+
   // Each post that stays in scheduled has a time.
   claim @leaves_none_without_time(found, copy_wait)
 
@@ -323,6 +327,9 @@ fn Ledger.give_times(edit self, found: Survey, known: Channels, copy_wait: Durat
   claim @books_own_channels() and @keeps_timing_lines(known, now)
   claim @calendar.keeps_spacing(known, now) and @calendar.respects(old @calendar, known, now)
   claim @leaves_none_without_time(found, copy_wait)
+  claim @calendar.gives_notice(old @calendar, known, now)
+  claim keeps_times_in_hand(old @posts, old @calendar, @calendar, known, now)
+  claim keeps_times_in_hand(@posts, old @calendar, @calendar, known, now)
 
   troubles = @calendar.update(@requests(found, known.time_zone, copy_wait), known, now)
   @refuse_timeless(troubles, found)
@@ -395,6 +402,11 @@ fn Ledger.requests(
   copy_wait: Duration,
 ) -> List<Request> {
   claim every request in result { @is_own_request(request, time_zone) }
+  claim every _, post in @posts {
+    if @is_booked(post) {
+      any request in result { request.post == post.id }
+    }
+  }
 
   claim every folder, post in @posts {
     if post.has_settled_in_scheduled(found.folders.get(folder)) {
@@ -408,6 +420,12 @@ fn Ledger.requests(
   var named = List<Applicant>()
   for folder, post in @posts {
     invariant every applicant in named { @is_own_request(applicant.request, time_zone) }
+    invariant every done, other in @posts {
+      if not _rest.has(done) and @is_booked(other) {
+        any applicant in named { applicant.request.post == other.id }
+      }
+    }
+
     invariant every done, other in @posts {
       if not _rest.has(done) and other.has_settled_in_scheduled(found.folders.get(done)) {
         @may_give_precedence(done, found, copy_wait)

@@ -195,6 +195,38 @@ pub spec fn Post.window(self, time_zone: zone.Zone) -> Window {
   caption.window(time_zone) else :nothing
 }
 
+// Each of `posts` that's scheduled and was in hand has the same time, if its lines still allow
+// that.
+spec fn keeps_times_in_hand(
+  posts: Map<FolderId, Post>,
+  before: Calendar,
+  after: Calendar,
+  known: Channels,
+  now: Moment,
+) -> Bool {
+  opaque
+
+  every _, post in posts {
+    every name, earlier in before.by_channel {
+      every was in earlier {
+        if was.post == post.id
+            and post.is_scheduled_on(name)
+            and known.by_name.get(name) is some(channel)
+            and calendar.is_held(was, earlier, channel, now)
+            and not post.window(known.time_zone).rules_out(was.at) {
+          after.has(name, post.id, was.at)
+        }
+      }
+    }
+  }
+}
+
+spec fn Ledger.is_booked(self, post: Post) -> Bool {
+  post.standing is :scheduled(approved)
+    and requirements.caption(approved) is not none
+    and @calendar.has_time(post.id)
+}
+
 spec fn Ledger.leaves_none_without_time(self, found: Survey, copy_wait: Duration) -> Bool {
   opaque
 

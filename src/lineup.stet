@@ -70,9 +70,10 @@ fn Lineup.add_all(edit self, bookings: [Booking], windows: Map<PostId, Window>) 
 }
 
 fn Lineup.place_all(edit self, waiting: [Request], edit troubles: Map<PostId, Trouble>) {
-  claim keeps_seats(@seats, old @seats, @now)
+  claim keeps_seats(@seats, old @seats, @cutoff())
   claim @now == old @now and @channel.spacing_minutes == (old @channel).spacing_minutes
-  claim comes_from(@seats, old @seats, waiting, @now)
+  claim @channel.notice_minutes == (old @channel).notice_minutes
+  claim comes_from(@seats, old @seats, waiting, @cutoff())
   claim every request in waiting { is_answered(request, @seats, troubles) }
   claim every post, _ in old troubles { troubles.has(post) }
 
@@ -92,19 +93,21 @@ fn Lineup.place_all(edit self, waiting: [Request], edit troubles: Map<PostId, Tr
 
 // Gives a post its time, for which others may have to make way, or else says why there's none.
 fn Lineup.place(edit self, post: PostId, window: Window) -> Trouble? {
-  // Making way leaves no post without a time, and moves none that's exact or has gone out.
-  claim keeps_seats(@seats, old @seats, @now)
+  // Making way leaves no post without a time, and moves none that's exact, in hand or gone out.
+  claim keeps_seats(@seats, old @seats, @cutoff())
   claim @now == old @now and @channel.spacing_minutes == (old @channel).spacing_minutes
+  claim @channel.notice_minutes == (old @channel).notice_minutes
 
   // The post gets a time, or else nothing moves.
   claim if result is none {
-    any seat in @seats { is_new_seat(seat, post, window, @now) }
+    any seat in @seats { is_new_seat(seat, post, window, @cutoff()) }
   } else {
     @seats == old @seats
   }
 
   claim every seat in @seats {
-    is_new_seat(seat, post, window, @now) or any was in old @seats { stands_for(seat, was, @now) }
+    is_new_seat(seat, post, window, @cutoff())
+      or any was in old @seats { stands_for(seat, was, @cutoff()) }
   }
 
   if @first_free(window) is some(at) {
@@ -115,7 +118,7 @@ fn Lineup.place(edit self, post: PostId, window: Window) -> Trouble? {
   var at = @next_time(window, @cutoff()) else return @why_no_times(window)
   var stuck = Set<PostId>(), too_close = Set<PostId>()
   loop {
-    invariant @now < at <= end_of_time and not window.rules_out(at)
+    invariant @cutoff() < at <= end_of_time and not window.rules_out(at)
 
     var trial = copy self
     leaving = trial.clear_around(at)
@@ -142,10 +145,10 @@ fn Lineup.add_again(edit self, leaving: [Seat]) -> Booking? {
   proved require every seat in leaving { suits(seat.booking, seat.window, @now) }
 
   claim every seat in old @seats { @seats.has(seat) }
-  claim if result is none { keeps_seats(@seats, leaving, @now) }
+  claim if result is none { keeps_seats(@seats, leaving, @cutoff()) }
 
   claim every seat in @seats {
-    (old @seats).has(seat) or any was in leaving { stands_for(seat, was, @now) }
+    (old @seats).has(seat) or any was in leaving { stands_for(seat, was, @cutoff()) }
   }
 
   for seat in leaving {
@@ -176,7 +179,7 @@ fn Lineup.clear_around(edit self, at: Moment) -> List<Seat> {
 
 fn Lineup.first_free(self, window: Window) -> Moment? {
   claim if result is some(at) {
-    at > @now and not window.rules_out(at) and has_room(@seats, at, @channel.spacing())
+    at > @cutoff() and not window.rules_out(at) and has_room(@seats, at, @channel.spacing())
   }
 
   spacing = @channel.spacing()
@@ -220,28 +223,30 @@ spec fn suits(booking: Booking, window: Window, now: Moment) -> Bool {
   if is_pending(booking, now) { not window.rules_out(booking.at) } else { window is :exactly(_) }
 }
 
-// `seat` is `was`, unless that was free to make way and has a time that's still to come.
-spec fn stands_for(seat: Seat, was: Seat, now: Moment) -> Bool {
+// `seat` is `was`, unless that was free to make way and has a time that gives notice.
+spec fn stands_for(seat: Seat, was: Seat, cutoff: Moment) -> Bool {
   seat.booking.post == was.booking.post
     and seat.window == was.window
     and (seat.booking.at == was.booking.at
-      or (was.window is not :exactly(_) and is_pending(seat.booking, now)))
+      or (was.window is not :exactly(_)
+        and was.booking.at > cutoff
+        and is_pending(seat.booking, cutoff)))
 }
 
-spec fn is_new_seat(seat: Seat, post: PostId, window: Window, now: Moment) -> Bool {
-  seat.booking.post == post and seat.window == window and seat.booking.at > now
+spec fn is_new_seat(seat: Seat, post: PostId, window: Window, cutoff: Moment) -> Bool {
+  seat.booking.post == post and seat.window == window and seat.booking.at > cutoff
 }
 
-spec fn keeps_seats(seats: [Seat], earlier: [Seat], now: Moment) -> Bool {
+spec fn keeps_seats(seats: [Seat], earlier: [Seat], cutoff: Moment) -> Bool {
   every was in earlier {
-    any seat in seats { stands_for(seat, was, now) }
+    any seat in seats { stands_for(seat, was, cutoff) }
   }
 }
 
-spec fn comes_from(seats: [Seat], earlier: [Seat], waiting: [Request], now: Moment) -> Bool {
+spec fn comes_from(seats: [Seat], earlier: [Seat], waiting: [Request], cutoff: Moment) -> Bool {
   every seat in seats {
-    (any was in earlier { stands_for(seat, was, now) })
-      or any request in waiting { is_new_seat(seat, request.post, request.window, now) }
+    (any was in earlier { stands_for(seat, was, cutoff) })
+      or any request in waiting { is_new_seat(seat, request.post, request.window, cutoff) }
   }
 }
 

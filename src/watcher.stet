@@ -145,6 +145,9 @@ fn Watcher.decide(edit self, found: Survey, now: Moment) {
   claim if succeeds { @ledger.books_own_channels() }
   claim if succeeds { @ledger.calendar.keeps_spacing(@known, now) }
   claim if succeeds { @ledger.keeps_timing_lines(@known, now) }
+  claim if succeeds {
+    @ledger.calendar.gives_notice((old @ledger).calendar, @known, now)
+  }
 
   var next = copy @ledger
   next.reconcile(found, @known, @timing.copy_wait, now)
