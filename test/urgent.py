@@ -32,13 +32,17 @@ def timetable():
     return {name: datetime.datetime.fromisoformat(at) for at, _, name in rows}
 
 
+def save_settings(channel):
+    (BOARD / "channels.json").write_text(json.dumps({"time_zone": "UTC", "channels": {"news": channel}}))
+
+
 BOARD.mkdir()
 channel = {
     "days": ["mon", "tue", "wed", "thu", "fri", "sat", "sun"],
     "times": [f"{hour:02}:00" for hour in range(24)],
     "spacing_minutes": 360,
 }
-(BOARD / "channels.json").write_text(json.dumps({"time_zone": "UTC", "channels": {"news": channel}}))
+save_settings(channel)
 
 patient = [f"patient {number:04}" for number in range(POSTS)]
 deadlines = {f"urgent {number:04}": FIRST_DAY + datetime.timedelta(days=number % DAYS) for number in range(POSTS)}
@@ -73,6 +77,20 @@ try:
     assert all(FIRST_DAY <= at.date() <= deadlines.get(name, datetime.date.max) for name, at in listed.items())
     times = sorted(listed.values())
     assert all(b - a >= datetime.timedelta(hours=6) for a, b in zip(times, times[1:]))
+
+    # The longest notice comes with new times, so the first week stays and all the rest is placed again.
+    week = datetime.timedelta(days=7)
+    cutoff = datetime.datetime.now(datetime.timezone.utc) + week
+    channel.update(notice_minutes=10080, times=[f"{hour:02}:30" for hour in range(24)])
+    save_settings(channel)
+    wait_for("notice", lambda: any(at.minute == 30 for at in timetable().values()))
+
+    relisted = timetable()
+    last_cutoff = datetime.datetime.now(datetime.timezone.utc) + week
+    in_hand = {name: at for name, at in listed.items() if at <= cutoff}
+    assert in_hand and in_hand == {name: at for name, at in relisted.items() if at <= cutoff}
+    assert all(at.minute == 30 for at in relisted.values() if at > last_cutoff)
+    assert relisted.keys() >= set(patient)
 finally:
     watcher.terminate()
     watcher.wait()
