@@ -34,7 +34,8 @@ a duplicate, and starts in draft.
 
 greenlight doesn't publish. Whoever does should go by schedule.txt, which a post leaves at the first
 sign of a change. Nothing is checked while greenlight is stopped, and it catches up when it starts.
-A post's time can change when it makes way for another, so a publisher should read that file afresh.
+A post's time can change when it makes way for another, so a publisher should read that file afresh,
+and can [ask for notice](#giving-the-publisher-notice).
 It has to skip the Channel line of post.txt and any timing lines directly under it. It also has to skip
 the clutter files, which nobody has approved: .DS_Store, .directory, Thumbs.db, desktop.ini, .NAME.swp
 and .~lock.NAME#.
@@ -49,9 +50,9 @@ and .~lock.NAME#.
 
 A post may be dragged back any number of steps. It loses its approval in review or draft.
 
-A scheduled post gets its channel's earliest time that's still to come, is within its bounds, and is at
-least `spacing_minutes` from the channel's other posts, including those that have gone out. Edits to
-channels.json apply at once. The last three limits here are optional.
+A scheduled post gets its channel's earliest time that's more than `notice_minutes` away, is within its
+bounds, and is at least `spacing_minutes` from the channel's other posts, including those that have gone
+out. Edits to channels.json apply at once. The last four settings here are optional.
 
 ```json
 {
@@ -61,6 +62,7 @@ channels.json apply at once. The last three limits here are optional.
       "days": ["mon", "tue", "wed", "thu", "fri"],
       "times": ["09:00", "13:00", "17:00"],
       "spacing_minutes": 180,
+      "notice_minutes": 30,
       "max_characters": 500,
       "min_pictures": 0,
       "max_pictures": 4
@@ -82,14 +84,31 @@ and in any case. They're approved with the post, but aren't part of its text or 
 Times are in the board's time zone, and one that the clocks repeat means the first. A date alone covers
 that whole day. "Exactly at" needs a time of day, and excludes the other two. A post can't enter review
 with a date that doesn't exist, a time that the clocks skip, "Not before" later than "Not after", or a
-line further down that begins with one of these labels and a date.
+line of its text that begins with one of these labels and a date, with or without the colon.
+
+**In the text, only the form 2027-03-05 counts as a date.** So `Not before: 5 March` further down, or
+`Not before 5 March` anywhere, is ordinary text, and doesn't hold the post back.
 
 Of posts that need times at once, exact ones go first, then those with "Not after", soonest first, and
 then the rest. Ties go by name. If none of a post's times is free, it takes the earliest at which the
 posts that are too close can each be moved to a free time within their own bounds. They keep their
-approval. A post that has an exact time, or has gone out, never makes way. If that fails too, nothing
-else moves, and the post goes back to approved with a note, until someone drags it again. A post whose
-time is ruled out by new settings is placed again in the same way.
+approval. A post that has an exact time, is in hand or has gone out never makes way. If that fails too,
+nothing else moves, and the post goes back to approved with a note, until someone drags it again. A post
+whose time is ruled out by new settings is placed again in the same way.
+
+## Giving the publisher notice
+A channel's `notice_minutes` is a whole number from 0 to 10080, and 0 if it's left out. A post is only
+given a time that's more than that far away, even if it asks for an exact time, makes way or is placed
+again. If all its times to come are too soon, it goes back to approved, with a note that gives the minutes.
+
+Once a post's time is that close or closer, the publisher has it *in hand*. It doesn't make way, and keeps
+its time if the channel's days or times change. The notice that's now in force decides, so raising it
+takes no time away. A post in hand can still be dragged back or deleted, and is sent back as before if
+it's edited or no longer meets the requirements.
+
+Two changes to the settings can still take its time, since the spacing and the timing lines always hold:
+a wider spacing that puts it too close to an earlier post, and a new time zone in which its own lines rule
+that time out. It's then placed again.
 
 ## What's proved, and what's only tested
 **The workflow.** These are proved of each survey of the board, given what it found. Noticing edits,
@@ -112,9 +131,13 @@ telling folders apart, and knowing a picture or an editor's swap file are only t
   could. That a copy does take over in time, and that none does in doubt, is only tested.
 
 **The times.** That a post is given a time whenever the rules have one for it, the earliest and in the
-right order, that it keeps it, and that others make way only when they have to, is only tested, against
-a plain model. So are the time zones, reading the timing lines, and turning the timetable's lines into
-text.
+right order, that it keeps it before it's in hand, and that others make way only when they have to, is
+only tested, against a plain model. So are the time zones, reading the settings and the timing lines, and
+turning the timetable's lines into text.
+- Each time that a post is given, whether its first or a new one, is more than its channel's notice away,
+  by the clock as it was read for that round.
+- A post in hand keeps its time, whatever other posts ask for, so long as it's judged to belong in
+  scheduled, its lines allow that time, and it keeps the spacing from the posts that go out before it.
 - No post that's still to go out has a time that its approved lines, as they were read, rule out, in the
   ledger or in the timetable.
 - Each post that has settled in scheduled and stays there has a time, unless a new folder of its name is
@@ -142,7 +165,7 @@ its reason. That the watcher takes these steps in each round, and starts a round
 tested. src/main.tests runs the program on a fake disk against a model, with several people at once, and
 with a power cut or a disk fault at each step. The scripts in test/ use a real disk, and take 2,000
 posts through every stage, in about two seconds a stage. One drags 1,000 posts with deadlines into a full
-queue.
+queue, and then gives the channel new times and a week's notice.
 
 ## The code
 | In src/ | |
