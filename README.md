@@ -137,7 +137,8 @@ turning the timetable's lines into text.
 - Each time that a post is given, whether its first or a new one, is more than its channel's notice away,
   by the clock as it was read for that round.
 - A post in hand keeps its time, whatever other posts ask for, so long as it's judged to belong in
-  scheduled, its lines allow that time, and it keeps the spacing from the posts that go out before it.
+  scheduled, its channel is in channels.json, its lines allow that time, and it keeps the spacing from the
+  posts that go out before it.
 - No post that's still to go out has a time that its approved lines, as they were read, rule out, in the
   ledger or in the timetable.
 - Each post that has settled in scheduled and stays there has a time, unless a new folder of its name is
