@@ -111,48 +111,53 @@ a wider spacing that puts it too close to an earlier post, and a new time zone i
 that time out. It's then placed again.
 
 ## What's proved, and what's only tested
-**The workflow.** These are proved of each survey of the board, given what it found. Noticing edits,
-telling folders apart, and knowing a picture or an editor's swap file are only tested.
-- Each folder that has settled is judged, unless it or a folder of its name may be a copy that's under
-  way: one that's unsettled, has changed within the copy wait, or whose original has just vanished.
-  It's then in review, approved or scheduled only with the contents that it has. A known folder that
-  changed after approval goes back to review, if it wasn't dragged to draft.
+**The workflow.** These are proved of each look at the board, given what that look found. Noticing edits,
+telling folders apart, and knowing a picture or an editor's swap file are only tested. Steps count from
+where a post was last judged, so several drags while it waits count as one, even one through review or draft.
+- Each folder that has settled is judged by what it holds now. It only waits while it, or a folder of its
+  name, may be a copy that's under way: one that's unsettled, has changed within the copy wait, or whose
+  original has just vanished.
+- A folder that has changed since it was approved goes back to review, unless it was dragged to draft.
 - A post gains approval only by going from review to approved unchanged. It advances one step at a
-  time, and only if it meets that stage's requirements in the table above. Reading the channel, the
-  timing lines and the text from post.txt, finding a word in it and counting its characters are only tested.
-- A step by a known folder that breaks no rule stands, unless it's to scheduled and the post is given no
-  time. That post goes back to approved, with its approval. A refused post has a reason, and is listed
-  for a note, and for a move back once it has settled, unless it's new and has a file open for writing.
-  What its note says, and that no two posts share one, is only tested.
-- A post that's being moved back can't advance, wherever its folder or a copy is found, until it has
-  been seen where it belongs. No move that the watcher decides on is forward.
+  time, and only if it meets that stage's requirements in the table above. TODO, TBD, FIXME and the length
+  are only checked in post.txt. Reading the channel, the timing lines and the text from it, finding a word
+  and counting characters are only tested.
+- A step that breaks no rule stands, if the watcher already knew the folder. The exception is a post that's
+  given no time in scheduled, which goes back to approved with its approval.
+- A refused post is listed for a note and, once it has settled, for a move back. The move waits if the
+  folder is new and has a file open for writing. What a note says, and that no two posts share one, is only
+  tested.
+- A post that's being moved back can't advance until it has been seen where it belongs, and nor can its
+  copy. The watcher never decides to move a post forward.
 - A new folder is a draft, unless it takes over from a post of its name whose own folder is gone and
-  belonged in another stage. Only one copy can do that, and it stands no higher than the original
-  could. That a copy does take over in time, and that none does in doubt, is only tested.
+  belonged in another stage. Only one copy can do that, and it gets no further than the original could.
+  That a copy does take over within the copy wait, and that none does later or in doubt, is only tested.
 
-**The times.** That a post is given a time whenever the rules have one for it, the earliest and in the
-right order, that it keeps it before it's in hand, and that others make way only when they have to, is
-only tested, against a plain model. So are the time zones, reading the settings and the timing lines, and
-turning the timetable's lines into text.
-- Each time that a post is given, whether its first or a new one, is more than its channel's notice away,
-  by the clock as it was read for that round.
-- A post in hand keeps its time, whatever other posts ask for, so long as it's judged to belong in
+**The times.** These are proved:
+- Each time that a post is given, whether its first or a new one, is more than its channel's notice away
+  when the watcher begins to look for it. It can reach schedule.txt later than that.
+- A post in hand keeps its time, whatever other posts ask for. That holds while it still belongs in
   scheduled, its channel is in channels.json, its lines allow that time, and it keeps the spacing from the
   posts that go out before it.
-- No post that's still to go out has a time that its approved lines, as they were read, rule out, in the
-  ledger or in the timetable.
-- Each post that has settled in scheduled and stays there has a time, unless a new folder of its name is
-  waiting to be judged, or it has itself been still for less than the copy wait and another approved post
-  may be arriving.
+- No post that's still to go out has a time that its approved lines rule out.
+- Each post that has settled in scheduled and stays there has a time, unless it's waiting. It can wait for a
+  new folder of its name to be judged, or, for the copy wait at most, for another approved post to arrive.
 - When posts make way, each still has a time, and none that has an exact time or has gone out is moved.
   If the post that they'd make way for gets no time, nothing moves.
-- The timetable has each post that has a time, is in scheduled and was found to hold what was approved,
-  and no other. Its line has its own channel, and its time in that channel's calendar.
-- Any two lines for a channel in channels.json keep its spacing, exact times included, unless both times
-  have passed.
+- schedule.txt lists only posts that are in scheduled and were found to hold what was approved, each with
+  its own channel and time.
+- Any two of its lines for a channel in channels.json keep the spacing, exact times included, unless both
+  times have passed.
 - A post that's still to go out also keeps the spacing from those that have gone out, which are
-  remembered for 366 days. A post counts as gone out while the clock is past its time. That it stays
-  so if it leaves scheduled and the clock is then set back is only tested.
+  remembered for 366 days. A post counts as gone out while the clock is past its time.
+
+These are only tested:
+- A post is given a time whenever the rules have one for it, the earliest and in the right order.
+- It keeps that time before it's in hand, and makes way only when it has to.
+- A post that has gone out isn't given a second time while it stays in scheduled. If it has left, it still
+  counts as gone out when the clock is set back.
+- schedule.txt leaves out no post that should be listed.
+- The time zones, reading the settings and the timing lines, and turning schedule.txt's lines into text.
 
 **The disk.** These are proved of the calls that the program makes. That they're enough to survive a
 power cut is only tested.
