@@ -74,3 +74,81 @@ Named in NOTES.md, as limits that were settled earlier:
 - **A picture named Thumbs.db or .x.swp** can be added to a scheduled post, which keeps its time.
 - **Two posts can have one name in schedule.txt.** `a<tab>b` and `a?b` were both listed as `a?b`. A Hebrew name
   with an invisible right-to-left mark also got a "?", so a publisher wouldn't find its folder.
+
+## 2027-01-07, a second review, of a3f7a42
+The code hasn't changed, so the bugs above stand. I ran the built program on ext4, and looked where that
+review didn't. To make permissions count, the watcher ran as root without the capabilities that override them
+or let it lease another's file. A tracer shifted its clock, and a limit on file size stood in for a full disk.
+
+**Tried, and found right.** A ledger that can't be saved; unreadable stages, settings and files; a stage that's
+read-only, or removed and made again; the clock set forward and back by years; a restart with non-UTF-8 names
+and a NUL in the text; pipes, and paths of 5,000 bytes; swapping two posts' names; saving unchanged text from
+Vim and sed; moving file by file and by hard links; `nohup`; zones with half-hour offsets, up to the year 2400;
+5,000 posts moved by copying, in 2 s; and 1,800 posts passing through, with no growth in memory or watches.
+**Not tried:** a disk that's really full, a watcher under another user's id, and a graphical file manager.
+
+### Bugs, worst first
+The channel and the options are as above.
+
+**4. Unreadable files in a draft stop the whole board for minutes.**
+- Input: `a` is scheduled. Move a folder into draft that holds 10,000 files of 108 bytes which the watcher may
+  not read, as with a colleague's private photos (mode 000 here). 2 s later, edit scheduled/a/post.txt.
+- Right: `a` leaves schedule.txt "at the first sign of a change" (README.md). It does so in 0.1 s if the same
+  files are readable. NOTES.md allows a second a gigabyte, and this is 1 MB.
+- Seen: the edited post stayed in schedule.txt for 176 s. With 5,000 files it was 40 s, and with 1,000, 0.5 s.
+
+**5. Deleting an old post lets a different post of the same name take over its record.** Last week's `tip` is
+in scheduled.
+- Make review/tip, holding only video.mp4. Wait 2 s, and `rm -r scheduled/tip`.
+  - Right: it goes to draft with a note, as it does if the old post stays. It's no copy of that post, has
+    skipped draft, and doesn't meet review's requirements (rule 5 in NOTES.md).
+  - Seen: it stays in review, with no note. It's only refused when it's dragged to approved.
+- This week's `tip`, with other text, is in review. `cp -r review/tip approved/`, `rm -r scheduled/tip`,
+  wait 2 s, `rm -r review/tip`.
+  - Right: it's approved, since its original went within the copy wait. If that counts as doubt, it's a new
+    draft (NOTES.md).
+  - Seen: it's sent to review and renamed `tip (2)`. Its note says "It changed after it was approved" and
+    "post.txt was changed", though nobody changed it.
+
+**6. An edit through a memory mapping is missed if the file is another user's, and the post stays scheduled.**
+Few editors write in this way, but on a shared board most files aren't the watcher's own.
+- Input: `a` is scheduled with the text `Price 10`, and its post.txt has another owner. Map that file shared,
+  and write its first byte back unchanged. Make a new draft, so that the watcher looks. 4 s later, write `99`
+  over `10` through the mapping, and sync, unmap and close it.
+- Right: `a` goes back to review (rule 1), as it does if the watcher owns the file. NOTES.md allows about 30 s
+  for an edit that Linux doesn't report, and only excepts tmpfs.
+- Seen: three minutes later it was still in schedule.txt, saying `Price 99`. Only a restart sent it back.
+
+**7. The note about a folder that can't be searched gives a false reason.**
+- Input: `a` is scheduled. `chmod 644 scheduled/a`, as a careless `chmod -R 644` does.
+- Right: its note says that the folder can't be read. SPEC.md asks for "a note saying why".
+- Seen: it's sent to review with "a was added." and "post.txt was removed." Neither happened.
+
+### For the owner to decide
+I saw each of these, and none is listed above.
+- **Drags count as one while the watcher is busy.** Saving post.txt in a draft with 600 pictures of 12 MB held
+  it up. Meanwhile a post that was dragged to review, and 3 s later to approved, was refused for skipping a step.
+  A scheduled post that was dragged to draft, and 3 s later straight back, kept its approval and its time.
+  NOTES.md gives the delay, but not this effect.
+- **A paused terminal stops the watcher,** if it logs there, as in README.md's example. After Ctrl-S, an edited
+  post stayed in schedule.txt until Ctrl-Q, a minute later.
+- **An edited post also stayed in schedule.txt** for 36 s after the spacing was raised from 240 to 300 on
+  another channel, which had 2,000 posts with deadlines and a time every quarter of an hour. It stays too if the
+  board's top folder is made read-only, though that's logged.
+- **A duplicate in draft can get its original's approval.** With draft/tip a duplicate of scheduled/tip, I ran
+  `cp -r draft/tip approved/`, `rm -r scheduled/tip` and, 2 s later, `rm -r draft/tip`. It was approved without
+  review, and could be scheduled. It looks just like a move of the original, but NOTES.md says "In any doubt it's
+  a new draft."
+- **A post that has gone out can get a second time, with no warning.** Dragging it to approved and back does it.
+  So does setting the clock back: `a` went out at 09:00, that time became 10:00 in the settings, and the clock was
+  briefly an hour slow. `a` was then listed for 10:00, also once the clock was right.
+- **An invisible character before a timing line hides the embargo.** With a right-to-left mark or a byte-order
+  mark before `Not before: 2027-03-05`, directly under the Channel line, the post was scheduled for 8 January.
+- **A post named `.NET launch` is ignored,** since its name begins with a dot. It can be dragged through every
+  stage, and sits in scheduled with no time and no note.
+- **A second Channel line is ordinary text,** so the post is scheduled on the first channel alone, with
+  "Channel: instagram" in its text. A text of one zero-width space is also approved.
+- **The count of pictures is easily off.** A hidden .hid.png, or a p.jpg.part of three bytes, met
+  `min_pictures`. A PNG named 2.txt didn't count toward `max_pictures`.
+- **A new folder that's filled slowly outside draft can be split.** With 2 s between its two files, from a
+  program that makes missing folders, its text ended in `draft/n` and its picture in `draft/n (2)`.
