@@ -1188,3 +1188,104 @@ test "when several people drag at once, none displaces a post in hand" (
     expect note("approved/x").contains(`such as "a"`)
   })
 }
+
+const every_day = """
+  \{"time_zone": "UTC", "channels": \{"m": \{
+    "days": ["mon", "tue", "wed", "thu", "fri", "sat", "sun"], "times": ["09:00", "13:00", "17:00"],
+    "spacing_minutes": 30}}}
+  """
+
+const price_10 = "Channel: m\nPrice 10"
+const price_99 = "Channel: m\nPrice 99"
+
+// It's 08:00 on Monday 1 March 2027 in UTC.
+fn utc_morning() -> FakeClock { FakeClock { ms: 1_803_888_000_000 } }
+
+fn watching_every_day(team: concurrent fn() fails io.Error) {
+  io.make_folders("posts")
+  io.save("posts/channels.json", every_day)
+  watching(team)
+}
+
+// Takes a post with a picture through each stage up to `last`, with two seconds after each step.
+fn bring_pictured(name: Str, text: Str, last: Str) {
+  write("draft/{name}", text)
+  io.Folder.open_to_edit("posts").save("draft/{name}/cup.gif", "GIF89a")
+  for step in 1..=(stages.find(last) else panic("not a stage")) {
+    wait(2s)
+    drag("{stages[step - 1]}/{name}", "{stages[step]}/{name}")
+  }
+
+  wait(2s)
+}
+
+fn copy_post(from: Str, to: Str) {
+  top = io.Folder.open_to_edit("posts")
+  top.make_folders(to)
+  for name in top.list_names(from) { top.copy_file("{from}/{name}", "{to}/{name}") }
+}
+
+fn delete(path: Str) { io.Folder.open_to_edit("posts").remove_tree(path) }
+
+fn layout_after_copy_wait() -> Text {
+  wait(10s)
+  layout_soon()
+}
+
+test "a copy gets no approval that its original has lost meanwhile" with Clock = utc_morning() {
+  is_dragged = each(true, false)
+  watching_every_day(() => {
+    bring_pictured("a", price_10, "approved")
+    copy_post("approved/a", "scheduled/a")
+    wait(2s)
+    if is_dragged { drag("approved/a", "draft/a") } else { write("approved/a", price_99) }
+    wait(3s)
+    delete(places()[0])
+    expect layout_after_copy_wait() == "draft/a" and timetable() == ""
+    expect note("draft/a").contains("new or a duplicate")
+  })
+}
+
+test "an original that's deleted file by file makes a move" with Clock = utc_morning() {
+  has_namesake = each(false, true)
+  watching_every_day(() => {
+    bring_pictured("a", price_10, "approved")
+    if has_namesake { bring_pictured("a", price_99, "draft") }
+    copy_post("approved/a", "scheduled/a")
+    wait(2s)
+    io.remove("posts/approved/a/cup.gif")
+    wait(3s)
+    delete("approved/a")
+    expect layout_after_copy_wait()
+      == if has_namesake { "draft/a scheduled/a" } else { "scheduled/a" }
+    expect agenda() == "a 01T09:00"
+  })
+}
+
+test "a drag to review counts while a copy waits in approved" with Clock = utc_morning() {
+  is_deleted = each(false, true)
+  watching_every_day(() => {
+    bring_pictured("a", price_10, "scheduled")
+    copy_post("scheduled/a", "approved/a")
+    wait(2s)
+    drag("scheduled/a", "review/a")
+    wait(3s)
+    if is_deleted { delete("review/a") } else { drag("review/a", "scheduled/a") }
+    expect layout_after_copy_wait() == if is_deleted { "draft/a" } else { "draft/a review/a" }
+    expect note("draft/a").contains("new or a duplicate") and timetable() == ""
+    expect note("review/a").contains("skipped a step") != is_deleted
+  })
+}
+
+test "two fair steps stand while a copy waits" with Clock = utc_morning() {
+  watching_every_day(() => {
+    bring_pictured("a", price_10, "draft")
+    copy_post("draft/a", "scheduled/a")
+    for (from, to) in [("draft/a", "review/a"), ("review/a", "approved/a")] {
+      wait(2s)
+      drag(from, to)
+    }
+
+    expect layout_after_copy_wait() == "draft/a approved/a" and note("approved/a") == "no note"
+  })
+}
