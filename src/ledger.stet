@@ -81,6 +81,10 @@ pub fn Ledger.reconcile(
     }
   }
 
+  // Whatever other folders there are, a post has no approval once it has settled in draft or in
+  // review, or with a file that wasn't approved.
+  claim every folder, post in @posts { has_no_stale_approval(post, found.folders.get(folder)) }
+
   // Only scheduled posts have times, each on its own channel, where they keep the spacing.
   claim @books_own_channels()
   claim @calendar.keeps_spacing(known, now) and @calendar.respects(old @calendar, known, now)

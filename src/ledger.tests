@@ -297,6 +297,56 @@ test "an edited post that's copied to approved isn't approved by being sent back
   expect desk.stage(2) == :review
 }
 
+// A `hasty_drag` is seen, but the next thing happens before the folder has settled.
+type Handling = drag(Stage) | hasty_drag(Stage) | rewrite(is_coffee: Bool) | restart
+type Handlings = List<Handling> where it.size <= 6
+
+// Returns true if that moved or changed the folder.
+fn Desk.handle(edit self, inode: Int, handling: Handling) -> Bool {
+  before = copy @found.folders[id(inode)]
+  text = before.contents?.text else panic("it has settled")
+  match handling {
+    :drag(stage) => @put(inode, stage, text)
+    :hasty_drag(stage) => {
+      @put(inode, stage, none)
+      @decide()
+      @put(inode, stage, text)
+      return stage != before.place.stage
+    }
+    :rewrite(is_coffee) => @put(inode, before.place.stage, if is_coffee { coffee } else { tea })
+    :restart => @ledger = json.decode_saved<Ledger>(json.encode(@ledger)) catch e { panic("{e}") }
+  }
+
+  is_changed = @found.folders[id(inode)] != before
+  @settle()
+  is_changed
+}
+
+test "while a copy waits, a post is treated as usual, and any change makes the copy a duplicate" (
+  handlings: Handlings,
+) {
+  from = each(Stage.all)
+  to = each(Stage.review, :approved, :scheduled)
+  if from == to { return }
+
+  var desk = desk_at(from), usual = desk_at(from), is_changed = false
+  desk.put(2, to)
+  desk.settle()
+  for handling in handlings {
+    _ = usual.handle(1, handling)
+    if desk.handle(1, handling) { is_changed = true }
+    expect desk.stage(1) == usual.stage(1) and desk.post(1) == usual.post(1)
+  }
+
+  desk.delete(1)
+  desk.outwait_copies()
+  if is_changed {
+    expect desk.stage(2) == :draft and desk.post(2).refusal == :not_from_draft
+  } else {
+    expect desk.stage(2) == if to.step > from.step + 1 { from } else { to }
+  }
+}
+
 const at_noon = "Channel: mastodon\nExactly at: 2027-03-01 12:00\nTea"
 
 // Takes a new folder through each stage up to `last`.

@@ -90,6 +90,15 @@ spec fn is_up_to_date(post: Post, sighting: Sighting) -> Bool {
   }
 }
 
+spec fn has_no_stale_approval(post: Post, seen: Sighting?) -> Bool {
+  if post.standing.approval() is some(approved)
+      and seen is some(sighting)
+      and sighting.contents is some(contents) {
+    sighting.place.stage is :approved | :scheduled
+      and every file in contents.files { approved.files.has(file) }
+  }
+}
+
 spec fn is_fairly_judged(was: Post, post: Post, sighting: Sighting, known: Channels) -> Bool {
   contents = sighting.contents else return post.standing == was.standing
   stage = sighting.place.stage
@@ -121,16 +130,24 @@ spec fn may_be_original(
   found: Survey,
   copy_wait: Duration,
 ) -> Bool {
-  has_new_namesake(post, posts, found)
-    or (holds_nothing_new(post, sighting) and any _, other in found.folders {
-      other.place.stage is :draft and other.place.name == post.name and other.still_for < copy_wait
-    })
+  has_copy_in_draft = post.standing.approval() is not none and any _, other in found.folders {
+    other.place.stage is :draft and other.place.name == post.name and other.still_for < copy_wait
+  }
+
+  is_left_alone(post, sighting) and (has_new_namesake(post, posts, found) or has_copy_in_draft)
 }
 
-spec fn holds_nothing_new(post: Post, sighting: Sighting) -> Bool {
-  post.standing.approval() is some(approved)
-    and sighting.contents is some(contents)
-    and every file in contents.files { approved.files.has(file) }
+// Nobody has dragged it, or done more than remove files.
+spec fn is_left_alone(post: Post, sighting: Sighting) -> Bool {
+  if sighting.place.stage != post.standing.stage() { return false }
+
+  contents = sighting.contents else return true
+  match post.standing {
+    :draft => true
+    :review(seen) | :approved(seen) | :scheduled(seen) => every file in contents.files {
+      seen.files.has(file)
+    }
+  }
 }
 
 // A folder that isn't in `posts` has the post's name.
