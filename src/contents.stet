@@ -29,8 +29,11 @@ pub fn Contents.changes_since(self, earlier: Contents) -> List<Text> {
   changes
 }
 
-pub fn Contents.has_only_lost_files(self, earlier: Contents) -> Bool {
-  @files.size < earlier.files.size and @files.all(file => earlier.files.has(file))
+pub fn Contents.has_nothing_but(self, files: [File]) -> Bool {
+  claim result == every file in @files { files.has(file) }
+
+  allowed = Set.of(files)
+  @files.all(file => allowed.has(file))
 }
 
 test "each difference is named" {

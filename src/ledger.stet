@@ -1,12 +1,12 @@
 // What the watcher remembers about each post, and how a survey changes that. The ledger says where
 // each post belongs, and a folder that's anywhere else is someone's request to change it.
-part ledger_rules
+part copies, ledger_rules
 
 import json { Json }
 import zone
 import ./calendar { Calendar, PostId, Request, Trouble }
 import ./channels { Channels }
-import ./contents { Contents }
+import ./contents { Contents, File }
 import ./requirements
 import ./survey { FolderId, Place, Sighting, Survey }
 import ./timing_lines { Window, any_time }
@@ -21,12 +21,23 @@ pub data Post {
   // True from a refusal until the folder has been seen back where it belongs. Without this, a post
   // that was on its way from approved to review would look as if someone had just approved it.
   is_returning: Bool = false,
+  // What it held when it was last judged, if it's a draft. Any other standing says that itself.
+  draft_files: List<File>? = none,
+}
+
+// Returns none for a draft that an earlier version recorded, until that's judged again.
+fn Post.files(self) -> read List<File>? {
+  match @standing {
+    :draft => @draft_files
+    :review(contents) | :approved(contents) | :scheduled(contents) => contents.files
+  }
 }
 
 pub type Ledger {
   pub readonly posts: Map<FolderId, Post> = Map(),
   posts_ever: Int = 0,
   pub readonly calendar: Calendar = Calendar {},
+  duplicates: Set<Duplicate> = Set(),
 }
   // No two folders stand for the same post, so only one copy can take over from an original.
   // allow(slow-guard): the ledger is read once, at the start, and has a few thousand posts at most.
@@ -43,6 +54,11 @@ pub type Ledger {
 pub Ledger is Json { is_saved = true }
 
 pub fn Ledger.new() -> Ledger { Ledger {} }
+
+// The folders whose absence matters.
+pub fn Ledger.expected(self) -> List<FolderId> {
+  @posts.keys() + @duplicates.map(duplicate => duplicate.folder)
+}
 
 // A move that the watcher has to make.
 pub data Return { folder: FolderId, from: Place, to: Stage }
@@ -99,9 +115,14 @@ pub fn Ledger.reconcile(
   // Each post that stays in scheduled has a time.
   claim @leaves_none_without_time(found, copy_wait)
 
+  @note_duplicates(found)
   @follow_copies(found)
   @posts.retain((folder, _) => not found.has_lost(folder))
   @admit_newcomers(found, copy_wait)
+  @duplicates.retain(duplicate => {
+    not @posts.has(duplicate.folder) and not found.has_lost(duplicate.folder)
+  })
+
   @judge_posts(found, known, copy_wait, now)
   spec judged = @posts
   prove are_judged(old @posts, judged, found, known, copy_wait)
@@ -177,6 +198,8 @@ fn Ledger.follow_copies(edit self, found: Survey) {
     if newcomers.count(place => place.name == sighting.place.name) > 1 { continue }
 
     original = @lost_original(sighting.place, found) else continue
+    if @duplicates.has(Duplicate { folder, of: @posts[original].id }) { continue }
+
     @posts[folder] = @posts.swap_remove(original) else panic("the original is in the ledger")
   }
 }
@@ -239,6 +262,7 @@ fn Ledger.admit_newcomers(edit self, found: Survey, copy_wait: Duration) {
       name: sighting.place.name,
       refusal: if is_returning { :not_from_draft } else { none },
       is_returning,
+      draft_files: sighting.contents?.files,
     }
   }
 }
@@ -265,12 +289,11 @@ fn Ledger.judge_posts(edit self, found: Survey, known: Channels, copy_wait: Dura
         }
     }
 
-    // This may be the original of a move, and half deleted. And if it were sent back now, its copy
-    // would seem to have been dragged from there.
-    if names_in_transit.has(post.name) { continue }
-
+    // This may be the original of a move, and half deleted.
     sighting = found.folders.get(folder) else continue
-    if post.may_be_leaving_for_draft(sighting, found, copy_wait) { continue }
+    may_have_copy =
+      names_in_transit.has(post.name) or post.may_be_leaving_for_draft(sighting, found, copy_wait)
+    if may_have_copy and post.is_untouched(sighting) { continue }
 
     // A return is over before the folder settles, or a prompt drag would be undone too.
     if sighting.place.stage == post.standing.stage() { post.is_returning = false }
@@ -298,11 +321,9 @@ fn Post.may_be_leaving_for_draft(
 ) -> Bool {
   approved = @standing.approval() else return false
   contents = sighting.contents else return false
-  sighting.place.stage is not :draft
-    and contents.has_only_lost_files(approved)
-    and found.folders.any((_, other) => {
-      other.place.stage is :draft and other.place.name == @name and other.still_for < copy_wait
-    })
+  contents.files.size < approved.files.size and found.folders.any((_, other) => {
+    other.place.stage is :draft and other.place.name == @name and other.still_for < copy_wait
+  })
 }
 
 fn Post.judge(edit self, place: Place, contents: Contents, problems: [Text]) {
@@ -323,6 +344,7 @@ fn Post.judge(edit self, place: Place, contents: Contents, problems: [Text]) {
   if verdict.refusal is not none or requested != was { @refusal = verdict.refusal }
   @name = place.name
   @standing = verdict.standing
+  @draft_files = if @standing is :draft { contents.files } else { none }
   @is_returning = @standing.stage() != place.stage
 }
 

@@ -158,7 +158,7 @@ test "a copy whose original is deleted is a move" {
   var desk = desk_at(:approved)
   desk.put(2, :scheduled)
   desk.settle()
-  desk.put(1, :approved, "half deleted")
+  desk.found.folders[id(1)].contents = Contents { files: [], text: none }
   desk.settle()
   expect desk.stage(1) == :approved and desk.stage(2) == :scheduled
 
@@ -294,7 +294,7 @@ test "an edited post that's copied to approved isn't approved by being sent back
   desk.settle()
   desk.delete(1)
   desk.settle()
-  expect desk.stage(2) == :review
+  expect desk.stage(2) == :draft
 }
 
 // A `hasty_drag` is seen, but the next thing happens before the folder has settled.
@@ -345,6 +345,36 @@ test "while a copy waits, a post is treated as usual, and any change makes the c
   } else {
     expect desk.stage(2) == if to.step > from.step + 1 { from } else { to }
   }
+}
+
+test "a duplicate stays one if a look misses it" {
+  var desk = desk_at(:approved)
+  desk.put(2, :scheduled)
+  desk.put(1, :review)
+  desk.settle()
+  expect desk.ledger.expected().has(id(2))
+
+  desk.delete(2)
+  desk.found.just_gone.add(id(2))
+  desk.settle()
+  desk.found.just_gone.clear()
+  desk.put(2, :approved)
+  desk.delete(1)
+  desk.outwait_copies()
+  expect desk.stage(2) == :draft and desk.ledger.duplicates.is_empty()
+}
+
+test "a copy that's made after a drag has been judged is still a move" {
+  var desk = desk_at(:review)
+  desk.put(2, :scheduled)
+  desk.put(1, :approved)
+  desk.settle()
+  desk.delete(2)
+  desk.put(3, :scheduled)
+  desk.settle()
+  desk.delete(1)
+  desk.outwait_copies()
+  expect desk.stage(3) == :scheduled
 }
 
 const at_noon = "Channel: mastodon\nExactly at: 2027-03-01 12:00\nTea"

@@ -102,7 +102,7 @@ fn Watcher.round(edit self) -> Bool {
   }
 
   @reload_channels()
-  var found = @surveyor.look(@posts, @ledger.posts.keys(), e => { @troubles.add("can't read {e}") })
+  var found = @surveyor.look(@posts, @ledger.expected(), e => { @troubles.add("can't read {e}") })
 
   @decide(found, Clock.now())
   @make_returns(edit found)
