@@ -1246,6 +1246,50 @@ test "a copy gets no approval that its original has lost meanwhile" with Clock =
   })
 }
 
+// In milliseconds. It's long enough for one look, and may be too short for a folder to settle.
+type Glimpse = Int where 500 <= it <= 2_000
+
+test "an edit makes the copy a duplicate however soon the original is then deleted" (
+  glimpse: Glimpse,
+) with Clock = utc_morning() {
+  edit_way = each(1..=3)
+  watching_every_day(() => {
+    bring_pictured("a", price_10, "approved")
+    copy_post("approved/a", "scheduled/a")
+    wait(2s)
+    match edit_way {
+      1 => write("approved/a", price_99)
+      2 => io.open_to_write("posts/approved/a/post.txt").write_at(17, "99")
+      else => io.save("posts/approved/a/alt.txt", "")
+    }
+
+    wait(Duration.from_ms(glimpse))
+    delete(places()[0])
+    expect layout_after_copy_wait() == "draft/a" and timetable() == ""
+  })
+}
+
+test "saving the original's bytes again, or linking to them, doesn't spoil a move"
+    with Clock = utc_morning() {
+  is_linked = each(false, true)
+  watching_every_day(() => {
+    bring_pictured("a", price_10, "approved")
+    copy_post("approved/a", "scheduled/a")
+    wait(2s)
+    if is_linked {
+      file_details.make_hard_link("posts/approved/a/post.txt", "elsewhere.txt")
+      io.remove("posts/approved/a/cup.gif")
+      wait(500ms)
+    } else {
+      write("approved/a", price_10)
+      wait(2s)
+    }
+
+    delete("approved/a")
+    expect layout_after_copy_wait() == "scheduled/a"
+  })
+}
+
 test "an original that's deleted file by file makes a move" with Clock = utc_morning() {
   has_namesake = each(false, true)
   watching_every_day(() => {
