@@ -26,7 +26,14 @@ fn Ledger.note_duplicates(edit self, found: Survey) {
   newcomers = @newcomers_by_name(found)
   for original, post in @posts {
     copies = newcomers.get(post.name) else continue
-    if found.folders.get(original) is some(sighting) and not post.is_untouched(sighting) {
+
+    // An edit that was never read counts too, unless it was to a draft, whose copy gains nothing.
+    is_touched = match found.folders.get(original) {
+      some(sighting) => not post.is_untouched(sighting)
+      none => found.rewritten.has(original) and post.standing is not :draft
+    }
+
+    if is_touched {
       for folder in copies { @duplicates.add(Duplicate { folder, of: post.id }) }
     }
   }

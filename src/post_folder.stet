@@ -22,11 +22,18 @@ pub data Stamp {
   kind: system.FileKind,
   inode: Int = 0,
   size: Int = 0,
+  modified: system.FileTime? = none,
   changed: system.FileTime? = none,
 }
 
 // What can be learned about a folder without reading its files.
 pub data Glance { id: FolderId, stamps: List<Stamp> }
+
+// Removing a file doesn't count, and nor does a new link or mode, which only moves `changed`.
+pub fn Glance.has_writes_since(self, earlier: Glance) -> Bool {
+  before = Set.of(earlier.stamps.map(stamp => Stamp { ..stamp, changed: none }))
+  @stamps.any(stamp => stamp.kind is :file and not before.has(Stamp { ..stamp, changed: none }))
+}
 
 // `has_writer` is true if some program had one of the files open for writing.
 pub data Reading { contents: Contents, has_writer: Bool }
@@ -93,6 +100,7 @@ fn stamps_in(folder: io.Folder) -> List<Stamp> {
         kind: file.kind,
         inode: file.inode,
         size: file.size,
+        modified: file.modified,
         changed: file.changed,
       })
     }

@@ -21,9 +21,14 @@ pub data Sighting {
   has_writer: Bool = false,
 }
 
-// `just_gone` has the folders that vanished too recently to be sure of. A look can miss a folder
-// that's moved while it's under way.
-pub data Survey { folders: Map<FolderId, Sighting>, just_gone: Set<FolderId> = Set() }
+pub data Survey {
+  folders: Map<FolderId, Sighting>,
+  // The folders that vanished too recently to be sure of. A look can miss a folder that's moved
+  // while it's under way.
+  just_gone: Set<FolderId> = Set(),
+  // The folders, there or gone, in which a file has been written since they were last read.
+  rewritten: Set<FolderId> = Set(),
+}
 
 pub fn Survey.has_lost(self, folder: FolderId) -> Bool {
   not @folders.has(folder) and not @just_gone.has(folder)

@@ -14,6 +14,7 @@ pub type Surveyor {
   settle: Duration,
   tracked: Map<FolderId, Tracked> = Map(),
   missing_since: Map<FolderId, MonotonicTime> = Map(),
+  rewritten: Set<FolderId> = Set(),
 }
 
 pub fn Surveyor.new(settle: Duration) -> Surveyor { Surveyor { settle } }
@@ -36,12 +37,15 @@ pub fn Surveyor.look(
       _ = folder.read(posts) catch e { on_failure(e) }
       sighting.contents = folder.reading?.contents
       sighting.has_writer = folder.reading?.has_writer else false
+      if folder.reading is not none { _ = @rewritten.swap_remove(id) }
     }
 
     folders[id] = sighting
   }
 
-  Survey { folders, just_gone: @recently_missing(expected, now) }
+  just_gone = @recently_missing(expected, now)
+  @rewritten.retain(id => @tracked.has(id) or @missing_since.has(id))
+  Survey { folders, just_gone, rewritten: @rewritten }
 }
 
 fn Surveyor.track(edit self, posts: Board) {
@@ -60,9 +64,13 @@ fn Surveyor.track(edit self, posts: Board) {
   var earlier = replace(edit @tracked, Map())
   for id, (place, glance) in take glances {
     var folder = Tracked { place, glance, since: now }
-    if take earlier.swap_remove(id) is some(was) and was.glance == folder.glance {
-      if was.place == folder.place { folder.since = was.since }
-      folder.reading = was.reading
+    if take earlier.swap_remove(id) is some(was) {
+      if was.glance == folder.glance {
+        if was.place == folder.place { folder.since = was.since }
+        folder.reading = was.reading
+      } else if folder.glance.has_writes_since(was.glance) {
+        @rewritten.add(id)
+      }
     }
 
     @tracked[id] = folder
