@@ -1333,3 +1333,63 @@ test "two fair steps stand while a copy waits" with Clock = utc_morning() {
     expect layout_after_copy_wait() == "draft/a approved/a" and note("approved/a") == "no note"
   })
 }
+
+test "a new folder doesn't take the place of an old namesake" with Clock = utc_morning() {
+  watching_every_day(() => {
+    bring_pictured("tip", price_10, "scheduled")
+    io.make_folders("posts/review/tip")
+    io.save("posts/review/tip/video.mp4", "film")
+    wait(2s)
+    delete("scheduled/tip")
+    expect layout_after_copy_wait() == "draft/tip"
+    expect note("draft/tip").contains("new or a duplicate")
+  })
+}
+
+test "a move by copying stands if an old namesake is deleted meanwhile" with Clock = utc_morning() {
+  watching_every_day(() => {
+    bring_pictured("tip", price_10, "scheduled")
+    bring_pictured("tip", price_99, "review")
+    copy_post("review/tip", "approved/tip")
+    delete("scheduled/tip")
+    wait(2s)
+    delete("review/tip")
+    expect layout_after_copy_wait() == "approved/tip" and note("approved/tip") == "no note"
+  })
+}
+
+test "a copy of a duplicate doesn't get the original's approval" with Clock = utc_morning() {
+  (first, second) = each(("scheduled/tip", "draft/tip"), ("draft/tip", "scheduled/tip"))
+  watching_every_day(() => {
+    bring_pictured("tip", price_10, "scheduled")
+    copy_post("scheduled/tip", "draft/tip")
+    wait(1m)
+    copy_post("draft/tip", "approved/tip")
+    delete(first)
+    wait(2s)
+    delete(second)
+    expect layout_after_copy_wait() == "draft/tip" and note("draft/tip").contains("sent back")
+  })
+}
+
+test "a copy that's changed on the way starts in draft" with Clock = utc_morning() {
+  is_on_the_way = each(true, false)
+  watching_every_day(() => {
+    bring_pictured("a", price_10, "approved")
+    copy_post("approved/a", "scheduled/a")
+    if is_on_the_way { write("scheduled/a", "{price_10}\nToday only") }
+    delete("approved/a")
+    if not is_on_the_way {
+      expect layout_soon() == "scheduled/a" and agenda() == "a 01T09:00"
+      write("scheduled/a", "{price_10}\nToday only")
+    }
+
+    (place, why) = if is_on_the_way {
+      ("draft/a", "new or a duplicate")
+    } else {
+      ("review/a", "changed after")
+    }
+
+    expect layout_after_copy_wait() == place and note(place).contains(why)
+  })
+}
