@@ -72,7 +72,7 @@ pub fn Ledger.reconcile(
   now: Moment,
 ) {
   // No post gains an approval or a step but by the rules. A new folder is a draft, unless it takes
-  // over from a post whose own folder is gone, and then it stands no higher than that could have.
+  // over from the post that it's a copy of, and then it stands no higher than that could have.
   claim every folder, post in @posts { is_accounted_for(folder, post, old @posts, found, known) }
 
   // A post is forgotten exactly when its folder is gone for good.

@@ -347,6 +347,48 @@ test "while a copy waits, a post is treated as usual, and any change makes the c
   }
 }
 
+type Flavor = tea | coffee | cocoa
+
+fn Flavor.words(self) -> Text { "Channel: mastodon\n{@name}" }
+
+// A namesake's `turn` says when it's deleted, if it ever is.
+type Turn = Int where 0 <= it < 3
+data Namesake { stage: Stage, flavor: Flavor, turn: Turn? }
+type Namesakes = List<Namesake> where it.size <= 3
+
+test "among namesakes, a copy takes over from the one post that has its contents" (
+  namesakes: Namesakes,
+  flavor: Flavor,
+  settles_at: Turn,
+) {
+  to = each(Stage.review, :approved, :scheduled)
+  var desk = Desk {}
+  for inode, post in namesakes { desk.bring(inode, "launch", post.flavor.words(), post.stage) }
+  before = copy desk.ledger.posts
+
+  desk.put(9, to, none)
+  for turn in 0..3 {
+    if turn == settles_at { desk.put(9, to, flavor.words()) }
+    for inode, post in namesakes {
+      if post.turn == turn { desk.delete(inode) }
+    }
+
+    desk.settle()
+  }
+
+  desk.outwait_copies()
+  alike = before.keys().filter(folder => namesakes[folder.inode].flavor == flavor)
+  original = before.keys().first_where(folder => before[folder].id == desk.post(9).id)
+  if original is some(folder) and before[folder].standing is not :draft { expect alike == [folder] }
+  if alike is [folder] and not desk.found.folders.has(folder) {
+    expect (original == folder) == (namesakes[folder.inode].stage != to)
+  }
+
+  if original is none {
+    expect desk.stage(9) == :draft and desk.post(9).refusal == :not_from_draft
+  }
+}
+
 test "a duplicate stays one if a look misses it" {
   var desk = desk_at(:approved)
   desk.put(2, :scheduled)

@@ -12,7 +12,7 @@ spec fn is_accounted_for(
   match earlier.get(folder) {
     some(was) => may_become(was, post, found.folders.get(folder), known)
     none => is_new_draft(post, folder, found) or any original, was in earlier {
-      was_moved_by_copying(original, was, folder, found)
+      was_moved_by_copying(original, was, folder, earlier, found)
         and may_become(was, post, found.folders.get(folder), known)
     }
   }
@@ -25,11 +25,13 @@ spec fn is_new_draft(post: Post, folder: FolderId, found: Survey) -> Bool {
     and (post.is_returning or sighting.place.stage is :draft)
 }
 
-// The original is gone for good, and `folder` has its name, in another stage.
+// The original is gone for good, and `folder` has its name, in another stage. Unless the original
+// was a draft, `folder` has its contents too, and no other post of that name has those files.
 spec fn was_moved_by_copying(
   original: FolderId,
   was: Post,
   folder: FolderId,
+  earlier: Map<FolderId, Post>,
   found: Survey,
 ) -> Bool {
   not found.folders.has(original)
@@ -37,6 +39,25 @@ spec fn was_moved_by_copying(
     and found.folders.get(folder) is some(sighting)
     and sighting.place.name == was.name
     and sighting.place.stage != was.standing.stage()
+    and match was.standing {
+      :draft => true
+      :review(seen) | :approved(seen) | :scheduled(seen) =>
+        sighting.contents == seen and is_only_holder(original, was.name, seen, earlier, found)
+    }
+}
+
+spec fn is_only_holder(
+  folder: FolderId,
+  name: Text,
+  contents: Contents,
+  posts: Map<FolderId, Post>,
+  found: Survey,
+) -> Bool {
+  every other, post in posts {
+    if other != folder and post.name == name {
+      post.files() != contents.files and found.folders.get(other)?.contents != contents
+    }
+  }
 }
 
 // What one survey may make of a post, whether it's seen in its own folder or in a copy.
@@ -311,7 +332,7 @@ spec fn has_only_followed_copies(
       match earlier.get(folder) {
         some(was) => post == was
         none => any original, was in earlier {
-          post == was and was_moved_by_copying(original, was, folder, found)
+          post == was and was_moved_by_copying(original, was, folder, earlier, found)
         }
       }
     }
