@@ -4,38 +4,83 @@ part of ledger
 // A new folder that can't take over from this post, even if the post's own folder goes.
 data Duplicate { folder: FolderId, of: PostId }
 
-// The folders that the ledger doesn't know yet, by their names.
-fn Ledger.newcomers_by_name(self, found: Survey) -> Map<Text, List<FolderId>> {
-  claim every folder, sighting in found.folders {
-    @posts.has(folder) or result.get(sighting.place.name) is some(named) and named.has(folder)
+// The folders that have one name: those of `posts`, and `newcomers` that the ledger doesn't know.
+data Named { posts: List<FolderId> = [], newcomers: List<FolderId> = [] }
+
+// Has only the names of newcomers. A post that has just been renamed is under both of its names.
+fn Ledger.namesakes(self, found: Survey) -> Map<Text, Named> {
+  claim @are_all_named(result, found)
+
+  var by_name = Map<Text, Named>()
+  for folder, sighting in found.folders {
+    invariant every other, seen in found.folders {
+      _rest.has(other) or @posts.has(other) or lists_newcomer(by_name, other, seen)
+    }
+
+    if @posts.has(folder) { continue }
+    by_name.get_or_insert(sighting.place.name, Named {}).newcomers.push(folder)
   }
 
-  var by_name = Map<Text, List<FolderId>>()
-  for folder, sighting in found.folders {
-    if not @posts.has(folder) { by_name.get_or_insert(sighting.place.name, []).push(folder) }
+  for folder, post in @posts {
+    invariant every other, seen in found.folders {
+      @posts.has(other) or lists_newcomer(by_name, other, seen)
+    }
+
+    invariant every other, done in @posts { _rest.has(other) or lists_post(by_name, other, done) }
+
+    if edit by_name.get(post.name) is some(named) { named.posts.push(folder) }
+
+    sighting = found.folders.get(folder) else continue
+    if edit by_name.get(sighting.place.name) is some(named) { named.posts.push_unique(folder) }
   }
 
   by_name
 }
 
+// A doubt is remembered, since its cause may be gone by the time that the original is.
+fn Ledger.note_duplicates(
+  edit self,
+  namesakes: Map<Text, Named>,
+  found: Survey,
+  copy_wait: Duration,
+) {
+  proved require @are_all_named(namesakes, found)
+  claim @posts == old @posts and @duplicates.has_all(old @duplicates)
+  claim every original, post in @posts { @has_noted_doubt(original, post, found) }
+
+  for original, post in @posts {
+    invariant @duplicates.has_all(old @duplicates)
+    invariant every other, done in @posts {
+      _rest.has(other) or @has_noted_doubt(other, done, found)
+    }
+
+    named = namesakes.get(post.name) else continue
+    is_doubted = post.is_touched(original, found) or @has_twin(original, post, named, found)
+    prove if is_in_doubt(original, post, @posts, found) { is_doubted }
+
+    spec before = @duplicates
+    for place, folder in named.newcomers {
+      invariant @duplicates.has_all(before)
+      invariant every done in named.newcomers[..place] {
+        not is_doubted or @duplicates.has(Duplicate { folder: done, of: post.id })
+      }
+
+      has_outlasted_wait = found.folders.has(original)
+        and found.folders.get(folder) is some(sighting)
+        and sighting.contents is not none
+        and sighting.still_for >= copy_wait
+      if is_doubted or has_outlasted_wait { @duplicates.add(Duplicate { folder, of: post.id }) }
+    }
+  }
+}
+
 // A file manager only deletes what it has copied. So if anything else happens to a post, the copies
 // that are already there are no part of a move.
-fn Ledger.note_duplicates(edit self, found: Survey) {
-  claim @posts == old @posts
-
-  newcomers = @newcomers_by_name(found)
-  for original, post in @posts {
-    copies = newcomers.get(post.name) else continue
-
+fn Post.is_touched(self, folder: FolderId, found: Survey) -> Bool {
+  match found.folders.get(folder) {
+    some(sighting) => not @is_untouched(sighting)
     // An edit that was never read counts too, unless it was to a draft, whose copy gains nothing.
-    is_touched = match found.folders.get(original) {
-      some(sighting) => not post.is_untouched(sighting)
-      none => found.rewritten.has(original) and post.standing is not :draft
-    }
-
-    if is_touched {
-      for folder in copies { @duplicates.add(Duplicate { folder, of: post.id }) }
-    }
+    none => found.rewritten.has(folder) and @standing is not :draft
   }
 }
 
@@ -50,4 +95,95 @@ fn Post.is_untouched(self, sighting: Sighting) -> Bool {
 
   contents = sighting.contents else return true
   contents.has_nothing_but(@files() else return true)
+}
+
+// Returns true if `post` is beyond draft, and a copy of a namesake could pass for a copy of it.
+fn Ledger.has_twin(self, folder: FolderId, post: Post, named: Named, found: Survey) -> Bool {
+  contents = post.standing.contents() else return false
+  named.posts.any(other => other != folder and @may_hold(other, contents, found))
+}
+
+// What's on record counts as well as what's on the disk, since the folder may be half deleted.
+fn Ledger.may_hold(self, folder: FolderId, contents: Contents, found: Survey) -> Bool {
+  post = @posts.get(folder) else return false
+  if found.folders.get(folder)?.contents == contents { return true }
+
+  files = post.files() else return not found.folders.has(folder)
+  files == contents.files
+}
+
+// Some file managers move a folder by copying it and then deleting the original. The copy takes
+// over the post's record, and is then judged like any moved folder.
+fn Ledger.follow_copies(edit self, namesakes: Map<Text, Named>, found: Survey) {
+  proved require every original, post in @posts { @has_noted_doubt(original, post, found) }
+  claim has_only_followed_copies(old @posts, @posts, found)
+
+  var moves = List<(FolderId, FolderId)>()
+  for folder, sighting in found.folders {
+    invariant every move in moves { @is_fair_move(move.0, move.1, found) }
+
+    if @posts.has(folder) { continue }
+    named = namesakes.get(sighting.place.name) else continue
+    moves.push((@lost_original(folder, sighting, named, found) else continue, folder))
+  }
+
+  for (original, folder) in moves {
+    invariant has_only_followed_copies(old @posts, @posts, found)
+
+    @posts[folder] = @posts.swap_remove(original) else continue
+  }
+}
+
+// Returns the vanished folder that a newcomer was moved from, if there's no doubt of it.
+fn Ledger.lost_original(
+  self,
+  folder: FolderId,
+  sighting: Sighting,
+  named: Named,
+  found: Survey,
+) -> FolderId? {
+  claim if result is some(original) {
+    found.has_lost(original)
+      and @posts.get(original) is some(post)
+      and post.could_be_moved_to(sighting.place)
+      and (post.standing is :draft or post.standing.contents() == sighting.contents)
+      and not @duplicates.has(Duplicate { folder, of: post.id })
+  }
+
+  contents = try sighting.contents
+
+  // If no post has its contents, it may still come from a draft, which can change at any time.
+  alike = named.posts.filter(other => @may_hold(other, contents, found))
+  suspects = if alike.is_empty() { named.posts } else { alike }
+  [original] = suspects.filter(other => found.has_lost(other)) else return none
+
+  has_rival = named.newcomers.any(other => {
+    held = found.folders.get(other)?.contents
+    other != folder and (alike.is_empty() or held is none or held == contents)
+  })
+
+  post = try @posts.get(original)
+  if has_rival or not post.could_be_moved_to(sighting.place) { return none }
+  if post.standing.contents() is some(had) and had != contents { return none }
+  if @duplicates.has(Duplicate { folder, of: post.id }) { none } else { original }
+}
+
+// A copy in the post's own stage has replaced it, which is no move.
+fn Post.could_be_moved_to(self, place: Place) -> Bool {
+  @name == place.name and @standing.stage() != place.stage
+}
+
+// Nobody can tell whose copy a new folder is until it has settled.
+fn Ledger.forget_lost_posts(edit self, found: Survey) {
+  claim every folder, post in @posts { (old @posts).get(folder) == post }
+  claim every folder, was in old @posts { is_rightly_kept(folder, was, old @posts, @posts, found) }
+
+  var awaited = Set<Text>()
+  for folder, sighting in found.folders {
+    invariant every name in awaited { has_unsettled_newcomer(name, @posts, found) }
+
+    if sighting.contents is none and not @posts.has(folder) { awaited.add(sighting.place.name) }
+  }
+
+  @posts.retain((folder, post) => not found.has_lost(folder) or awaited.has(post.name))
 }

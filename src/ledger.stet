@@ -27,10 +27,7 @@ pub data Post {
 
 // Returns none for a draft that an earlier version recorded, until that's judged again.
 fn Post.files(self) -> read List<File>? {
-  match @standing {
-    :draft => @draft_files
-    :review(contents) | :approved(contents) | :scheduled(contents) => contents.files
-  }
+  if @standing.contents() is some(contents) { contents.files } else { @draft_files }
 }
 
 pub type Ledger {
@@ -75,8 +72,9 @@ pub fn Ledger.reconcile(
   // over from the post that it's a copy of, and then it stands no higher than that could have.
   claim every folder, post in @posts { is_accounted_for(folder, post, old @posts, found, known) }
 
-  // A post is forgotten exactly when its folder is gone for good.
-  claim every folder, _ in old @posts { @posts.has(folder) == not found.has_lost(folder) }
+  // A post is forgotten when its folder is gone for good, and only then. That waits while a new
+  // folder of its name has yet to settle.
+  claim every folder, was in old @posts { is_rightly_kept(folder, was, old @posts, @posts, found) }
 
   // Each folder that has settled is judged, unless it may be either half of a move by copying.
   claim every folder, sighting in found.folders {
@@ -115,9 +113,10 @@ pub fn Ledger.reconcile(
   // Each post that stays in scheduled has a time.
   claim @leaves_none_without_time(found, copy_wait)
 
-  @note_duplicates(found)
-  @follow_copies(found)
-  @posts.retain((folder, _) => not found.has_lost(folder))
+  namesakes = @namesakes(found)
+  @note_duplicates(namesakes, found, copy_wait)
+  @follow_copies(namesakes, found)
+  @forget_lost_posts(found)
   @admit_newcomers(found, copy_wait)
   @duplicates.retain(duplicate => {
     not @posts.has(duplicate.folder) and not found.has_lost(duplicate.folder)
@@ -182,49 +181,6 @@ pub fn Ledger.is_waiting(self, found: Survey) -> Bool {
 // The places of the folders that the ledger doesn't know yet.
 fn Ledger.newcomers(self, found: Survey) -> List<Place> {
   found.folders.filter_map((folder, seen) => if @posts.has(folder) { none } else { seen.place })
-}
-
-// Some file managers move a folder by copying it and then deleting the original. The copy takes
-// over the post's record, and is then judged like any moved folder, so it has to have the same
-// contents to keep an approval.
-fn Ledger.follow_copies(edit self, found: Survey) {
-  claim has_only_followed_copies(old @posts, @posts, found)
-
-  newcomers = @newcomers(found)
-  for folder, sighting in found.folders {
-    invariant has_only_followed_copies(old @posts, @posts, found)
-
-    if @posts.has(folder) { continue }
-    if newcomers.count(place => place.name == sighting.place.name) > 1 { continue }
-
-    original = @lost_original(sighting.place, found) else continue
-    if @duplicates.has(Duplicate { folder, of: @posts[original].id }) { continue }
-
-    @posts[folder] = @posts.swap_remove(original) else panic("the original is in the ledger")
-  }
-}
-
-// Returns the vanished folder that a newcomer at `place` was moved from, if there's no doubt of it.
-fn Ledger.lost_original(self, place: Place, found: Survey) -> FolderId? {
-  claim if result is some(original) {
-    found.has_lost(original)
-      and @posts.get(original) is some(post)
-      and post.could_be_moved_to(place)
-  }
-
-  var original: FolderId? = none
-  for folder, post in @posts {
-    if post.name != place.name or not found.has_lost(folder) { continue }
-    if original is not none or not post.could_be_moved_to(place) { return none }
-    original = folder
-  }
-
-  original
-}
-
-// A copy in the post's own stage has replaced it, which is no move.
-fn Post.could_be_moved_to(self, place: Place) -> Bool {
-  @name == place.name and @standing.stage() != place.stage
 }
 
 // Judging a newcomer would spoil a move whose original is about to be deleted. One in draft has

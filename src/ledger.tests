@@ -167,13 +167,14 @@ test "a copy whose original is deleted is a move" {
   expect desk.stage(2) == :scheduled and desk.ledger.posts.size == 1
 }
 
-test "a move by copying obeys the same rules as any other" {
-  (from, text) = each((Stage.review, tea), (Stage.approved, coffee))
+test "a move by copying obeys the same rules as any other, and a changed copy is a new draft" {
+  (from, text, stage) =
+    each((Stage.review, tea, Stage.review), (Stage.approved, coffee, Stage.draft))
   var desk = desk_at(from)
   desk.put(2, :scheduled, text)
   desk.delete(1)
   desk.settle()
-  expect desk.stage(2) == :review
+  expect desk.stage(2) == stage
 }
 
 test "a copy whose original outlasts the wait is a duplicate for good" {
@@ -204,6 +205,54 @@ test "of two copies, neither inherits" {
   desk.delete(1)
   desk.outwait_copies()
   expect desk.stage(2) == :draft and desk.stage(3) == :draft
+}
+
+test "a copy waits for a new namesake to settle, which only spoils the move if it's a copy too" {
+  (text, stage) = each((coffee, Stage.scheduled), (tea, Stage.draft))
+  var desk = desk_at(:approved)
+  desk.put(2, :scheduled)
+  desk.put(3, :review, none)
+  desk.delete(1)
+  desk.outwait_copies()
+  expect not desk.ledger.posts.has(id(2))
+
+  desk.put(3, :review, text)
+  desk.outwait_copies()
+  expect desk.stage(2) == stage and desk.stage(3) == :draft and desk.ledger.posts.size == 2
+}
+
+test "a copy that another namesake keeps waiting has no longer for its own original to go" {
+  var desk = desk_at(:approved)
+  desk.bring(2, "launch", coffee, :review)
+  desk.delete(2)
+  desk.put(3, :draft, none)
+  desk.put(4, :scheduled)
+  desk.outwait_copies()
+  desk.delete(1)
+  desk.delete(3)
+  desk.outwait_copies()
+  expect desk.stage(4) == :draft
+}
+
+test "a post counts as a twin as soon as it's seen with the name and the contents" {
+  (name, text) = each(("other", tea), ("launch", coffee))
+  var desk = desk_at(:approved)
+  desk.bring(2, name, text, :draft)
+  desk.put(2, :draft)
+  desk.put(3, :scheduled)
+  desk.delete(1)
+  desk.outwait_copies()
+  expect desk.stage(3) == :draft
+}
+
+test "a draft may be changed on the way, unless the copy is plainly another post's" {
+  has_namesake = each(false, true)
+  var desk = desk_at(:draft)
+  if has_namesake { desk.bring(2, "launch", coffee) }
+  desk.put(3, :review, coffee)
+  desk.delete(1)
+  desk.outwait_copies()
+  expect desk.stage(3) == if has_namesake { :draft } else { :review }
 }
 
 test "a copy that may have come from either of two posts inherits from neither" {
@@ -530,6 +579,16 @@ test "a board from before the timing lines carries on, and any that it has now c
     == if have_gone_out { before } else { [before[0], before[0] + 72h] }
   expect desk.stage(3) == if have_gone_out { :scheduled } else { :approved }
   expect desk.post(4).refusal is some(:unmet(_))
+}
+
+test "a draft that's gone before its files were ever recorded may have been a twin" {
+  var desk = Desk { ledger: json.decode_saved<Ledger>(old_ledger) }
+  desk.ledger.posts[id(4)].name = "a"
+  is_gone = each(false, true)
+  if not is_gone { desk.put(4, :draft, coffee, "a") }
+  desk.put(5, :approved, tea, "a")
+  desk.outwait_copies()
+  expect desk.stage(5) == if is_gone { :draft } else { :approved }
 }
 
 const by_noon = "Channel: mastodon\nNot after: 2027-03-01 12:00\nTea"

@@ -60,6 +60,24 @@ spec fn is_only_holder(
   }
 }
 
+spec fn is_rightly_kept(
+  folder: FolderId,
+  was: Post,
+  earlier: Map<FolderId, Post>,
+  posts: Map<FolderId, Post>,
+  found: Survey,
+) -> Bool {
+  if not found.has_lost(folder) { return posts.has(folder) }
+
+  not posts.has(folder) or has_unsettled_newcomer(was.name, earlier, found)
+}
+
+spec fn has_unsettled_newcomer(name: Text, posts: Map<FolderId, Post>, found: Survey) -> Bool {
+  any folder, sighting in found.folders {
+    not posts.has(folder) and sighting.place.name == name and sighting.contents is none
+  }
+}
+
 // What one survey may make of a post, whether it's seen in its own folder or in a copy.
 spec fn may_become(was: Post, post: Post, seen: Sighting?, known: Channels) -> Bool {
   post.id == was.id
@@ -322,6 +340,50 @@ spec fn has_had_its_turn(
     or (post == was and may_be_original(was, sighting, posts, found, copy_wait))
 }
 
+spec fn Ledger.are_all_named(self, namesakes: Map<Text, Named>, found: Survey) -> Bool {
+  (every folder, post in @posts { lists_post(namesakes, folder, post) })
+    and every folder, sighting in found.folders {
+      @posts.has(folder) or lists_newcomer(namesakes, folder, sighting)
+    }
+}
+
+spec fn lists_post(namesakes: Map<Text, Named>, folder: FolderId, post: Post) -> Bool {
+  if namesakes.get(post.name) is some(named) { named.posts.has(folder) }
+}
+
+spec fn lists_newcomer(namesakes: Map<Text, Named>, folder: FolderId, sighting: Sighting) -> Bool {
+  namesakes.get(sighting.place.name) is some(named) and named.newcomers.has(folder)
+}
+
+// If the post has been dragged or edited, or has a twin, each new folder of its name is a
+// duplicate.
+spec fn Ledger.has_noted_doubt(self, original: FolderId, post: Post, found: Survey) -> Bool {
+  every folder, sighting in found.folders {
+    if not @posts.has(folder)
+        and sighting.place.name == post.name
+        and is_in_doubt(original, post, @posts, found) {
+      @duplicates.has(Duplicate { folder, of: post.id })
+    }
+  }
+}
+
+spec fn is_in_doubt(
+  folder: FolderId,
+  post: Post,
+  posts: Map<FolderId, Post>,
+  found: Survey,
+) -> Bool {
+  (found.folders.get(folder) is some(sighting) and not is_left_alone(post, sighting))
+    or (post.standing.contents() is some(contents)
+      and not is_only_holder(folder, post.name, contents, posts, found))
+}
+
+spec fn Ledger.is_fair_move(self, original: FolderId, folder: FolderId, found: Survey) -> Bool {
+  not @posts.has(folder)
+    and @posts.get(original) is some(was)
+    and was_moved_by_copying(original, was, folder, @posts, found)
+}
+
 spec fn has_only_followed_copies(
   earlier: Map<FolderId, Post>,
   posts: Map<FolderId, Post>,
@@ -356,7 +418,7 @@ spec fn are_judged(
   copy_wait: Duration,
 ) -> Bool {
   (every folder, post in posts { is_accounted_for(folder, post, earlier, found, known) })
-    and (every folder, _ in earlier { posts.has(folder) == not found.has_lost(folder) })
+    and (every folder, was in earlier { is_rightly_kept(folder, was, earlier, posts, found) })
     and (every folder, sighting in found.folders {
       match posts.get(folder) {
         some(post) =>

@@ -21,6 +21,13 @@ pub fn Standing.stage(self) -> Stage {
   }
 }
 
+pub fn Standing.contents(self) -> read Contents? {
+  match self {
+    :draft => none
+    :review(contents) | :approved(contents) | :scheduled(contents) => contents
+  }
+}
+
 pub fn Standing.approval(self) -> read Contents? {
   match self {
     :draft | :review(_) => none
