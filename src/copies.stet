@@ -117,6 +117,7 @@ fn Ledger.may_hold(self, folder: FolderId, contents: Contents, found: Survey) ->
 fn Ledger.follow_copies(edit self, namesakes: Map<Text, Named>, found: Survey) {
   proved require every original, post in @posts { @has_noted_doubt(original, post, found) }
   claim has_only_followed_copies(old @posts, @posts, found)
+  claim every duplicate in @duplicates { has_not_taken_over(duplicate, old @posts, @posts) }
 
   var moves = List<(FolderId, FolderId)>()
   for folder, sighting in found.folders {
@@ -129,6 +130,7 @@ fn Ledger.follow_copies(edit self, namesakes: Map<Text, Named>, found: Survey) {
 
   for (original, folder) in moves {
     invariant has_only_followed_copies(old @posts, @posts, found)
+    invariant every duplicate in @duplicates { has_not_taken_over(duplicate, old @posts, @posts) }
 
     @posts[folder] = @posts.swap_remove(original) else continue
   }
@@ -186,4 +188,14 @@ fn Ledger.forget_lost_posts(edit self, found: Survey) {
   }
 
   @posts.retain((folder, post) => not found.has_lost(folder) or awaited.has(post.name))
+}
+
+fn Ledger.forget_duplicates(edit self, found: Survey) {
+  claim every duplicate in old @duplicates {
+    @duplicates.has(duplicate) or @posts.has(duplicate.folder) or found.has_lost(duplicate.folder)
+  }
+
+  @duplicates.retain(duplicate => {
+    not @posts.has(duplicate.folder) and not found.has_lost(duplicate.folder)
+  })
 }

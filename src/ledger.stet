@@ -72,6 +72,14 @@ pub fn Ledger.reconcile(
   // over from the post that it's a copy of, and then it stands no higher than that could have.
   claim every folder, post in @posts { is_accounted_for(folder, post, old @posts, found, known) }
 
+  // Once a post is dragged or edited, or has a twin, the copies that are waiting are duplicates of
+  // it until they're judged or gone. A duplicate never takes over.
+  claim @remembers_duplicates(old self, found)
+  claim every duplicate in old @duplicates {
+    has_not_taken_over(duplicate, old @posts, @posts)
+      or is_new_draft(@posts[duplicate.folder], duplicate.folder, found)
+  }
+
   // A post is forgotten when its folder is gone for good, and only then. That waits while a new
   // folder of its name has yet to settle.
   claim every folder, was in old @posts { is_rightly_kept(folder, was, old @posts, @posts, found) }
@@ -118,9 +126,12 @@ pub fn Ledger.reconcile(
   @follow_copies(namesakes, found)
   @forget_lost_posts(found)
   @admit_newcomers(found, copy_wait)
-  @duplicates.retain(duplicate => {
-    not @posts.has(duplicate.folder) and not found.has_lost(duplicate.folder)
-  })
+  @forget_duplicates(found)
+  prove @remembers_duplicates(old self, found)
+  prove every duplicate in old @duplicates {
+    has_not_taken_over(duplicate, old @posts, @posts)
+      or is_new_draft(@posts[duplicate.folder], duplicate.folder, found)
+  }
 
   @judge_posts(found, known, copy_wait, now)
   spec judged = @posts

@@ -60,6 +60,29 @@ spec fn is_only_holder(
   }
 }
 
+spec fn Ledger.remembers_duplicates(self, before: Ledger, found: Survey) -> Bool {
+  (every duplicate in before.duplicates {
+    @duplicates.has(duplicate) or @posts.has(duplicate.folder) or found.has_lost(duplicate.folder)
+  })
+    and every original, was in before.posts {
+      every folder, sighting in found.folders {
+        if not @posts.has(folder)
+            and sighting.place.name == was.name
+            and is_in_doubt(original, was, before.posts, found) {
+          @duplicates.has(Duplicate { folder, of: was.id })
+        }
+      }
+    }
+}
+
+spec fn has_not_taken_over(
+  duplicate: Duplicate,
+  earlier: Map<FolderId, Post>,
+  posts: Map<FolderId, Post>,
+) -> Bool {
+  earlier.has(duplicate.folder) or posts.get(duplicate.folder)?.id != duplicate.of
+}
+
 spec fn is_rightly_kept(
   folder: FolderId,
   was: Post,
@@ -382,6 +405,7 @@ spec fn Ledger.is_fair_move(self, original: FolderId, folder: FolderId, found: S
   not @posts.has(folder)
     and @posts.get(original) is some(was)
     and was_moved_by_copying(original, was, folder, @posts, found)
+    and not @duplicates.has(Duplicate { folder, of: was.id })
 }
 
 spec fn has_only_followed_copies(
