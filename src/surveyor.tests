@@ -1,4 +1,6 @@
+import codec
 import file_details
+import sha256
 import system { FakeDisk }
 import tasks
 
@@ -62,6 +64,56 @@ test "a file that's open for writing is read at each look, and an old reading is
 
   FileInfo.has_writer_in.answer_next(:failed(:busy))
   expect surveyor.look(posts, [], _ => {}).folders.all((_, seen) => seen.contents is none)
+}
+
+// A file that some program has mapped. Linux stamps it for the first write to a page, and not again
+// until that page has been written out.
+type Mapping { path: Text, file: io.File, syncs_before_write: Int? = none }
+
+fn syncs() -> Int {
+  Disk.sync.calls.size + Disk.sync_yielding.calls.size + FileControl.sync_filesystem.calls.size
+}
+
+fn Mapping.write(edit self, bytes: [u8]) {
+  if @syncs_before_write == syncs() {
+    Fs.files[@path] = copy bytes
+  } else {
+    @file.write_at(0, bytes)
+  }
+
+  @syncs_before_write = syncs()
+}
+
+type Event = write | look | let_settle
+
+test "whoever owns a file, and however it's written, a settled folder is seen as it is" {
+  (name, others) = each(("post.txt", 0), ("cup.gif", 40))
+  owner = each(1000, 1001)
+  events = List.filled_by(4, _ => each(Event.all))
+  posts = board_with_post()
+  path = "posts/draft/launch/{name}"
+  top = io.Folder.open_to_edit(".")
+  top.save(path, "GIF89a0")
+  var mapping = Mapping { path, file: io.open_to_write("posts/draft/launch/{name}") }
+  for number in 0..others { top.save("posts/draft/launch/{number}.txt", "") }
+  for file in top.list_names("posts/draft/launch") {
+    file_details.chown("posts/draft/launch/{file}", owner, none)
+  }
+
+  Fs.user = 1000
+  var surveyor = Surveyor.new(1s)
+  for number, event in events + [:let_settle] {
+    match event {
+      :write => mapping.write("GIF89a{number + 1}")
+      :look => _ = surveyor.after(0s, posts)
+      :let_settle => for wait in [0s, 1s] { _ = surveyor.after(wait, posts) }
+    }
+  }
+
+  seen = surveyor.look(posts, [], e => panic("{e}")).folders.values()[0].contents
+  digest = codec.hex(sha256.sha256(top.read(path)))
+  expect seen is some(contents)
+    and contents.files.first_where(file => file.path == name)?.digest == digest
 }
 
 test "a busy folder doesn't hold up the others, and hidden ones and files aren't posts" {
