@@ -21,6 +21,7 @@ claim never uses files except [
   io.Folder.open_or_create,
   io.Folder.lock,
   io.Folder.sync,
+  io.Folder.sync_all,
   io.Folder.make_folders,
   io.Folder.save_new,
   io.Folder.save,

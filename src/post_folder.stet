@@ -1,4 +1,4 @@
-// Reads one post's folder. Nothing here writes, and no link is followed.
+// Reads one post's folder. Nothing here changes it, and no link is followed.
 import codec
 import file_details
 import io
@@ -15,8 +15,7 @@ const signature_bytes = 12
 // A subfolder rules a post out, and is only entered to see whether a copy is still filling it.
 const max_depth = 16
 
-// Any write to a file changes its stamp, since no program can put `changed` back as it can
-// `modified`.
+// No program can hide a write by putting `changed` back, as it can `modified`.
 pub data Stamp {
   path: Text,
   kind: system.FileKind,
@@ -35,7 +34,8 @@ pub fn Glance.has_writes_since(self, earlier: Glance) -> Bool {
   @stamps.any(stamp => stamp.kind is :file and not before.has(Stamp { ..stamp, changed: none }))
 }
 
-// `has_writer` is true if some program had one of the files open for writing.
+// `has_writer` is true if some program was known to have one of the files open for writing. If not,
+// any later write changes a stamp.
 pub data Reading { contents: Contents, has_writer: Bool }
 
 // A link could pass for a post in a file manager, so it counts as one that meets no requirement.
@@ -121,39 +121,61 @@ fn is_clutter(name: Str) -> Bool {
 
 // Reads the files that `seen` found. Returns none if the folder has changed since then.
 pub fn read(stage: io.Folder, name: Str, seen: Glance) -> Reading? {
-  var reading = Reading { contents: Contents { files: [], text: none }, has_writer: false }
-  for stamp in seen.stamps {
-    if stamp.kind is not :file {
-      kind: Kind = if stamp.kind is :unknown { :unreadable } else { :other }
-      reading.contents.files.push(File { path: stamp.path, kind })
-      continue
-    }
-
-    reading.add_file(stage, name, stamp.path) catch e {
-      // A passing fault of the disk says nothing about the post, and mustn't cost it its approval.
-      if glance(stage, name) != seen { return none }
-      if e.reason is not (:denied | :invalid) { fail e }
-      reading.contents.files.push(File { path: stamp.path, kind: :unreadable })
-    }
+  reading = read_files(stage, name, seen) catch e {
+    // A passing fault of the disk says nothing about the post, and mustn't cost it its approval.
+    if glance(stage, name) != seen { return none }
+    fail e
   }
 
   if glance(stage, name) == seen { reading } else { none }
 }
 
-fn Reading.add_file(edit self, stage: io.Folder, name: Str, path: Str) {
-  full_path = "{name}/{path}"
-  if stage.is_open_for_writing(full_path) == true { @has_writer = true }
+fn read_files(stage: io.Folder, name: Str, seen: Glance) -> Reading? {
+  var files = List<File>(), has_writer = false, unsure = List<Text>()
+  for stamp in seen.stamps {
+    var kind: Kind = if stamp.kind is :unknown { :unreadable } else { :other }
+    if stamp.kind is :file {
+      full_path = "{name}/{stamp.path}"
+      {
+        is_open = stage.is_open_for_writing(full_path)
+        if is_open == true { has_writer = true }
+        kind = kind_in(stage.open(full_path), stamp.path)
+        if is_open is none and kind is not :other { unsure.push(full_path) }
+      } catch e {
+        if e.reason is not (:denied | :invalid) { fail e }
+        if glance(stage, name) != seen { return none }
+        kind = :unreadable
+      }
+    }
 
-  // The whole board waits for this, so a file that can never be approved isn't read through.
-  file = stage.open(full_path)
-  var signature = List<u8>()
-  file.read_with(max_bytes: signature_bytes, chunk => signature.extend(chunk))
-  if path.contains("/") or kind_of(path, signature) is :other {
-    @contents.files.push(File { path, kind: :other })
-    return
+    files.push(File { path: stamp.path, kind })
   }
 
-  // One pass gives both the digest and the text, so they can't disagree.
+  // Linux only tells a file's owner about its writers, and only stamps it for the first write to a
+  // mapped page. Once that page has been written out, the next write is a first one again.
+  stage.sync_all(unsure)
+
+  // The whole board waits for this, so a file that can never be approved isn't read through.
+  var held = Contents { files: [], text: none }
+  for file in take files {
+    if file.kind is :text | :picture {
+      add_file(edit held, stage.open("{name}/{file.path}"), file.path)
+    } else {
+      held.files.push(file)
+    }
+  }
+
+  Reading { contents: held, has_writer }
+}
+
+fn kind_in(file: io.File, path: Str) -> Kind {
+  var signature = List<u8>()
+  file.read_with(max_bytes: signature_bytes, chunk => signature.extend(chunk))
+  if path.contains("/") { :other } else { kind_of(path, signature) }
+}
+
+// One pass gives both the digest and the text, so they can't disagree.
+fn add_file(edit held: Contents, file: io.File, path: Str) {
   wanted = if path == text_name { max_text_bytes + 1 } else { signature_bytes }
   var hash = sha256.Sha256.new(), start = List<u8>()
   file.read_with(chunk => {
@@ -161,8 +183,8 @@ fn Reading.add_file(edit self, stage: io.Folder, name: Str, path: Str) {
     start.extend(chunk.first_items(wanted - start.size))
   })
 
-  if path == text_name and start.size <= max_text_bytes { @contents.text = start.utf8() }
-  @contents.files.push(File { path, kind: kind_of(path, start), digest: codec.hex(hash.digest()) })
+  if path == text_name and start.size <= max_text_bytes { held.text = start.utf8() }
+  held.files.push(File { path, kind: kind_of(path, start), digest: codec.hex(hash.digest()) })
 }
 
 // A picture is known by its first bytes, whatever its name.

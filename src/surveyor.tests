@@ -116,6 +116,23 @@ test "whoever owns a file, and however it's written, a settled folder is seen as
     and contents.files.first_where(file => file.path == name)?.digest == digest
 }
 
+test "another user's text is synced and read once, and a video or one's own text is never synced" {
+  posts = board_with_post()
+  owner = each(1000, 1001)
+  io.save("posts/draft/launch/tour.mp4", "film")
+  file_details.chown("posts/draft/launch/tour.mp4", 1001, none)
+  file_details.chown("posts/draft/launch/post.txt", owner, none)
+  Fs.user = 1000
+
+  var surveyor = Surveyor.new(1s)
+  before = syncs()
+  for wait in [0s, 1s] { _ = surveyor.after(wait, posts) }
+  reads = Disk.read_at.calls.size + Disk.read_at_yielding.calls.size
+  expect surveyor.after(30s, posts) == "draft/launch: tea"
+  expect Disk.read_at.calls.size + Disk.read_at_yielding.calls.size == reads
+  expect syncs() - before == if owner == 1000 { 0 } else { 1 }
+}
+
 test "a busy folder doesn't hold up the others, and hidden ones and files aren't posts" {
   posts = board_with_post()
   var surveyor = Surveyor.new(1s)
