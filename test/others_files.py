@@ -65,6 +65,25 @@ def edit_through_mapping():
     wait_for_note("review", "a", "post.txt was changed")
 
 
+def bring_unreadable_files():
+    text = schedule("b")
+    folder = pathlib.Path("locked")
+    folder.mkdir()
+    for number in range(10_000):
+        file = folder / f"{number}.txt"
+        file.write_bytes(b"x" * 108)
+        file.chmod(0o600)
+        os.chown(file, COLLEAGUE, COLLEAGUE)
+    folder.rename(BOARD / "draft" / "locked")
+    time.sleep(2)
+
+    text.write_text("Channel: m\nPrice 99")
+    wait_for("an edit beside unreadable files", lambda: not is_listed("b"), seconds=10)
+    wait_for_note("review", "b", "post.txt was changed")
+    (BOARD / "draft" / "locked").rename(BOARD / "review" / "locked")
+    wait_for_note("draft", "locked", "was sent back to draft")
+
+
 if os.geteuid() != 0 or not shutil.which("setpriv"):
     skip("only root can give a file away, and it needs setpriv to give up its own rights")
 if subprocess.run(AS_ORDINARY_USER + ["true"]).returncode != 0:
@@ -81,6 +100,7 @@ watcher = subprocess.Popen(AS_ORDINARY_USER + [os.environ["PROGRAM"], BOARD], st
 try:
     wait_for("start", (BOARD / "schedule.txt").exists)
     edit_through_mapping()
+    bring_unreadable_files()
 finally:
-    watcher.terminate()
+    watcher.kill()
     watcher.wait()
