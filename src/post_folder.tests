@@ -134,6 +134,31 @@ test "what can't be read is marked" {
   expect kinds() == "launch: unreadable"
 }
 
+fn disk_calls() -> Int {
+  Fs.list_with_stat.calls.size
+    + Fs.stat_path.calls.size
+    + FileInfo.stat.calls.size
+    + Disk.open.calls.size
+}
+
+test "files that can't be read take no more calls to the disk than if they could" (
+  are_locked: List<Bool>,
+) {
+  for number in 0..are_locked.size { Fs.files["draft/launch/{number}.txt"] = [] }
+  start = disk_calls()
+  _ = held()
+  if_readable = disk_calls() - start
+
+  for number, is_locked in are_locked {
+    if is_locked { file_details.chmod("draft/launch/{number}.txt", 0) }
+  }
+
+  restart = disk_calls()
+  files = held().files
+  expect disk_calls() - restart <= if_readable
+  expect files.count(file => file.kind is :unreadable) == are_locked.count(is_locked => is_locked)
+}
+
 test "a folder with odd permissions is unreadable, and doesn't fail the whole survey" {
   io.make_folders("draft/launch/old")
   io.save("draft/launch/old/a.txt", "")
