@@ -130,7 +130,7 @@ pub fn read(stage: io.Folder, name: Str, seen: Glance) -> Reading? {
   if glance(stage, name) == seen { reading } else { none }
 }
 
-fn read_files(stage: io.Folder, name: Str, seen: Glance) -> Reading? {
+fn read_files(stage: io.Folder, name: Str, seen: Glance) -> Reading {
   var files = List<File>(), has_writer = false, unsure = List<Text>()
   for stamp in seen.stamps {
     var kind: Kind = if stamp.kind is :unknown { :unreadable } else { :other }
@@ -143,7 +143,6 @@ fn read_files(stage: io.Folder, name: Str, seen: Glance) -> Reading? {
         if is_open is none and kind is not :other { unsure.push(full_path) }
       } catch e {
         if e.reason is not (:denied | :invalid) { fail e }
-        if glance(stage, name) != seen { return none }
         kind = :unreadable
       }
     }
