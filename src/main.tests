@@ -1393,3 +1393,25 @@ test "a copy that's changed on the way starts in draft" with Clock = utc_morning
     expect layout_after_copy_wait() == place and note(place).contains(why)
   })
 }
+
+test "review refuses a timing line in the text after any line break" with Clock = utc_morning() {
+  line_break = each("\n", "\r", "\u{b}", "\u{c}", "\u{85}", "\u{2028}", "\u{2029}")
+  watching_every_day(() => {
+    bring_pictured("a", "Channel: m\nTea{line_break}Not before: 2027-03-05", "review")
+    expect layout_soon() == "draft/a"
+    expect note("draft/a") == """
+      "a" was sent back to draft.
+
+      It isn't ready for the next step:
+      - "Not before" has to be directly under the Channel line, or it would be missed.
+
+      """
+  })
+}
+
+test "a near miss of a timing line is still ordinary text" with Clock = utc_morning() {
+  watching_every_day(() => {
+    bring_pictured("a", "Channel: m\nTea\u{2028}Not before 5 March", "scheduled")
+    expect agenda() == "a 01T09:00"
+  })
+}
