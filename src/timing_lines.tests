@@ -111,3 +111,37 @@ test "a label with no colon is text unless such a date comes next" {
 
   expect window("{above}{each("Remember,", "茶茶茶茶")} {title} 2027-03-05") == any_time
 }
+
+table Break           | text: Str {
+  lf                  | "\n"
+  cr_lf               | "\r\n"
+  cr                  | "\r"
+  vertical_tab        | "\u{b}"
+  form_feed           | "\u{c}"
+  next_line           | "\u{85}"
+  line_separator      | "\u{2028}"
+  paragraph_separator | "\u{2029}"
+}
+
+table Sample    | text: Str                      | is_stray: Bool {
+  blank         | ""                             | false
+  words         | "茶 and cake…"                 | false
+  label_alone   | "Not after:"                   | false
+  date_alone    | "2027-03-05"                   | false
+  near_miss     | "Not before 5 March"           | false
+  embargo       | "Not before: 2027-03-05"       | true
+  without_colon | " exactly at 2027-03-05 09:00" | true
+}
+
+test "a text is refused exactly if one of its lines is a timing line, however they're broken" (
+  lines: List<(Break, Sample)>,
+) {
+  found = complaint("Tea" + lines.map(((ending, line)) => "{ending.text}{line.text}").join(""))
+  expect (found != "accepted") == lines.any(((_, line)) => line.is_stray)
+  expect found == complaint("Tea" + lines.map(((_, line)) => "\n{line.text}").join(""))
+}
+
+test "no other character begins a line" (between: Char) {
+  expect (complaint("Tea{between}Not before: 2027-03-05") != "accepted")
+    == Break.all.any(ending => ending.text == "{between}")
+}
