@@ -56,7 +56,7 @@ pub fn split(text: Str) -> (List<Line>, Str) {
 
 // `words` is the post's text, in which a timing line would be missed.
 pub fn read(lines: [Line], words: Str, time_zone: zone.Zone) -> Window {
-  for text in words.split('\n') { refuse_stray_line(unicode.trim(text)) }
+  refuse_stray_lines(words)
 
   var earliest: Moment? = none, latest: Moment? = none, exact: Moment? = none
   for line in lines {
@@ -89,6 +89,19 @@ fn parse_line(text: Str) -> Line? {
   title = unicode.trim(start)
   label = try Label.all.first_where(label => title.equals_no_case_ascii(label.title))
   Line { label, value: unicode.trim(value) }
+}
+
+// Pasted text can have any of Unicode's line breaks.
+fn refuse_stray_lines(words: Str) {
+  var start = 0
+  for (at, char) in unicode.char_indices(words) {
+    if char is '\n' | '\r' | '\u{b}' | '\u{c}' | '\u{85}' | '\u{2028}' | '\u{2029}' {
+      refuse_stray_line(unicode.trim(words[start..at]))
+      start = at + char.utf8_size()
+    }
+  }
+
+  refuse_stray_line(unicode.trim(words[start..]))
 }
 
 // Fails if a line of the post's text begins with a label and a date, with or without a colon.
