@@ -1,15 +1,13 @@
 # Notes
 
 ## Open questions about the spec
-- **Should a post in hand keep its time against a wider spacing?** New settings aren't to move it, but rule
-  3 comes first. So if it's now too close to an earlier post that's in hand or has gone out, it loses its
-  time, and is placed again with notice or goes back to approved. The publisher may already be loading it.
-- **And against a new time zone, in which its own lines rule its time out?** Rule 7 comes first, with the
-  same result. The alternative is to publish before an embargo ends, or after a deadline.
+None.
 
 ## Rules that must always hold
-1. A scheduled post has exactly the contents that were approved, and any edit sends it back to review.
-2. A duplicated folder never inherits approval.
+1. A scheduled post has exactly the contents that were approved, whoever owns its files, and any edit
+   sends it back to review.
+2. A post only has an approval that it was given itself, and that nobody has since taken away. So a
+   duplicated folder never inherits one.
 3. Posts on one channel keep the required spacing, exact times included.
 4. The watcher's own moves never count as someone's decision, even if it's stopped halfway through one.
 5. No post skips a step or advances to a stage whose requirements it doesn't meet. One that tries is moved
@@ -19,6 +17,8 @@
 8. Every post that stays in scheduled has a time, and making way never leaves another post without one.
 9. No post is given a time, whether its first or a new one, without its channel's notice.
 10. A post that the publisher has in hand never makes way for a newly scheduled one.
+11. A line of the text that begins with a timing label and a date never gets past review, whatever line
+    break comes before it.
 
 ## Other rules that a user would notice
 - Anyone who can drag a folder into approved may approve. Use the folders' permissions to narrow that.
@@ -26,10 +26,16 @@
   the team's, in channels.json.
 - The watcher doesn't publish. A post stays in scheduled after its time, until someone takes it out. It
   counts as gone out even if nobody sent it, so a publisher that catches up has to keep the spacing.
-- A copy counts as a move if it has the same name, is in another stage, and the original goes within the
-  copy wait. In any doubt it's a new draft. So a board that's restored from a backup, or copied to another
-  disk, starts again from draft, and so does a post whose file manager rests for longer than the wait, or
-  copies other posts for that long before it deletes.
+- In any doubt, a copy is a new draft. So a board that's restored from a backup, or copied to another
+  disk, starts again from draft, and so does a post whose file manager rests for longer than the copy wait,
+  or copies other posts for that long before it deletes.
+- A rename counts as a drag while a copy waits. So does a drag or an edit that came just before the copy,
+  if it hadn't been judged yet. An edit that's deleted with its folder before the next look, a quarter of a
+  second later, isn't seen. Removing files from an original is taken for deleting it, and is no edit.
+- If another post of its name has a post's contents at any time while a copy waits, that copy never takes
+  over from it, unless it's a draft. Nor does either of two new folders with the same name and contents.
+- A draft's copy may differ from it, and still take over. That needs no other post of the name to have the
+  copy's contents or to be gone too, and no other new folder of the name.
 - What's done while the watcher is stopped counts. So a copy is then a move however late its original
   went, and a post that was dragged to draft and back keeps its approval.
 - schedule.txt stays when the watcher stops, and may then list a post that has since been edited.
@@ -52,10 +58,12 @@
   the first stage to the last. So draft, review, approved skips a step, and review, scheduled, approved
   is an approval.
 - Once an edit has been judged, undoing it doesn't bring the approval back.
-- A post that's deleted or taken off the board is forgotten. If it comes back, it starts in draft.
+- A post that's deleted or taken off the board is forgotten, as soon as no new folder of its name has yet to
+  settle. If it comes back after that, it starts in draft.
 - A folder that the watcher may not open looks like a new one, and so starts again in draft.
-- While a new folder waits to be judged, so does any post of the same name, though an edit takes that
-  off schedule.txt at once. Each change to the new folder starts its wait again.
+- While a new folder waits to be judged, so does a post of the same name that's untouched or has only lost
+  files, though a loss takes that off schedule.txt at once. Each change to the new folder starts its wait
+  again.
 - An approved or scheduled post that has only lost files isn't judged while a folder of its name in
   draft has changed within the copy wait, since a file manager may be moving it there.
 - A new folder isn't moved to draft while one of its files is open for writing. Linux only tells that
@@ -71,7 +79,7 @@
   matter. The first line that's anything else, even a blank one, begins the text. A note gives the first
   mistake in the timing lines.
 - A line of the text that begins with a timing label and a date as 2027-03-05 is a mistake, with or without
-  the colon, and even if there's no such day.
+  the colon, and even if there's no such day. The Channel line and the timing lines under it end only at LF.
 - Lines count even if their post was approved before they meant anything. If they rule out its time it's
   placed again, and if review would refuse them it goes back to approved, unless it has gone out.
 - A channel's name is in lower case in channels.json, and in any case in a post. Its spacing is from
@@ -105,6 +113,9 @@
   its time at first. A post that loses its time is placed like a new one, so others may make way for it.
 - A scheduled post that no longer meets its channel's limits, whose channel is removed, or whose lines give a
   time that the new time zone skips, goes back to approved, even if it's in hand, unless its time has come.
+  That too counts as new settings taking its time, and its note says so.
+- A note gives the time that new settings took until its post is dragged or edited, whether or not the post
+  was in hand. It follows later changes of the time zone.
 - A mistake in channels.json leaves the earlier settings in force. At the start, that or a damaged
   .greenlight/ledger.json ends the watcher with exit code 1, as does a second watcher on the board.
   If there's no ledger at the start, every post goes to draft.
@@ -116,5 +127,7 @@
   which is an exception to rule 4.
 - On a disk that keeps no times of creation, a folder is known by its inode alone, so a new one that's
   given a deleted post's inode can pass for that post.
-- An edit that Linux doesn't report, as through a hard link, is noticed within about 30 seconds. On
-  tmpfs, one that's made through a memory mapping can be missed until the next start.
+- An edit that Linux doesn't report, as through a hard link or a memory mapping, is noticed within about 30
+  seconds. On tmpfs, one that's made through a mapping can be missed until the next start.
+- Before it reads another user's text or pictures, the watcher waits for Linux to write them out. For a
+  folder with more than 32 of them, it waits for the whole disk.
