@@ -35,6 +35,8 @@ pub type Ledger {
   posts_ever: Int = 0,
   pub readonly calendar: Calendar = Calendar {},
   duplicates: Set<Duplicate> = Set(),
+  // The time that new settings took from each post that has had no other, until it's dragged.
+  pub readonly lost_times: Map<PostId, Moment> = Map(),
 }
   // No two folders stand for the same post, so only one copy can take over from an original.
   // allow(slow-guard): the ledger is read once, at the start, and has a few thousand posts at most.
@@ -275,6 +277,8 @@ fn Ledger.judge_posts(edit self, found: Survey, known: Channels, copy_wait: Dura
       requirements.problems(sighting.place.stage, contents, known)
     }
 
+    is_dragged = not post.is_returning and sighting.place.stage != post.standing.stage()
+    if is_dragged { _ = @lost_times.swap_remove(post.id) }
     post.judge(sighting.place, contents, problems)
   }
 }
@@ -324,8 +328,32 @@ fn Ledger.give_times(edit self, found: Survey, known: Channels, copy_wait: Durat
   claim keeps_times_in_hand(old @posts, old @calendar, @calendar, known, now)
   claim keeps_times_in_hand(@posts, old @calendar, @calendar, known, now)
 
+  earlier = @calendar.times()
   troubles = @calendar.update(@requests(found, known.time_zone, copy_wait), known, now)
   @refuse_timeless(troubles, found)
+  @lost_times = @times_lost_since(earlier)
+}
+
+// A post may only be sent back rounds after it lost its time, or after a restart.
+fn Ledger.times_lost_since(self, earlier: Map<PostId, Moment>) -> Map<PostId, Moment> {
+  booked = @calendar.booked()
+  var lost = Map<PostId, Moment>()
+  for _, post in @posts {
+    if booked.has(post.id) { continue }
+    at = earlier.get(post.id) else @lost_times.get(post.id) else continue
+    if post.is_failed_by_settings() { lost[post.id] = at }
+  }
+
+  lost
+}
+
+// Of a post that has lost its time, returns false if someone has dragged or edited it, or if it has
+// a line that an earlier version missed, and that no settings would allow.
+fn Post.is_failed_by_settings(self) -> Bool {
+  approved = @standing.approval() else return false
+  caption = requirements.caption(approved) else return false
+  (@standing is :scheduled(_) or @refusal is some(:no_time(_) | :unmet(_)))
+    and caption.window(zone.Zone.new_utc()) is not none
 }
 
 // A post that has no time goes back to approved. One that couldn't be judged has to wait, as it may

@@ -531,6 +531,24 @@ test "a post that new settings leave without a time isn't sent back until it has
   expect desk.stage(1) == :approved and desk.post(1).refusal == :no_time(:passed)
 }
 
+test "a lost time is forgotten if the post gets another, or someone takes it out" {
+  var desk = Desk {}
+  desk.bring(1, "a", at_noon)
+  desk.settings = channels.starter.replace("UTC", "Asia/Tokyo")
+  desk.put(1, :scheduled, none, "a")
+  desk.settle()
+  expect desk.ledger.lost_times.values() == [desk.now + 3h]
+
+  match each(1..=3) {
+    1 => desk.settings = channels.starter
+    2 => desk.put(1, :approved, at_noon, "a")
+    else => desk.delete(1)
+  }
+
+  desk.settle()
+  expect desk.ledger.lost_times.is_empty()
+}
+
 test "a post that loses its time while it's being copied to approved keeps its approval" {
   var desk = Desk {}
   desk.bring(1, "a", at_noon)
@@ -578,7 +596,7 @@ test "a board from before the timing lines carries on, and any that it has now c
   expect desk.ledger.calendar.times().values()
     == if have_gone_out { before } else { [before[0], before[0] + 72h] }
   expect desk.stage(3) == if have_gone_out { :scheduled } else { :approved }
-  expect desk.post(4).refusal is some(:unmet(_))
+  expect desk.post(4).refusal is some(:unmet(_)) and desk.ledger.lost_times.is_empty()
 }
 
 test "a draft that's gone before its files were ever recorded may have been a twin" {

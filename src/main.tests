@@ -1415,3 +1415,79 @@ test "a near miss of a timing line is still ordinary text" with Clock = utc_morn
     expect agenda() == "a 01T09:00"
   })
 }
+
+// The publisher has a in hand for 09:00, and b for 13:00.
+fn hand_over_two() {
+  for (name, at) in [("a", "09:00"), ("b", "13:00")] {
+    bring_pictured(name, "Channel: m\nExactly at: 2027-03-01 {at}\nTea", "scheduled")
+  }
+
+  set_notice("720", every_day)
+  expect agenda() == "a 01T09:00, b 01T13:00"
+}
+
+fn too_soon_note(name: Str, lost: Str?) -> Text {
+  loss = lost.map(at => "New settings took its time, which was Monday 1 March 2027, {at}.\n")
+  """
+    "{name}" was sent back to approved.
+
+    {loss else ""}Every time that it could have is too soon. The channel needs 720 minutes' notice.
+    It's still approved, and can be dragged to scheduled again.
+
+    """
+}
+
+test "a note gives the time that a wider spacing took" with Clock = utc_morning() {
+  is_running = each(true, false)
+  wider = every_day.replace("30", "241")
+  watching_every_day(() => {
+    hand_over_two()
+    if is_running {
+      set_notice("720", wider)
+      expect note("approved/b") == too_soon_note("b", "13:00 UTC")
+    }
+  })
+
+  set_notice("720", wider)
+  watching(() => {
+    expect layout() == "approved/b scheduled/a" and agenda() == "a 01T09:00"
+    expect note("approved/b") == too_soon_note("b", "13:00 UTC")
+
+    drag("approved/b", "scheduled/b")
+    expect layout_soon() == "approved/b scheduled/a"
+    expect note("approved/b") == too_soon_note("b", none)
+  })
+}
+
+test "a note gives the time that a new time zone took, in that zone" with Clock = utc_morning() {
+  watching_every_day(() => {
+    hand_over_two()
+    set_notice("720", every_day.replace("UTC", "America/New_York"))
+    expect layout() == "approved/a approved/b" and timetable() == ""
+    expect note("approved/a") == too_soon_note("a", "04:00 EST")
+    expect note("approved/b") == too_soon_note("b", "08:00 EST")
+
+    drag("approved/a", "scheduled/a")
+    expect layout_soon() == "approved/a approved/b"
+    expect note("approved/a") == too_soon_note("a", none)
+
+    set_notice("720", every_day)
+    expect note("approved/b") == too_soon_note("b", "13:00 UTC")
+  })
+}
+
+test "a note gives the time that new limits took, until the post is dragged or edited"
+    with Clock = utc_morning() {
+  settings =
+    each(every_day.replace("30", `30, "max_characters": 2`), every_day.replace(`"m"`, `"n"`))
+  is_edited = each(false, true)
+  watching_every_day(() => {
+    bring_pictured("a", price_10, "scheduled")
+    set_notice("0", settings)
+    expect note("approved/a").contains("took its time, which was Monday 1 March 2027, 09:00 UTC.")
+
+    if is_edited { write("approved/a", price_99) } else { drag("approved/a", "scheduled/a") }
+    place = layout_soon()
+    expect note(place).contains("was sent back") and not note(place).contains("took its time")
+  })
+}

@@ -31,14 +31,18 @@ pub fn wanted(current: Ledger, found: Survey, time_zone: zone.Zone) -> Map<Place
     Place { stage, name } = sighting.place
     file = note_beside(sighting.place)
     if post.refusal is some(reason) {
-      notes[file] = refusal_note(sighting.place, post.standing.stage(), reason)
+      lost = current.lost_times.get(post.id).map(at => shown(at, time_zone))
+      notes[file] = refusal_note(sighting.place, post.standing.stage(), reason, lost)
     } else if stage is :scheduled and times.get(post.id) is some(at) {
-      notes[file] =
-        "\"{name}\" is scheduled for {time_zone.format("%A %-d %B %Y, %H:%M %Z", at)}.\n"
+      notes[file] = "\"{name}\" is scheduled for {shown(at, time_zone)}.\n"
     }
   }
 
   notes
+}
+
+fn shown(at: Moment, time_zone: zone.Zone) -> Text {
+  time_zone.format("%A %-d %B %Y, %H:%M %Z", at)
 }
 
 fn note_beside(post: Place) -> Place {
@@ -55,7 +59,7 @@ fn stem(name: Str) -> Text {
   name.first_bytes(max_stem_bytes - ending.size) + ending
 }
 
-fn refusal_note(place: Place, belongs: Stage, reason: Reason) -> Text {
+fn refusal_note(place: Place, belongs: Stage, reason: Reason, lost_time: Text? = none) -> Text {
   why = match reason {
     :not_from_draft =>
       "It's new or a duplicate, and every post starts in draft. A copy never keeps an approval.\n"
@@ -70,7 +74,8 @@ fn refusal_note(place: Place, belongs: Stage, reason: Reason) -> Text {
   }
 
   action = if place.stage == belongs { "was sent" } else { "has to go" }
-  "\"{place.name}\" {action} back to {belongs.name}.\n\n{why}"
+  loss = if lost_time is some(at) { "New settings took its time, which was {at}.\n" } else { "" }
+  "\"{place.name}\" {action} back to {belongs.name}.\n\n{loss}{why}"
 }
 
 fn why_no_time(trouble: NoTime) -> Text {
