@@ -91,17 +91,12 @@ fn parse_line(text: Str) -> Line? {
   Line { label, value: unicode.trim(value) }
 }
 
+const ascii_line_breaks = ascii_set("\n\r\u{b}\u{c}")
+
 // Pasted text can have any of Unicode's line breaks.
 fn refuse_stray_lines(words: Str) {
-  var start = 0
-  for (at, char) in unicode.char_indices(words) {
-    if char is '\n' | '\r' | '\u{b}' | '\u{c}' | '\u{85}' | '\u{2028}' | '\u{2029}' {
-      refuse_stray_line(unicode.trim(words[start..at]))
-      start = at + char.utf8_size()
-    }
-  }
-
-  refuse_stray_line(unicode.trim(words[start..]))
+  plain = words.replace("\u{85}", "\n").replace("\u{2028}", "\n").replace("\u{2029}", "\n")
+  for text in plain.split_in(ascii_line_breaks) { refuse_stray_line(unicode.trim(text)) }
 }
 
 // Fails if a line of the post's text begins with a label and a date, with or without a colon.
