@@ -29,8 +29,13 @@ which Linux won't let it move one. Build it with `stet release -o out/greenlight
 
 A folder is judged once it has been still for a second (`--settle`), so leave two seconds between two
 drags. Some file managers move a folder by copying it and deleting the original. So a copy with the
-same name in another stage gets ten seconds (`--copy-wait`) for its original to go. Any other copy is
-a duplicate, and starts in draft.
+same name in another stage gets ten seconds (`--copy-wait`) for its original to go. It only counts as a
+move within these limits, and any other copy is a duplicate, which starts in draft:
+- Nobody drags or edits the original meanwhile. If someone does, that counts as usual. Deleting it file by
+  file is fine.
+- If the original is beyond draft, the copy has exactly its contents. So one that's changed on the way
+  starts in draft.
+- If the original is beyond draft, no other post of that name has those contents too, even in draft.
 
 greenlight doesn't publish. Whoever does should go by schedule.txt, which a post leaves at the first
 sign of a change. Nothing is checked while greenlight is stopped, and it catches up when it starts.
@@ -84,17 +89,21 @@ and in any case. They're approved with the post, but aren't part of its text or 
 Times are in the board's time zone, and one that the clocks repeat means the first. A date alone covers
 that whole day. "Exactly at" needs a time of day, and excludes the other two. A post can't enter review
 with a date that doesn't exist, a time that the clocks skip, "Not before" later than "Not after", or a
-line of its text that begins with one of these labels and a date, with or without the colon.
+line of its text that begins with one of these labels and a date, with or without the colon. For that rule,
+a line ends at LF, CR, a vertical tab, a form feed, U+0085, U+2028 or U+2029.
 
-**In the text, only the form 2027-03-05 counts as a date.** So `Not before: 5 March` further down, or
-`Not before 5 March` anywhere, is ordinary text, and doesn't hold the post back.
+**Any other near miss is ordinary text, and doesn't hold the post back.** In the text, only the form
+2027-03-05 counts as a date, so that goes for `Not before: 5 March` further down, and `Not before 5 March`
+anywhere. It also goes for a label that's spelled or spaced differently, or that follows anything but
+spaces on its line, such as a bullet or a zero-width character.
 
 Of posts that need times at once, exact ones go first, then those with "Not after", soonest first, and
 then the rest. Ties go by name. If none of a post's times is free, it takes the earliest at which the
 posts that are too close can each be moved to a free time within their own bounds. They keep their
 approval. A post that has an exact time, is in hand or has gone out never makes way. If that fails too,
 nothing else moves, and the post goes back to approved with a note, until someone drags it again. A post
-whose time is ruled out by new settings is placed again in the same way.
+whose time is ruled out by new settings is placed again in the same way. If it gets no other, its note also
+says that new settings took its time, and gives that time in the board's present time zone.
 
 ## Giving the publisher notice
 A channel's `notice_minutes` is a whole number from 0 to 10080, and 0 if it's left out. A post is only
@@ -108,15 +117,19 @@ it's edited or no longer meets the requirements.
 
 Two changes to the settings can still take its time, since the spacing and the timing lines always hold:
 a wider spacing that puts it too close to an earlier post, and a new time zone in which its own lines rule
-that time out. It's then placed again.
+that time out. It's then placed again, or goes back to approved with a note that gives the time that it had.
+Either way, the publisher may already be loading it.
 
 ## What's proved, and what's only tested
 **The workflow.** These are proved of each look at the board, given what that look found. Noticing edits,
 telling folders apart, and knowing a picture or an editor's swap file are only tested. Steps count from
-where a post was last judged, so several drags while it waits count as one, even one through review or draft.
+where a post was last judged, so several drags before it settles count as one, even one through review or draft.
 - Each folder that has settled is judged by what it holds now. It only waits while it, or a folder of its
   name, may be a copy that's under way: one that's unsettled, has changed within the copy wait, or whose
-  original has just vanished.
+  original has just vanished or is still being matched to a copy. A post doesn't wait for a copy once it's in
+  another stage or, beyond draft, has a new or changed file.
+- A post that has settled in draft or in review, or with a file that wasn't approved, has no approval,
+  whatever other folders there are.
 - A folder that has changed since it was approved goes back to review, unless it was dragged to draft.
 - A post gains approval only by going from review to approved unchanged. It advances one step at a
   time, and only if it meets that stage's requirements in the table above. TODO, TBD, FIXME and the length
@@ -130,8 +143,13 @@ where a post was last judged, so several drags while it waits count as one, even
 - A post that's being moved back can't advance until it has been seen where it belongs, and nor can its
   copy. The watcher never decides to move a post forward.
 - A new folder is a draft, unless it takes over from a post of its name whose own folder is gone and
-  belonged in another stage. Only one copy can do that, and it gets no further than the original could.
-  That a copy does take over within the copy wait, and that none does later or in doubt, is only tested.
+  belonged in another stage. Only one copy can do that, and it gets no further than the original could. If
+  that post is beyond draft, the copy has its contents, and no other post that's on record under that name
+  has them.
+- A copy that's waiting never takes over from a post once that has been seen in another stage or, beyond
+  draft, with a new or changed file or beside such a twin.
+- It's only tested that a copy does take over within the copy wait, and that none does later or in other
+  doubt, such as after an edit that was never read.
 
 **The times.** These are proved:
 - Each time that a post is given, whether its first or a new one, is more than its channel's notice away
@@ -157,6 +175,7 @@ These are only tested:
 - A post that has gone out isn't given a second time while it stays in scheduled. If it has left, it still
   counts as gone out when the clock is set back.
 - schedule.txt leaves out no post that should be listed.
+- A note gives the time that new settings took.
 - The time zones, reading the settings and the timing lines, and turning schedule.txt's lines into text.
 
 **The disk.** These are proved of the calls that the program makes. That they're enough to survive a
@@ -171,13 +190,16 @@ its reason. That the watcher takes these steps in each round, and starts a round
 tested. src/main.tests runs the program on a fake disk against a model, with several people at once, and
 with a power cut or a disk fault at each step. The scripts in test/ use a real disk, and take 2,000
 posts through every stage, in about two seconds a stage. One drags 1,000 posts with deadlines into a full
-queue, and then gives the channel new times and a week's notice.
+queue, and then gives the channel new times and a week's notice. One gives the watcher another user's files:
+a text that's edited through a memory mapping, and 10,000 that it may not read. That one needs root, to give
+the files away, and is otherwise skipped.
 
 ## The code
 | In src/ | |
 |-|-|
 | workflow, requirements, contents | where one post belongs |
-| ledger, survey | what's remembered about them all, and moves by copying |
+| ledger, survey | what's remembered about them all |
+| copies | moves by copying, and duplicates |
 | ledger_rules | the terms of the ledger's claims |
 | calendar, lineup, channels, timing_lines | the times |
 | notes, timetable | what people are told |
