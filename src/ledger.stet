@@ -277,9 +277,11 @@ fn Ledger.judge_posts(edit self, found: Survey, known: Channels, copy_wait: Dura
       requirements.problems(sighting.place.stage, contents, known)
     }
 
+    spec was = post
     is_dragged = not post.is_returning and sighting.place.stage != post.standing.stage()
     if is_dragged { _ = @lost_times.swap_remove(post.id) }
     post.judge(sighting.place, contents, problems)
+    prove is_up_to_date(post, sighting) and is_fairly_judged(was, post, sighting, known)
   }
 }
 
