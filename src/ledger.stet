@@ -135,8 +135,12 @@ pub fn Ledger.reconcile(
       or is_new_draft(@posts[duplicate.folder], duplicate.folder, found)
   }
 
+  prove every folder, was in old @posts { is_rightly_kept(folder, was, old @posts, @posts, found) }
+  prove every folder, post in @posts { has_rightly_come(folder, post, old @posts, found) }
+
   @judge_posts(found, known, copy_wait, now)
   spec judged = @posts
+  prove every folder, post in judged { is_accounted_for(folder, post, old @posts, found, known) }
   prove are_judged(old @posts, judged, found, known, copy_wait)
   @give_times(found, known, copy_wait, now)
   proof refusals_break_no_rule(old @posts, judged, @posts, found, known, copy_wait)
@@ -262,7 +266,10 @@ fn Ledger.judge_posts(edit self, found: Survey, known: Channels, copy_wait: Dura
     sighting = found.folders.get(folder) else continue
     may_have_copy =
       names_in_transit.has(post.name) or post.may_be_leaving_for_draft(sighting, found, copy_wait)
-    if may_have_copy and post.is_untouched(sighting) { continue }
+    if may_have_copy and post.is_untouched(sighting) {
+      prove may_be_original(post, sighting, old @posts, found, copy_wait)
+      continue
+    }
 
     // A return is over before the folder settles, or a prompt drag would be undone too.
     if sighting.place.stage == post.standing.stage() { post.is_returning = false }
@@ -277,11 +284,11 @@ fn Ledger.judge_posts(edit self, found: Survey, known: Channels, copy_wait: Dura
       requirements.problems(sighting.place.stage, contents, known)
     }
 
-    spec was = post
     is_dragged = not post.is_returning and sighting.place.stage != post.standing.stage()
     if is_dragged { _ = @lost_times.swap_remove(post.id) }
     post.judge(sighting.place, contents, problems)
-    prove is_up_to_date(post, sighting) and is_fairly_judged(was, post, sighting, known)
+    prove is_up_to_date(post, sighting)
+      and is_fairly_judged((old @posts)[folder], post, sighting, known)
   }
 }
 

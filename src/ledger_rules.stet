@@ -433,6 +433,21 @@ spec fn has_only_admitted_drafts(
     and every folder, post in posts { earlier.has(folder) or is_new_draft(post, folder, found) }
 }
 
+// Before it's judged, a post is as it was, or is a new draft, or is a copy that has taken over.
+spec fn has_rightly_come(
+  folder: FolderId,
+  post: Post,
+  earlier: Map<FolderId, Post>,
+  found: Survey,
+) -> Bool {
+  match earlier.get(folder) {
+    some(was) => post == was
+    none => is_new_draft(post, folder, found) or any original, was in earlier {
+      post == was and was_moved_by_copying(original, was, folder, earlier, found)
+    }
+  }
+}
+
 // The claims of `reconcile` about the posts, which hold before and after the times are given.
 spec fn are_judged(
   earlier: Map<FolderId, Post>,
