@@ -1263,8 +1263,9 @@ test "an edit makes the copy a duplicate however soon the original is then delet
       else => io.save("posts/approved/a/alt.txt", "")
     }
 
+    // The watcher may be moving it from the one to the other just then.
     wait(Duration.from_ms(glimpse))
-    delete(places()[0])
+    for place in ["approved/a", "review/a"] { delete(place) }
     expect layout_after_copy_wait() == "draft/a" and timetable() == ""
   })
 }
