@@ -131,3 +131,15 @@ None.
   seconds. On tmpfs, one that's made through a mapping can be missed until the next start.
 - Before it reads another user's text or pictures, the watcher waits for Linux to write them out. For a
   folder with more than 32 of them, it waits for the whole disk.
+
+## Limits of today's program
+- A placeholder (TODO, TBD or FIXME) only counts in capitals, and only A to Z, in either case, count as
+  letters around it. So MÉTODO is taken for TODO.
+- A second Channel line is ordinary text.
+- A hidden or partial picture counts as a picture, and one that's named as a .txt file doesn't.
+- The note about a file or folder that can't be read may say that files were added, removed or changed.
+- Drags count as one while the watcher is busy. A paused terminal that it logs to, a long search for times,
+  or a read-only top folder leaves an edited post in schedule.txt.
+- A post that has gone out gets a second time if it's dragged to approved and back.
+- A new folder that's filled slowly outside draft can be split in two.
+- Time zones are built into the program, so it has to be built again when a country changes its clocks.
