@@ -39,20 +39,39 @@ fn write(folder: Str, text: Str) {
   top.save("{folder}/post.txt", text)
 }
 
+fn add_picture(folder: Str) {
+  top = io.Folder.open_to_edit("posts")
+  top.make_folders(folder)
+  top.save("{folder}/cup.gif", "GIF89a")
+}
+
 fn drag(from: Str, to: Str) { io.Folder.open_to_edit("posts").rename_new(from, to) }
 
-// Writes a post in draft, and takes it through each stage up to `last`.
-fn bring(name: Str, last: Str) {
-  write("draft/{name}", tea)
-  var stage = "draft"
-  for next in stages[1..] {
-    wait()
-    if stage == last { return }
-    drag("{stage}/{name}", "{next}/{name}")
-    stage = next
+fn copy_post(from: Str, to: Str) {
+  top = io.Folder.open_to_edit("posts")
+  top.make_folders(to)
+  for name in top.list_names(from) { top.copy_file("{from}/{name}", "{to}/{name}") }
+}
+
+fn delete(path: Str) { io.Folder.open_to_edit("posts").remove_tree(path) }
+
+// README.md asks for this much between two drags.
+const between_drags = 2s
+
+// Writes each post's text in draft, and drags them all through each stage up to `last`.
+fn bring_together(posts: [(Str, Text)], last: Str, pause: Duration = between_drags) {
+  for (name, text) in posts { write("draft/{name}", text) }
+  for step in 1..=(stages.find(last) else panic("not a stage")) {
+    wait(pause)
+    for (name, _) in posts { drag("{stages[step - 1]}/{name}", "{stages[step]}/{name}") }
   }
 
-  wait()
+  wait(pause)
+}
+
+fn bring(name: Str, last: Str, text: Str = tea, has_picture: Bool = false) {
+  if has_picture { add_picture("draft/{name}") }
+  bring_together([(name, text)], last)
 }
 
 // Lists the posts' folders.
@@ -72,6 +91,11 @@ fn layout() -> Text { places().join(" ") }
 fn layout_soon() -> Text {
   wait()
   layout()
+}
+
+fn layout_after_copy_wait() -> Text {
+  wait(10s)
+  layout_soon()
 }
 
 fn note(place: Str) -> Text {
@@ -228,7 +252,7 @@ test "a slow file manager moves a post through every stage by copying and deleti
   watching(() => {
     top = io.Folder.open_to_edit("posts")
     bring("a", "draft")
-    top.save("draft/a/cup.gif", "GIF89a")
+    add_picture("draft/a")
     for (from, to) in [("draft", "review"), ("review", "approved"), ("approved", "scheduled")] {
       wait()
       top.make_folders("{to}/a")
@@ -251,7 +275,7 @@ test "a slow file manager moves a scheduled post to draft in one piece" {
   watching(() => {
     top = io.Folder.open_to_edit("posts")
     bring("a", "review")
-    top.save("review/a/cup.gif", "GIF89a")
+    add_picture("review/a")
     for (from, to) in [("review", "approved"), ("approved", "scheduled")] {
       wait()
       drag("{from}/a", "{to}/a")
@@ -264,7 +288,7 @@ test "a slow file manager moves a scheduled post to draft in one piece" {
     expect layout_soon() == "draft/a scheduled/a" and timetable() == ""
 
     top.copy_file("scheduled/a/post.txt", "draft/a/post.txt")
-    top.remove_tree("scheduled/a")
+    delete("scheduled/a")
     expect layout_soon() == "draft/a"
   })
 }
@@ -288,9 +312,9 @@ test "a new draft of the same name delays only a removal, and only for the copy 
 test "a copy is a move if its original goes in the last second of the wait" {
   watching(() => {
     bring("a", "approved")
-    write("scheduled/a", tea)
+    copy_post("approved/a", "scheduled/a")
     wait(9800ms)
-    io.remove_tree("posts/approved/a")
+    delete("approved/a")
     expect layout_soon() == "scheduled/a"
   })
 }
@@ -322,21 +346,20 @@ test "a new folder isn't moved until the file manager has closed its files" {
 test "a duplicate that's open in an editor doesn't keep its edited original in scheduled" {
   watching(() => {
     bring("a", "scheduled")
-    write("approved/a", tea)
+    copy_post("scheduled/a", "approved/a")
     _open = io.open_to_write("posts/approved/a/post.txt")
     write("scheduled/a", coffee)
-    wait(10s)
-    expect layout_soon() == "review/a approved/a"
+    expect layout_after_copy_wait() == "review/a approved/a"
   })
 }
 
 test "a duplicate that's open in an editor inherits nothing when the original goes later" {
   watching(() => {
     bring("a", "approved")
-    write("scheduled/a", tea)
+    copy_post("approved/a", "scheduled/a")
     var open: io.File? = io.open_to_write("posts/scheduled/a/post.txt")
     wait(1m)
-    io.remove_tree("posts/approved/a")
+    delete("approved/a")
     expect layout_soon() == "scheduled/a" and timetable() == ""
     expect note("scheduled/a").contains("has to go back to draft")
 
@@ -348,9 +371,8 @@ test "a duplicate that's open in an editor inherits nothing when the original go
 test "a duplicate goes to draft once it's clear that the original is staying" {
   watching(() => {
     bring("a", "approved")
-    write("scheduled/a", tea)
-    wait(10s)
-    expect layout_soon() == "draft/a approved/a"
+    copy_post("approved/a", "scheduled/a")
+    expect layout_after_copy_wait() == "draft/a approved/a"
   })
 }
 
@@ -495,7 +517,7 @@ test "each post gets a time of its own channel, and keeps its distance only ther
       bring(name, "review")
       if name is "b" | "d" {
         write("review/{name}", "Channel: instagram\n\nTea is ready.")
-        io.save("posts/review/{name}/cup.gif", "GIF89a")
+        add_picture("review/{name}")
       }
 
       for (from, to) in [("review", "approved"), ("approved", "scheduled")] {
@@ -649,20 +671,17 @@ test "the board agrees with a plain model of the workflow" (actions: Actions) {
 }
 
 fn act(action: Action, steps: [Step], number: Int) {
-  top = io.Folder.open_to_edit("posts")
   match action {
     :drag(slot, to) => if to != steps[slot] {
       drag("{stages[steps[slot]]}/{slot}", "{stages[to]}/{slot}")
     }
     :copy_and_delete(slot, to) => if to != steps[slot] {
       from = "{stages[steps[slot]]}/{slot}"
-      write("{stages[to]}/{slot}", top.read_text("{from}/post.txt"))
+      copy_post(from, "{stages[to]}/{slot}")
       wait(2s)
-      top.remove_tree(from)
+      delete(from)
     }
-    :duplicate(slot, to) => {
-      write("{stages[to]}/copy {number}", top.read_text("{stages[steps[slot]]}/{slot}/post.txt"))
-    }
+    :duplicate(slot, to) => copy_post("{stages[steps[slot]]}/{slot}", "{stages[to]}/copy {number}")
     :rewrite(slot) => write("{stages[steps[slot]]}/{slot}", "{tea} {number}")
     :forward(_) => {}
   }
@@ -680,9 +699,7 @@ test "between any two stages and at any pace, copying and deleting does what a d
   original = "{stages[from]}/a"
   watching(() => {
     top = io.Folder.open_to_edit("posts")
-    top.make_folders("draft/a")
-    top.save("draft/a/cup.gif", "GIF89a")
-    bring("a", stages[from])
+    bring("a", stages[from], has_picture: true)
 
     top.make_folders("{stages[to]}/a")
     for name in files {
@@ -713,10 +730,10 @@ test "whatever the timing, a copy is a move if its original goes within the wait
   sim.set_max_delay(0ms)  // A delayed delete could end after the wait.
   Env.arguments += ["--settle", "{settle}ms", "--copy-wait", "{copy_wait}ms"]
   watching(() => {
-    bring("a", "approved")
-    write("scheduled/a", tea)
+    bring_together([("a", tea)], "approved", pause: 3s)  // That's enough for the longest settle.
+    copy_post("approved/a", "scheduled/a")
     wait(Duration.from_ms(copy_wait * lateness / 100))
-    io.remove_tree("posts/approved/a")
+    delete("approved/a")
     wait(15s)
     expect layout() == "scheduled/a" and times_logged("moved") == 0
   })
@@ -801,18 +818,7 @@ fn timed(lines: Str) -> Text {
   if lines.is_empty() { "Channel: mastodon\nTea" } else { "Channel: mastodon\n{lines}\nTea" }
 }
 
-// Each post has a name and its timing lines. They take each step up to `last` together.
-fn bring_timed(posts: [(Str, Str)], last: Str = "scheduled") {
-  for (name, lines) in posts { write("draft/{name}", timed(lines)) }
-  for step in 1..=(stages.find(last) else panic("not a stage")) {
-    wait()
-    for (name, _) in posts { drag("{stages[step - 1]}/{name}", "{stages[step]}/{name}") }
-  }
-
-  wait()
-}
-
-fn schedule(name: Str, lines: Str = "") { bring_timed([(name, lines)]) }
+fn schedule(name: Str, lines: Str = "") { bring(name, "scheduled", timed(lines)) }
 
 // Gives each line of the timetable as a name, a day of the month and a time.
 fn agenda() -> Text {
@@ -839,7 +845,7 @@ test "exact times keep the spacing, and the loser waits in approved" with Clock 
     expect agenda() == "a 06T10:30, c 06T13:30"
     expect note("approved/b").contains(`in the way, such as "a"`)
 
-    for name in ["a", "c"] { io.remove_tree("posts/scheduled/{name}") }
+    for name in ["a", "c"] { delete("scheduled/{name}") }
     wait(1m)
     expect layout() == "approved/b" and agenda() == ""
 
@@ -872,7 +878,7 @@ test "a post makes way only within its own bounds" with Clock = berlin_morning()
     for name in ["a", "b", "c", "d"] { schedule(name, "Not after: 2027-03-01") }
     expect agenda() == "a 01T09:00, b 01T13:00, c 01T17:00"
 
-    io.remove_tree("posts/scheduled/c")
+    delete("scheduled/c")
     schedule("e", "Not after: 2027-03-01 09:00")
     expect agenda() == "e 01T09:00, b 01T13:00, a 01T17:00"
 
@@ -884,13 +890,14 @@ test "a post makes way only within its own bounds" with Clock = berlin_morning()
 
 test "of posts that arrive together, the most urgent go first" with Clock = berlin_morning() {
   watching_in_berlin(() => {
-    bring_timed([
-      ("a", ""),
-      ("b", "Not after: 2027-03-05"),
-      ("c", "Not after: 2027-03-02"),
-      ("d", "Exactly at: 2027-03-01 09:00"),
-    ])
+    posts = [
+      ("a", timed("")),
+      ("b", timed("Not after: 2027-03-05")),
+      ("c", timed("Not after: 2027-03-02")),
+      ("d", timed("Exactly at: 2027-03-01 09:00")),
+    ]
 
+    bring_together(posts, "scheduled")
     expect agenda() == "d 01T09:00, c 01T13:00, b 01T17:00, a 02T09:00"
   })
 }
@@ -908,7 +915,7 @@ test "a mistake in the timing lines sends a post back to draft" with Clock = ber
   )
 
   watching_in_berlin(() => {
-    bring_timed([("a", lines), ("b", "\nNot before: coffee")], "review")
+    bring_together([("a", timed(lines)), ("b", timed("\nNot before: coffee"))], "review")
     expect layout() == "draft/a review/b" and note("draft/a").contains(why)
   })
 }
@@ -956,9 +963,9 @@ test "settings that change while the watcher is off can send a post back" {
 test "whenever the power fails, making way is all or nothing" with Clock = berlin_morning() {
   set_time_limit(120s)
   watching_in_berlin(() => {
-    bring_timed([("a", ""), ("b", "")])
-    bring_timed(
-      [("c", "Exactly at: 2027-03-01 11:00"), ("d", "Not after: 2027-03-01 13:00")],
+    bring_together([("a", timed("")), ("b", timed(""))], "scheduled")
+    bring_together(
+      [("c", timed("Exactly at: 2027-03-01 11:00")), ("d", timed("Not after: 2027-03-01 13:00"))],
       "approved",
     )
   })
@@ -979,15 +986,15 @@ test "when several people drag at once, one gets a contested time, and no plain 
   second: Pause,
   third: Pause,
 ) with Clock = berlin_morning() {
-  posts: List<(Str, Str)> = [
-    ("x", "Exactly at: 2027-03-01 09:00"),
-    ("y", "Not after: 2027-03-01 09:00"),
-    ("z", ""),
+  posts = [
+    ("x", timed("Exactly at: 2027-03-01 09:00")),
+    ("y", timed("Not after: 2027-03-01 09:00")),
+    ("z", timed("")),
   ]
 
   watching_in_berlin(() => {
     schedule("a")
-    bring_timed(posts, "approved")
+    bring_together(posts, "approved")
     _ = tasks.map_index(3, person => {
       wait(Duration.from_ms([first, second, third][person]))
       drag("approved/{posts[person].0}", "scheduled/{posts[person].0}")
@@ -1004,8 +1011,8 @@ test "when several people drag at once, one gets a contested time, and no plain 
 test "an embargo that lacks its colon sends a post back to draft" with Clock = berlin_morning() {
   above = each("", "Cake\n")
   watching_in_berlin(() => {
-    bring_timed(
-      [("a", "{above}Not before 2027-03-05"), ("b", "{above}Not before 5 March")],
+    bring_together(
+      [("a", timed("{above}Not before 2027-03-05")), ("b", timed("{above}Not before 5 March"))],
       "review",
     )
     expect layout() == "draft/a review/b" and note("draft/a").contains(`"Not before" needs a colon`)
@@ -1050,7 +1057,7 @@ test "a post whose times are all too soon goes back to approved" with Clock = be
 
     expect note("approved/c").contains("Its time has passed.")
 
-    io.remove_tree("posts/scheduled/d")
+    delete("scheduled/d")
     set_notice("30")
     drag("approved/a", "scheduled/a")
     wait()
@@ -1138,7 +1145,7 @@ test "a post in hand can be deleted, and has to meet the requirements"
     schedule("a")
     set_notice("120")
     match way {
-      1 => io.remove_tree("posts/scheduled/a")
+      1 => delete("scheduled/a")
       2 => write("scheduled/a", coffee)
       3 => set_notice("120", berlin.replace(`"max_characters": 3`, `"max_characters": 2`))
       else => set_notice("120", berlin.replace("mastodon", "fax"))
@@ -1168,16 +1175,16 @@ test "when several people drag at once, none displaces a post in hand" (
   second: Pause,
   third: Pause,
 ) with Clock = berlin_morning() {
-  posts: List<(Str, Str)> = [
-    ("x", "Exactly at: 2027-03-01 11:00"),
-    ("y", "Not after: 2027-03-01 13:00"),
-    ("z", ""),
+  posts = [
+    ("x", timed("Exactly at: 2027-03-01 11:00")),
+    ("y", timed("Not after: 2027-03-01 13:00")),
+    ("z", timed("")),
   ]
 
   watching_in_berlin(() => {
     schedule("a")
     set_notice("120")
-    bring_timed(posts, "approved")
+    bring_together(posts, "approved")
     _ = tasks.map_index(3, person => {
       wait(Duration.from_ms([first, second, third][person]))
       drag("approved/{posts[person].0}", "scheduled/{posts[person].0}")
@@ -1207,35 +1214,10 @@ fn watching_every_day(team: concurrent fn() fails io.Error) {
   watching(team)
 }
 
-// Takes a post with a picture through each stage up to `last`, with two seconds after each step.
-fn bring_pictured(name: Str, text: Str, last: Str) {
-  write("draft/{name}", text)
-  io.Folder.open_to_edit("posts").save("draft/{name}/cup.gif", "GIF89a")
-  for step in 1..=(stages.find(last) else panic("not a stage")) {
-    wait(2s)
-    drag("{stages[step - 1]}/{name}", "{stages[step]}/{name}")
-  }
-
-  wait(2s)
-}
-
-fn copy_post(from: Str, to: Str) {
-  top = io.Folder.open_to_edit("posts")
-  top.make_folders(to)
-  for name in top.list_names(from) { top.copy_file("{from}/{name}", "{to}/{name}") }
-}
-
-fn delete(path: Str) { io.Folder.open_to_edit("posts").remove_tree(path) }
-
-fn layout_after_copy_wait() -> Text {
-  wait(10s)
-  layout_soon()
-}
-
 test "a copy gets no approval that its original has lost meanwhile" with Clock = utc_morning() {
   is_dragged = each(true, false)
   watching_every_day(() => {
-    bring_pictured("a", price_10, "approved")
+    bring("a", "approved", price_10, has_picture: true)
     copy_post("approved/a", "scheduled/a")
     wait(2s)
     if is_dragged { drag("approved/a", "draft/a") } else { write("approved/a", price_99) }
@@ -1254,7 +1236,7 @@ test "an edit makes the copy a duplicate however soon the original is then delet
 ) with Clock = utc_morning() {
   edit_way = each(1..=3)
   watching_every_day(() => {
-    bring_pictured("a", price_10, "approved")
+    bring("a", "approved", price_10, has_picture: true)
     copy_post("approved/a", "scheduled/a")
     wait(2s)
     match edit_way {
@@ -1274,7 +1256,7 @@ test "saving the original's bytes again, or linking to them, doesn't spoil a mov
     with Clock = utc_morning() {
   is_linked = each(false, true)
   watching_every_day(() => {
-    bring_pictured("a", price_10, "approved")
+    bring("a", "approved", price_10, has_picture: true)
     copy_post("approved/a", "scheduled/a")
     wait(2s)
     if is_linked {
@@ -1294,8 +1276,8 @@ test "saving the original's bytes again, or linking to them, doesn't spoil a mov
 test "an original that's deleted file by file makes a move" with Clock = utc_morning() {
   has_namesake = each(false, true)
   watching_every_day(() => {
-    bring_pictured("a", price_10, "approved")
-    if has_namesake { bring_pictured("a", price_99, "draft") }
+    bring("a", "approved", price_10, has_picture: true)
+    if has_namesake { bring("a", "draft", price_99, has_picture: true) }
     copy_post("approved/a", "scheduled/a")
     wait(2s)
     io.remove("posts/approved/a/cup.gif")
@@ -1310,7 +1292,7 @@ test "an original that's deleted file by file makes a move" with Clock = utc_mor
 test "a drag to review counts while a copy waits in approved" with Clock = utc_morning() {
   is_deleted = each(false, true)
   watching_every_day(() => {
-    bring_pictured("a", price_10, "scheduled")
+    bring("a", "scheduled", price_10, has_picture: true)
     copy_post("scheduled/a", "approved/a")
     wait(2s)
     drag("scheduled/a", "review/a")
@@ -1324,7 +1306,7 @@ test "a drag to review counts while a copy waits in approved" with Clock = utc_m
 
 test "two fair steps stand while a copy waits" with Clock = utc_morning() {
   watching_every_day(() => {
-    bring_pictured("a", price_10, "draft")
+    bring("a", "draft", price_10, has_picture: true)
     copy_post("draft/a", "scheduled/a")
     for (from, to) in [("draft/a", "review/a"), ("review/a", "approved/a")] {
       wait(2s)
@@ -1337,7 +1319,7 @@ test "two fair steps stand while a copy waits" with Clock = utc_morning() {
 
 test "a new folder doesn't take the place of an old namesake" with Clock = utc_morning() {
   watching_every_day(() => {
-    bring_pictured("tip", price_10, "scheduled")
+    bring("tip", "scheduled", price_10, has_picture: true)
     io.make_folders("posts/review/tip")
     io.save("posts/review/tip/video.mp4", "film")
     wait(2s)
@@ -1349,8 +1331,8 @@ test "a new folder doesn't take the place of an old namesake" with Clock = utc_m
 
 test "a move by copying stands if an old namesake is deleted meanwhile" with Clock = utc_morning() {
   watching_every_day(() => {
-    bring_pictured("tip", price_10, "scheduled")
-    bring_pictured("tip", price_99, "review")
+    bring("tip", "scheduled", price_10, has_picture: true)
+    bring("tip", "review", price_99, has_picture: true)
     copy_post("review/tip", "approved/tip")
     delete("scheduled/tip")
     wait(2s)
@@ -1362,7 +1344,7 @@ test "a move by copying stands if an old namesake is deleted meanwhile" with Clo
 test "a copy of a duplicate doesn't get the original's approval" with Clock = utc_morning() {
   (first, second) = each(("scheduled/tip", "draft/tip"), ("draft/tip", "scheduled/tip"))
   watching_every_day(() => {
-    bring_pictured("tip", price_10, "scheduled")
+    bring("tip", "scheduled", price_10, has_picture: true)
     copy_post("scheduled/tip", "draft/tip")
     wait(1m)
     copy_post("draft/tip", "approved/tip")
@@ -1376,7 +1358,7 @@ test "a copy of a duplicate doesn't get the original's approval" with Clock = ut
 test "a copy that's changed on the way starts in draft" with Clock = utc_morning() {
   is_on_the_way = each(true, false)
   watching_every_day(() => {
-    bring_pictured("a", price_10, "approved")
+    bring("a", "approved", price_10, has_picture: true)
     copy_post("approved/a", "scheduled/a")
     if is_on_the_way { write("scheduled/a", "{price_10}\nToday only") }
     delete("approved/a")
@@ -1398,7 +1380,7 @@ test "a copy that's changed on the way starts in draft" with Clock = utc_morning
 test "review refuses a timing line in the text after any line break" with Clock = utc_morning() {
   line_break = each("\n", "\r", "\u{b}", "\u{c}", "\u{85}", "\u{2028}", "\u{2029}")
   watching_every_day(() => {
-    bring_pictured("a", "Channel: m\nTea{line_break}Not before: 2027-03-05", "review")
+    bring("a", "review", "Channel: m\nTea{line_break}Not before: 2027-03-05", has_picture: true)
     expect layout_soon() == "draft/a"
     expect note("draft/a") == """
       "a" was sent back to draft.
@@ -1412,7 +1394,7 @@ test "review refuses a timing line in the text after any line break" with Clock 
 
 test "a near miss of a timing line is still ordinary text" with Clock = utc_morning() {
   watching_every_day(() => {
-    bring_pictured("a", "Channel: m\nTea\u{2028}Not before 5 March", "scheduled")
+    bring("a", "scheduled", "Channel: m\nTea\u{2028}Not before 5 March", has_picture: true)
     expect agenda() == "a 01T09:00"
   })
 }
@@ -1420,7 +1402,7 @@ test "a near miss of a timing line is still ordinary text" with Clock = utc_morn
 // The publisher has a in hand for 09:00, and b for 13:00.
 fn hand_over_two() {
   for (name, at) in [("a", "09:00"), ("b", "13:00")] {
-    bring_pictured(name, "Channel: m\nExactly at: 2027-03-01 {at}\nTea", "scheduled")
+    bring(name, "scheduled", "Channel: m\nExactly at: 2027-03-01 {at}\nTea", has_picture: true)
   }
 
   set_notice("720", every_day)
@@ -1483,7 +1465,7 @@ test "a note gives the time that new limits took, until the post is dragged or e
     each(every_day.replace("30", `30, "max_characters": 2`), every_day.replace(`"m"`, `"n"`))
   is_edited = each(false, true)
   watching_every_day(() => {
-    bring_pictured("a", price_10, "scheduled")
+    bring("a", "scheduled", price_10, has_picture: true)
     set_notice("0", settings)
     expect note("approved/a").contains("took its time, which was Monday 1 March 2027, 09:00 UTC.")
 
