@@ -2,6 +2,7 @@
 // one.
 import clock { FakeClock, FakeRandom }
 import file_details
+import json
 import sim
 import sockets { FakeSignals }
 import system { Disks, FakeDisk, FakeEnv, FakeLog }
@@ -31,6 +32,61 @@ fn watching(team: concurrent fn() fails io.Error) {
     },
   )
   expect exit_code == 0
+}
+
+// What channels.json says on a board with one channel. A setting that's none is left out.
+data Settings {
+  time_zone: Text,
+  channel: Text,
+  days: List<Text>,
+  times: List<Text> = ["09:00", "13:00", "17:00"],
+  spacing_minutes: Int,
+  notice_minutes: Int? = none,
+  max_characters: Int? = none,
+}
+
+fn Settings.text(self) -> Text {
+  var rules = "\"days\": {json.encode(@days)}, \"times\": {json.encode(@times)}"
+  rules.add(", \"spacing_minutes\": {@spacing_minutes}")
+  if @notice_minutes is some(minutes) { rules.add(", \"notice_minutes\": {minutes}") }
+  if @max_characters is some(most) { rules.add(", \"max_characters\": {most}") }
+  "\{\"time_zone\": \"{@time_zone}\", \"channels\": \{\"{@channel}\": \{{rules}}}}"
+}
+
+const berlin = Settings {
+  time_zone: "Europe/Berlin",
+  channel: "mastodon",
+  days: ["mon", "tue", "wed", "thu", "fri"],
+  spacing_minutes: 180,
+  max_characters: 3,
+}
+
+const every_day = Settings {
+  time_zone: "UTC",
+  channel: "m",
+  days: ["mon", "tue", "wed", "thu", "fri", "sat", "sun"],
+  spacing_minutes: 30,
+}
+
+// It's 08:00 on Monday 1 March 2027 in Berlin.
+fn berlin_morning() -> FakeClock { FakeClock { ms: 1_803_884_400_000 } }
+
+// It's 08:00 on Monday 1 March 2027 in UTC.
+fn utc_morning() -> FakeClock { FakeClock { ms: 1_803_888_000_000 } }
+
+fn save_settings(text: Str) {
+  io.make_folders("posts")
+  io.save("posts/channels.json", text)
+}
+
+fn change_settings(settings: Settings) {
+  save_settings(settings.text())
+  wait()
+}
+
+fn watching_with(settings: Settings, team: concurrent fn() fails io.Error) {
+  save_settings(settings.text())
+  watching(team)
 }
 
 fn write(folder: Str, text: Str) {
@@ -201,7 +257,7 @@ test "a stage that's dragged away pauses the watcher, and nothing is forgotten" 
 
 test "a mistake in channels.json leaves the earlier channels in force, but stops a new run" {
   watching(() => {
-    io.save("posts/channels.json", "oops")
+    save_settings("oops")
     bring("a", "scheduled")
     expect layout() == "scheduled/a" and times_logged("keeping the earlier channels") == 1
   })
@@ -504,7 +560,7 @@ test "the timetable keeps the spacing across a restart, and follows new settings
     expect timetable()
       == "2027-03-01T11:00:00+00:00\tmastodon\ta\n2027-03-01T15:00:00+00:00\tmastodon\tb\n"
 
-    io.save("posts/channels.json", channels.starter.replace("180", "360"))
+    save_settings(channels.starter.replace("180", "360"))
     wait()
     expect timetable()
       == "2027-03-01T11:00:00+00:00\tmastodon\ta\n2027-03-01T17:00:00+00:00\tmastodon\tb\n"
@@ -538,7 +594,7 @@ test "each post gets a time of its own channel, and keeps its distance only ther
 
 test "the timetable and the notes give times in the board's time zone" {
   watching(() => {
-    io.save("posts/channels.json", channels.starter.replace("UTC", "Europe/Berlin"))
+    save_settings(channels.starter.replace("UTC", "Europe/Berlin"))
     bring("a", "scheduled")
     expect timetable() == "2027-03-01T11:00:00+01:00\tmastodon\ta\n"
     expect note("scheduled/a") == "\"a\" is scheduled for Monday 1 March 2027, 11:00 CET.\n"
@@ -799,21 +855,6 @@ test "two drags with no pause between them count as one" {
   })
 }
 
-const berlin = """
-  \{"time_zone": "Europe/Berlin", "channels": \{"mastodon": \{
-    "days": ["mon", "tue", "wed", "thu", "fri"], "times": ["09:00", "13:00", "17:00"],
-    "spacing_minutes": 180, "max_characters": 3}}}
-  """
-
-// It's 08:00 on Monday 1 March 2027 in Berlin.
-fn berlin_morning() -> FakeClock { FakeClock { ms: 1_803_884_400_000 } }
-
-fn watching_in_berlin(team: concurrent fn() fails io.Error) {
-  io.make_folders("posts")
-  io.save("posts/channels.json", berlin)
-  watching(team)
-}
-
 fn timed(lines: Str) -> Text {
   if lines.is_empty() { "Channel: mastodon\nTea" } else { "Channel: mastodon\n{lines}\nTea" }
 }
@@ -826,7 +867,7 @@ fn agenda() -> Text {
 }
 
 test "an embargo is kept, and is approved with the post" with Clock = berlin_morning() {
-  watching_in_berlin(() => {
+  watching_with(berlin, () => {
     schedule("a", "Not before: 2027-03-03 13:00")
     schedule("b", "not before: 2027-03-06")
     schedule("c")
@@ -838,7 +879,7 @@ test "an embargo is kept, and is approved with the post" with Clock = berlin_mor
 }
 
 test "exact times keep the spacing, and the loser waits in approved" with Clock = berlin_morning() {
-  watching_in_berlin(() => {
+  watching_with(berlin, () => {
     schedule("a", "Exactly at: 2027-03-06 10:30")
     schedule("b", "Exactly at: 2027-03-06 13:29")
     schedule("c", "Exactly at: 2027-03-06 13:30")
@@ -856,7 +897,7 @@ test "exact times keep the spacing, and the loser waits in approved" with Clock 
 
 test "a full queue makes way for urgent posts" with Clock = berlin_morning() {
   last = "e 01T09:00, f 01T15:00, d 02T09:00, a 02T13:00, b 02T17:00, c 03T09:00, g 03T13:00"
-  watching_in_berlin(() => {
+  watching_with(berlin, () => {
     for name in ["a", "b", "c", "d"] { schedule(name) }
     expect agenda() == "a 01T09:00, b 01T13:00, c 01T17:00, d 02T09:00"
 
@@ -874,7 +915,7 @@ test "a full queue makes way for urgent posts" with Clock = berlin_morning() {
 }
 
 test "a post makes way only within its own bounds" with Clock = berlin_morning() {
-  watching_in_berlin(() => {
+  watching_with(berlin, () => {
     for name in ["a", "b", "c", "d"] { schedule(name, "Not after: 2027-03-01") }
     expect agenda() == "a 01T09:00, b 01T13:00, c 01T17:00"
 
@@ -889,7 +930,7 @@ test "a post makes way only within its own bounds" with Clock = berlin_morning()
 }
 
 test "of posts that arrive together, the most urgent go first" with Clock = berlin_morning() {
-  watching_in_berlin(() => {
+  watching_with(berlin, () => {
     posts = [
       ("a", timed("")),
       ("b", timed("Not after: 2027-03-05")),
@@ -914,14 +955,14 @@ test "a mistake in the timing lines sends a post back to draft" with Clock = ber
     ("\nNot before: 2027-03-05", "directly under the Channel line"),
   )
 
-  watching_in_berlin(() => {
+  watching_with(berlin, () => {
     bring_together([("a", timed(lines)), ("b", timed("\nNot before: coffee"))], "review")
     expect layout() == "draft/a review/b" and note("draft/a").contains(why)
   })
 }
 
 test "only entering scheduled depends on the clock" with Clock = berlin_morning() {
-  watching_in_berlin(() => {
+  watching_with(berlin, () => {
     schedule("a", "Exactly at: 2027-02-28 10:00")
     schedule("b", "Not before: 2027-03-06\nNot after: 2027-03-07")
     schedule("c", "Exactly at: 2027-10-31 02:30")
@@ -932,37 +973,34 @@ test "only entering scheduled depends on the clock" with Clock = berlin_morning(
 }
 
 test "a post that new settings displace is placed by the same rules" with Clock = berlin_morning() {
-  watching_in_berlin(() => {
+  watching_with(berlin, () => {
     schedule("a")
     schedule("b", "Exactly at: 2027-03-01 12:00")
     expect agenda() == "a 01T09:00, b 01T12:00"
 
-    wider = berlin.replace("180", "240")
-    io.save("posts/channels.json", wider)
-    wait()
+    wider = Settings { ..berlin, spacing_minutes: 240 }
+    change_settings(wider)
     expect agenda() == "b 01T12:00, a 01T17:00"
 
-    io.save("posts/channels.json", wider.replace("Berlin", "London"))
-    wait()
+    change_settings(Settings { ..wider, time_zone: "Europe/London" })
     expect timetable()
       == "2027-03-01T12:00:00+00:00\tmastodon\tb\n2027-03-01T17:00:00+00:00\tmastodon\ta\n"
   })
 }
 
 test "settings that change while the watcher is off can send a post back" {
-  watching_in_berlin(() => {
+  watching_with(berlin, () => {
     schedule("a", "Exactly at: 2027-03-02 15:00")
     schedule("b", "Exactly at: 2027-03-02 12:00")
   })
 
-  io.save("posts/channels.json", berlin.replace("180", "240"))
-  watching(() => {})
+  watching_with(Settings { ..berlin, spacing_minutes: 240 }, () => {})
   expect agenda() == "b 02T12:00" and note("approved/a").contains(`such as "b"`)
 }
 
 test "whenever the power fails, making way is all or nothing" with Clock = berlin_morning() {
   set_time_limit(120s)
-  watching_in_berlin(() => {
+  watching_with(berlin, () => {
     bring_together([("a", timed("")), ("b", timed(""))], "scheduled")
     bring_together(
       [("c", timed("Exactly at: 2027-03-01 11:00")), ("d", timed("Not after: 2027-03-01 13:00"))],
@@ -992,7 +1030,7 @@ test "when several people drag at once, one gets a contested time, and no plain 
     ("z", timed("")),
   ]
 
-  watching_in_berlin(() => {
+  watching_with(berlin, () => {
     schedule("a")
     bring_together(posts, "approved")
     _ = tasks.map_index(3, person => {
@@ -1010,7 +1048,7 @@ test "when several people drag at once, one gets a contested time, and no plain 
 
 test "an embargo that lacks its colon sends a post back to draft" with Clock = berlin_morning() {
   above = each("", "Cake\n")
-  watching_in_berlin(() => {
+  watching_with(berlin, () => {
     bring_together(
       [("a", timed("{above}Not before 2027-03-05")), ("b", timed("{above}Not before 5 March"))],
       "review",
@@ -1019,30 +1057,25 @@ test "an embargo that lacks its colon sends a post back to draft" with Clock = b
   })
 }
 
-fn set_notice(minutes: Str, settings: Str = berlin) {
-  io.save("posts/channels.json", settings.replace("}}}", ", \"notice_minutes\": {minutes}}}}"))
-  wait()
-}
-
 test "a plain post gets the first time that gives notice" with Clock = berlin_morning() {
-  (minutes, at) = each(
-    ("60", "01T13:00"),
-    ("55", "01T09:00"),
-    ("0", "01T09:00"),
-    ("", "01T09:00"),
-    ("10080", "08T09:00"),
+  (notice_minutes, at) = each<(Int?, Str)>(
+    (60, "01T13:00"),
+    (55, "01T09:00"),
+    (0, "01T09:00"),
+    (none, "01T09:00"),
+    (10080, "08T09:00"),
   )
 
-  watching_in_berlin(() => {
-    if not minutes.is_empty() { set_notice(minutes) }
+  watching_with(berlin, () => {
+    change_settings(Settings { ..berlin, notice_minutes })
     schedule("a")
     expect agenda() == "a {at}"
   })
 }
 
 test "a post whose times are all too soon goes back to approved" with Clock = berlin_morning() {
-  watching_in_berlin(() => {
-    set_notice("120")
+  watching_with(berlin, () => {
+    change_settings(Settings { ..berlin, notice_minutes: 120 })
     schedule("a", "Exactly at: 2027-03-01 09:30")
     schedule("b", "Not after: 2027-03-01 12:00")
     schedule("c", "Exactly at: 2027-03-01 07:00")
@@ -1058,7 +1091,7 @@ test "a post whose times are all too soon goes back to approved" with Clock = be
     expect note("approved/c").contains("Its time has passed.")
 
     delete("scheduled/d")
-    set_notice("30")
+    change_settings(Settings { ..berlin, notice_minutes: 30 })
     drag("approved/a", "scheduled/a")
     wait()
     expect agenda() == "a 01T09:30"
@@ -1066,8 +1099,8 @@ test "a post whose times are all too soon goes back to approved" with Clock = be
 }
 
 test "a time that's freed too late is given to nobody" with Clock = berlin_morning() {
-  watching_in_berlin(() => {
-    set_notice("30")
+  watching_with(berlin, () => {
+    change_settings(Settings { ..berlin, notice_minutes: 30 })
     for name in ["a", "b"] { schedule(name) }
     wait(40m)
     drag("scheduled/a", "approved/a")
@@ -1083,10 +1116,12 @@ test "a time that's freed too late is given to nobody" with Clock = berlin_morni
 }
 
 test "a mistake in the notice leaves the earlier one in force" with Clock = berlin_morning() {
-  watching_in_berlin(() => {
-    set_notice("60")
+  watching_with(berlin, () => {
+    settings = Settings { ..berlin, notice_minutes: 60 }
+    change_settings(settings)
     for index, minutes in ["-1", "10081", `"soon"`] {
-      set_notice(minutes)
+      save_settings(settings.text().replace("60", minutes))
+      wait()
       expect times_logged("notice_minutes") == index + 1
     }
 
@@ -1097,8 +1132,8 @@ test "a mistake in the notice leaves the earlier one in force" with Clock = berl
 
 test "a post that's in hand doesn't make way" with Clock = berlin_morning() {
   is_in_hand = each(false, true)
-  watching_in_berlin(() => {
-    set_notice("30")
+  watching_with(berlin, () => {
+    change_settings(Settings { ..berlin, notice_minutes: 30 })
     for name in ["a", "b"] { schedule(name) }
     wait(if is_in_hand { 40m } else { 20m })
     schedule("c", "Exactly at: 2027-03-01 11:00")
@@ -1112,9 +1147,9 @@ test "a post that's in hand doesn't make way" with Clock = berlin_morning() {
 
 test "raising the notice takes no post's time away" with Clock = berlin_morning() {
   last = "a 01T09:00, c 01T13:00, b 01T17:00"
-  watching_in_berlin(() => {
+  watching_with(berlin, () => {
     for name in ["a", "b"] { schedule(name) }
-    set_notice("120")
+    change_settings(Settings { ..berlin, notice_minutes: 120 })
     expect agenda() == "a 01T09:00, b 01T13:00"
 
     schedule("c", "Not after: 2027-03-01 13:00")
@@ -1126,11 +1161,11 @@ test "raising the notice takes no post's time away" with Clock = berlin_morning(
 }
 
 test "new times don't move a post that's in hand" with Clock = berlin_morning() {
-  watching_in_berlin(() => {
-    set_notice("30")
+  watching_with(berlin, () => {
+    change_settings(Settings { ..berlin, notice_minutes: 30 })
     for name in ["a", "b"] { schedule(name) }
     wait(40m)
-    set_notice("30", berlin.replace(`"09:00", "13:00", "17:00"`, `"14:00", "18:00"`))
+    change_settings(Settings { ..berlin, notice_minutes: 30, times: ["14:00", "18:00"] })
     expect agenda() == "a 01T09:00, b 01T14:00"
   })
 
@@ -1141,14 +1176,14 @@ test "new times don't move a post that's in hand" with Clock = berlin_morning() 
 test "a post in hand can be deleted, and has to meet the requirements"
     with Clock = berlin_morning() {
   (way, place) = each((1, ""), (2, "review/a"), (3, "approved/a"), (4, "approved/a"))
-  watching_in_berlin(() => {
+  watching_with(berlin, () => {
     schedule("a")
-    set_notice("120")
+    change_settings(Settings { ..berlin, notice_minutes: 120 })
     match way {
       1 => delete("scheduled/a")
       2 => write("scheduled/a", coffee)
-      3 => set_notice("120", berlin.replace(`"max_characters": 3`, `"max_characters": 2`))
-      else => set_notice("120", berlin.replace("mastodon", "fax"))
+      3 => change_settings(Settings { ..berlin, notice_minutes: 120, max_characters: 2 })
+      else => change_settings(Settings { ..berlin, notice_minutes: 120, channel: "fax" })
     }
 
     expect layout_soon() == place and agenda() == ""
@@ -1163,9 +1198,9 @@ test "a post in hand doesn't break its lines in a new time zone" with Clock = be
     ("Exactly at: 2027-03-01 09:00", ""),
   )
 
-  watching_in_berlin(() => {
+  watching_with(berlin, () => {
     schedule("a", lines)
-    set_notice("120", berlin.replace("Berlin", "London"))
+    change_settings(Settings { ..berlin, notice_minutes: 120, time_zone: "Europe/London" })
     expect agenda() == times and note("approved/a").contains("120 minutes") == times.is_empty()
   })
 }
@@ -1181,9 +1216,9 @@ test "when several people drag at once, none displaces a post in hand" (
     ("z", timed("")),
   ]
 
-  watching_in_berlin(() => {
+  watching_with(berlin, () => {
     schedule("a")
-    set_notice("120")
+    change_settings(Settings { ..berlin, notice_minutes: 120 })
     bring_together(posts, "approved")
     _ = tasks.map_index(3, person => {
       wait(Duration.from_ms([first, second, third][person]))
@@ -1196,27 +1231,12 @@ test "when several people drag at once, none displaces a post in hand" (
   })
 }
 
-const every_day = """
-  \{"time_zone": "UTC", "channels": \{"m": \{
-    "days": ["mon", "tue", "wed", "thu", "fri", "sat", "sun"], "times": ["09:00", "13:00", "17:00"],
-    "spacing_minutes": 30}}}
-  """
-
 const price_10 = "Channel: m\nPrice 10"
 const price_99 = "Channel: m\nPrice 99"
 
-// It's 08:00 on Monday 1 March 2027 in UTC.
-fn utc_morning() -> FakeClock { FakeClock { ms: 1_803_888_000_000 } }
-
-fn watching_every_day(team: concurrent fn() fails io.Error) {
-  io.make_folders("posts")
-  io.save("posts/channels.json", every_day)
-  watching(team)
-}
-
 test "a copy gets no approval that its original has lost meanwhile" with Clock = utc_morning() {
   is_dragged = each(true, false)
-  watching_every_day(() => {
+  watching_with(every_day, () => {
     bring("a", "approved", price_10, has_picture: true)
     copy_post("approved/a", "scheduled/a")
     wait(2s)
@@ -1235,7 +1255,7 @@ test "an edit makes the copy a duplicate however soon the original is then delet
   glimpse: Glimpse,
 ) with Clock = utc_morning() {
   edit_way = each(1..=3)
-  watching_every_day(() => {
+  watching_with(every_day, () => {
     bring("a", "approved", price_10, has_picture: true)
     copy_post("approved/a", "scheduled/a")
     wait(2s)
@@ -1255,7 +1275,7 @@ test "an edit makes the copy a duplicate however soon the original is then delet
 test "saving the original's bytes again, or linking to them, doesn't spoil a move"
     with Clock = utc_morning() {
   is_linked = each(false, true)
-  watching_every_day(() => {
+  watching_with(every_day, () => {
     bring("a", "approved", price_10, has_picture: true)
     copy_post("approved/a", "scheduled/a")
     wait(2s)
@@ -1275,7 +1295,7 @@ test "saving the original's bytes again, or linking to them, doesn't spoil a mov
 
 test "an original that's deleted file by file makes a move" with Clock = utc_morning() {
   has_namesake = each(false, true)
-  watching_every_day(() => {
+  watching_with(every_day, () => {
     bring("a", "approved", price_10, has_picture: true)
     if has_namesake { bring("a", "draft", price_99, has_picture: true) }
     copy_post("approved/a", "scheduled/a")
@@ -1291,7 +1311,7 @@ test "an original that's deleted file by file makes a move" with Clock = utc_mor
 
 test "a drag to review counts while a copy waits in approved" with Clock = utc_morning() {
   is_deleted = each(false, true)
-  watching_every_day(() => {
+  watching_with(every_day, () => {
     bring("a", "scheduled", price_10, has_picture: true)
     copy_post("scheduled/a", "approved/a")
     wait(2s)
@@ -1305,7 +1325,7 @@ test "a drag to review counts while a copy waits in approved" with Clock = utc_m
 }
 
 test "two fair steps stand while a copy waits" with Clock = utc_morning() {
-  watching_every_day(() => {
+  watching_with(every_day, () => {
     bring("a", "draft", price_10, has_picture: true)
     copy_post("draft/a", "scheduled/a")
     for (from, to) in [("draft/a", "review/a"), ("review/a", "approved/a")] {
@@ -1318,7 +1338,7 @@ test "two fair steps stand while a copy waits" with Clock = utc_morning() {
 }
 
 test "a new folder doesn't take the place of an old namesake" with Clock = utc_morning() {
-  watching_every_day(() => {
+  watching_with(every_day, () => {
     bring("tip", "scheduled", price_10, has_picture: true)
     io.make_folders("posts/review/tip")
     io.save("posts/review/tip/video.mp4", "film")
@@ -1330,7 +1350,7 @@ test "a new folder doesn't take the place of an old namesake" with Clock = utc_m
 }
 
 test "a move by copying stands if an old namesake is deleted meanwhile" with Clock = utc_morning() {
-  watching_every_day(() => {
+  watching_with(every_day, () => {
     bring("tip", "scheduled", price_10, has_picture: true)
     bring("tip", "review", price_99, has_picture: true)
     copy_post("review/tip", "approved/tip")
@@ -1343,7 +1363,7 @@ test "a move by copying stands if an old namesake is deleted meanwhile" with Clo
 
 test "a copy of a duplicate doesn't get the original's approval" with Clock = utc_morning() {
   (first, second) = each(("scheduled/tip", "draft/tip"), ("draft/tip", "scheduled/tip"))
-  watching_every_day(() => {
+  watching_with(every_day, () => {
     bring("tip", "scheduled", price_10, has_picture: true)
     copy_post("scheduled/tip", "draft/tip")
     wait(1m)
@@ -1357,7 +1377,7 @@ test "a copy of a duplicate doesn't get the original's approval" with Clock = ut
 
 test "a copy that's changed on the way starts in draft" with Clock = utc_morning() {
   is_on_the_way = each(true, false)
-  watching_every_day(() => {
+  watching_with(every_day, () => {
     bring("a", "approved", price_10, has_picture: true)
     copy_post("approved/a", "scheduled/a")
     if is_on_the_way { write("scheduled/a", "{price_10}\nToday only") }
@@ -1379,7 +1399,7 @@ test "a copy that's changed on the way starts in draft" with Clock = utc_morning
 
 test "review refuses a timing line in the text after any line break" with Clock = utc_morning() {
   line_break = each("\n", "\r", "\u{b}", "\u{c}", "\u{85}", "\u{2028}", "\u{2029}")
-  watching_every_day(() => {
+  watching_with(every_day, () => {
     bring("a", "review", "Channel: m\nTea{line_break}Not before: 2027-03-05", has_picture: true)
     expect layout_soon() == "draft/a"
     expect note("draft/a") == """
@@ -1393,11 +1413,13 @@ test "review refuses a timing line in the text after any line break" with Clock 
 }
 
 test "a near miss of a timing line is still ordinary text" with Clock = utc_morning() {
-  watching_every_day(() => {
+  watching_with(every_day, () => {
     bring("a", "scheduled", "Channel: m\nTea\u{2028}Not before 5 March", has_picture: true)
     expect agenda() == "a 01T09:00"
   })
 }
+
+const long_notice = Settings { ..every_day, notice_minutes: 720 }
 
 // The publisher has a in hand for 09:00, and b for 13:00.
 fn hand_over_two() {
@@ -1405,7 +1427,7 @@ fn hand_over_two() {
     bring(name, "scheduled", "Channel: m\nExactly at: 2027-03-01 {at}\nTea", has_picture: true)
   }
 
-  set_notice("720", every_day)
+  change_settings(long_notice)
   expect agenda() == "a 01T09:00, b 01T13:00"
 }
 
@@ -1422,16 +1444,16 @@ fn too_soon_note(name: Str, lost: Str?) -> Text {
 
 test "a note gives the time that a wider spacing took" with Clock = utc_morning() {
   is_running = each(true, false)
-  wider = every_day.replace("30", "241")
-  watching_every_day(() => {
+  wider = Settings { ..long_notice, spacing_minutes: 241 }
+  watching_with(every_day, () => {
     hand_over_two()
     if is_running {
-      set_notice("720", wider)
+      change_settings(wider)
       expect note("approved/b") == too_soon_note("b", "13:00 UTC")
     }
   })
 
-  set_notice("720", wider)
+  change_settings(wider)
   watching(() => {
     expect layout() == "approved/b scheduled/a" and agenda() == "a 01T09:00"
     expect note("approved/b") == too_soon_note("b", "13:00 UTC")
@@ -1443,9 +1465,9 @@ test "a note gives the time that a wider spacing took" with Clock = utc_morning(
 }
 
 test "a note gives the time that a new time zone took, in that zone" with Clock = utc_morning() {
-  watching_every_day(() => {
+  watching_with(every_day, () => {
     hand_over_two()
-    set_notice("720", every_day.replace("UTC", "America/New_York"))
+    change_settings(Settings { ..long_notice, time_zone: "America/New_York" })
     expect layout() == "approved/a approved/b" and timetable() == ""
     expect note("approved/a") == too_soon_note("a", "04:00 EST")
     expect note("approved/b") == too_soon_note("b", "08:00 EST")
@@ -1454,7 +1476,7 @@ test "a note gives the time that a new time zone took, in that zone" with Clock 
     expect layout_soon() == "approved/a approved/b"
     expect note("approved/a") == too_soon_note("a", none)
 
-    set_notice("720", every_day)
+    change_settings(long_notice)
     expect note("approved/b") == too_soon_note("b", "13:00 UTC")
   })
 }
@@ -1462,11 +1484,11 @@ test "a note gives the time that a new time zone took, in that zone" with Clock 
 test "a note gives the time that new limits took, until the post is dragged or edited"
     with Clock = utc_morning() {
   settings =
-    each(every_day.replace("30", `30, "max_characters": 2`), every_day.replace(`"m"`, `"n"`))
+    each(Settings { ..every_day, max_characters: 2 }, Settings { ..every_day, channel: "n" })
   is_edited = each(false, true)
-  watching_every_day(() => {
+  watching_with(every_day, () => {
     bring("a", "scheduled", price_10, has_picture: true)
-    set_notice("0", settings)
+    change_settings(settings)
     expect note("approved/a").contains("took its time, which was Monday 1 March 2027, 09:00 UTC.")
 
     if is_edited { write("approved/a", price_99) } else { drag("approved/a", "scheduled/a") }
