@@ -1,167 +1,16 @@
-// These tests run the real main on a fake disk, in simulated time. The scripts in test/ use a real
-// one.
-import clock { FakeClock, FakeRandom }
+// How the real main starts and stops. The tests of what it does meanwhile are in end_to_end/.
 import file_details
-import json
 import sim
-import sockets { FakeSignals }
-import system { Disks, FakeDisk, FakeEnv, FakeLog }
-import unix { FakeWatch }
 import ./channels
-
-const stages = ["draft", "review", "approved", "scheduled"]
-const tea = "Channel: mastodon\n\nTea is ready."
-const coffee = "Channel: mastodon\n\nCoffee is ready."
-
-with Env = FakeEnv { vars: Map(), arguments: ["posts"] },
-  Fs, Disk, Disks, FileInfo, FileControl = FakeDisk.new(),
-  Watch = FakeWatch.new(),
-  Signals = FakeSignals.new(),
-  Random = FakeRandom.new(),
-  Log = FakeLog.new()
-
-fn wait(time: Duration = 3s) { _ = tasks.sleep(time) }
-
-// Runs the watcher for as long as the team is at work.
-fn watching(team: concurrent fn() fails io.Error) {
-  exit_code = tasks.cancel_when(
-    () => main(),
-    () => {
-      wait()
-      team() catch e { panic("the team's step failed: {e}") }
-    },
-  )
-  expect exit_code == 0
+import ./end_to_end/team {
+  Pause, Settings, Step, add_picture, agenda, berlin, berlin_morning, bring, bring_together,
+  change_settings, coffee, copy_post, delete, drag, every_day, layout, layout_after_copy_wait,
+  layout_soon, note, places, price_10, price_99, run_for, save_settings, schedule, stages,
+  step_after_move, tea, timed, times_logged, timetable, utc_morning, wait, watching, watching_with,
+  write,
 }
 
-// What channels.json says on a board with one channel. A setting that's none is left out.
-data Settings {
-  time_zone: Text,
-  channel: Text,
-  days: List<Text>,
-  times: List<Text> = ["09:00", "13:00", "17:00"],
-  spacing_minutes: Int,
-  notice_minutes: Int? = none,
-  max_characters: Int? = none,
-}
-
-fn Settings.text(self) -> Text {
-  var rules = "\"days\": {json.encode(@days)}, \"times\": {json.encode(@times)}"
-  rules.add(", \"spacing_minutes\": {@spacing_minutes}")
-  if @notice_minutes is some(minutes) { rules.add(", \"notice_minutes\": {minutes}") }
-  if @max_characters is some(most) { rules.add(", \"max_characters\": {most}") }
-  "\{\"time_zone\": \"{@time_zone}\", \"channels\": \{\"{@channel}\": \{{rules}}}}"
-}
-
-const berlin = Settings {
-  time_zone: "Europe/Berlin",
-  channel: "mastodon",
-  days: ["mon", "tue", "wed", "thu", "fri"],
-  spacing_minutes: 180,
-  max_characters: 3,
-}
-
-const every_day = Settings {
-  time_zone: "UTC",
-  channel: "m",
-  days: ["mon", "tue", "wed", "thu", "fri", "sat", "sun"],
-  spacing_minutes: 30,
-}
-
-// It's 08:00 on Monday 1 March 2027 in Berlin.
-fn berlin_morning() -> FakeClock { FakeClock { ms: 1_803_884_400_000 } }
-
-// It's 08:00 on Monday 1 March 2027 in UTC.
-fn utc_morning() -> FakeClock { FakeClock { ms: 1_803_888_000_000 } }
-
-fn save_settings(text: Str) {
-  io.make_folders("posts")
-  io.save("posts/channels.json", text)
-}
-
-fn change_settings(settings: Settings) {
-  save_settings(settings.text())
-  wait()
-}
-
-fn watching_with(settings: Settings, team: concurrent fn() fails io.Error) {
-  save_settings(settings.text())
-  watching(team)
-}
-
-fn write(folder: Str, text: Str) {
-  top = io.Folder.open_to_edit("posts")
-  top.make_folders(folder)
-  top.save("{folder}/post.txt", text)
-}
-
-fn add_picture(folder: Str) {
-  top = io.Folder.open_to_edit("posts")
-  top.make_folders(folder)
-  top.save("{folder}/cup.gif", "GIF89a")
-}
-
-fn drag(from: Str, to: Str) { io.Folder.open_to_edit("posts").rename_new(from, to) }
-
-fn copy_post(from: Str, to: Str) {
-  top = io.Folder.open_to_edit("posts")
-  top.make_folders(to)
-  for name in top.list_names(from) { top.copy_file("{from}/{name}", "{to}/{name}") }
-}
-
-fn delete(path: Str) { io.Folder.open_to_edit("posts").remove_tree(path) }
-
-// README.md asks for this much between two drags.
-const between_drags = 2s
-
-// Writes each post's text in draft, and drags them all through each stage up to `last`.
-fn bring_together(posts: [(Str, Text)], last: Str, pause: Duration = between_drags) {
-  for (name, text) in posts { write("draft/{name}", text) }
-  for step in 1..=(stages.find(last) else panic("not a stage")) {
-    wait(pause)
-    for (name, _) in posts { drag("{stages[step - 1]}/{name}", "{stages[step]}/{name}") }
-  }
-
-  wait(pause)
-}
-
-fn bring(name: Str, last: Str, text: Str = tea, has_picture: Bool = false) {
-  if has_picture { add_picture("draft/{name}") }
-  bring_together([(name, text)], last)
-}
-
-// Lists the posts' folders.
-fn places() -> List<Text> {
-  var found = List<Text>()
-  for stage in stages {
-    for entry in io.list("posts/{stage}") {
-      if entry.stat.kind is :folder { found.push("{stage}/{entry.name}") }
-    }
-  }
-
-  found
-}
-
-fn layout() -> Text { places().join(" ") }
-
-fn layout_soon() -> Text {
-  wait()
-  layout()
-}
-
-fn layout_after_copy_wait() -> Text {
-  wait(10s)
-  layout_soon()
-}
-
-fn note(place: Str) -> Text {
-  top = io.Folder.open_to_read("posts")
-  top.read_text("{place}.greenlight.txt") catch io.Error { reason: :missing, .. } { "no note" }
-}
-
-fn timetable() -> Text { io.read_text("posts/schedule.txt") }
-
-fn times_logged(text: Str) -> Int { Log.lines.count(line => line.contains(text)) }
+with main
 
 test "a post that skips a step is moved back, under a new name if its own is taken" {
   watching(() => {
@@ -628,8 +477,6 @@ test "on a full disk the timetable is withdrawn, and the work is caught up with 
   })
 }
 
-fn run_for(time: Duration) -> u8 { tasks.cancel_when(() => main(), () => wait(time)) }
-
 // Leaves the watcher two posts to move back, and one to leave alone.
 fn prepare_returns() {
   watching(() => {
@@ -684,7 +531,6 @@ test "a passing fault of the disk costs no approval, and grants none" {
 }
 
 type Slot = Int where 0 <= it < 3
-type Step = Int where 0 <= it < 4
 
 type Action =
   | forward(Slot)
@@ -694,11 +540,6 @@ type Action =
   | rewrite(Slot)
 
 type Actions = List<Action> where it.size <= 10
-
-// Where the spec says that a post ends up when it's moved.
-fn step_after_move(from: Step, to: Step) -> Step {
-  if to > from + 1 { from } else { to }
-}
 
 test "the board agrees with a plain model of the workflow" (actions: Actions) {
   watching(() => for slot, stage in stages[1..] { bring("{slot}", stage) })
@@ -795,7 +636,6 @@ test "whatever the timing, a copy is a move if its original goes within the wait
   })
 }
 
-type Pause = Int where 0 <= it <= 2500
 type Pauses = List<Pause> where it.size <= 8
 
 // Nobody drags straight from review to approved, so an edit can only be approved by a detour
@@ -853,17 +693,6 @@ test "two drags with no pause between them count as one" {
     drag("review/b", "approved/b")
     expect layout_soon() == "draft/b approved/a"
   })
-}
-
-fn timed(lines: Str) -> Text {
-  if lines.is_empty() { "Channel: mastodon\nTea" } else { "Channel: mastodon\n{lines}\nTea" }
-}
-
-fn schedule(name: Str, lines: Str = "") { bring(name, "scheduled", timed(lines)) }
-
-// Gives each line of the timetable as a name, a day of the month and a time.
-fn agenda() -> Text {
-  timetable().lines().map(line => "{line.cut_last('\t').1 else ""} {line[8..16]}").join(", ")
 }
 
 test "an embargo is kept, and is approved with the post" with Clock = berlin_morning() {
@@ -1230,9 +1059,6 @@ test "when several people drag at once, none displaces a post in hand" (
     expect note("approved/x").contains(`such as "a"`)
   })
 }
-
-const price_10 = "Channel: m\nPrice 10"
-const price_99 = "Channel: m\nPrice 99"
 
 test "a copy gets no approval that its original has lost meanwhile" with Clock = utc_morning() {
   is_dragged = each(true, false)
