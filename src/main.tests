@@ -1,7 +1,32 @@
 // How the real main starts and stops. The tests of what it does meanwhile are in end_to_end/.
-import ./end_to_end/team { bring, layout, run_for, times_logged, wait, watching }
+import ./end_to_end/team {
+  bring, delete, duplicate_note, every_day, layout, layout_after_copy_wait, note, price_10, run_for,
+  times_logged, timetable, utc_morning, wait, watching, watching_with,
+}
 
 with main
+
+test "a wait that's too short is refused before any folder is made" {
+  option = each("--settle", "--copy-wait")
+  Env.arguments += [option, "99ms"]
+  expect main() == 2 and not io.exists("posts")
+  expect Log.lines == ["greenlight: {option}: has to be at least 100ms (see --help)"]
+}
+
+test "without its ledger, every post starts again in draft" with Clock = utc_morning() {
+  watching_with(every_day, () => {
+    for (name, stage) in [("a", "scheduled"), ("b", "review"), ("c", "draft")] {
+      bring(name, stage, price_10)
+    }
+  })
+
+  delete(".greenlight/ledger.json")
+  watching(() => {
+    expect layout_after_copy_wait() == "draft/a draft/b draft/c" and timetable() == ""
+    for name in ["a", "b"] { expect note("draft/{name}") == duplicate_note(name) }
+    expect note("draft/c") == "no note"
+  })
+}
 
 test "a damaged ledger stops the watcher before it moves anything" {
   watching(() => bring("a", "approved"))

@@ -4,8 +4,8 @@ import io
 import sim
 import /src/main
 import ./team {
-  Step, add_picture, agenda, bring, bring_together, coffee, copy_post, delete, drag, every_day,
-  layout, layout_after_copy_wait, layout_soon, note, places, price_10, price_99, stages,
+  Step, add_picture, agenda, bring, bring_together, coffee, copy_post, delete, drag, duplicate_note,
+  every_day, layout, layout_after_copy_wait, layout_soon, note, places, price_10, price_99, stages,
   step_after_move, tea, times_logged, timetable, utc_morning, wait, watching, watching_with, write,
 }
 
@@ -288,6 +288,21 @@ test "a drag to review counts while a copy waits in approved" with Clock = utc_m
     expect layout_after_copy_wait() == if is_deleted { "draft/a" } else { "draft/a review/a" }
     expect note("draft/a").contains("new or a duplicate") and timetable() == ""
     expect note("review/a").contains("skipped a step") != is_deleted
+  })
+}
+
+test "renaming the original makes its copy a duplicate" with Clock = utc_morning() {
+  is_deleted = each(false, true)
+  watching_with(every_day, () => {
+    bring("a", "approved", price_10)
+    copy_post("approved/a", "scheduled/a")
+    wait(2s)
+    drag("approved/a", "approved/b")
+    wait(3s)
+    if is_deleted { delete("approved/b") }
+    expect layout_after_copy_wait() == if is_deleted { "draft/a" } else { "draft/a approved/b" }
+    expect note("draft/a") == duplicate_note("a") and note("approved/b") == "no note"
+    expect timetable() == ""
   })
 }
 

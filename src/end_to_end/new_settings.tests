@@ -3,8 +3,8 @@ import /src/channels
 import /src/main
 import ./team {
   Settings, agenda, berlin, berlin_morning, bring, change_settings, drag, every_day, layout,
-  layout_soon, note, price_10, price_99, save_settings, schedule, times_logged, timetable,
-  utc_morning, wait, watching, watching_with, write,
+  layout_after_copy_wait, layout_soon, note, price_10, price_99, save_settings, schedule,
+  times_logged, timetable, utc_morning, wait, watching, watching_with, write,
 }
 
 with main
@@ -125,6 +125,19 @@ fn too_soon_note(name: Str, lost: Str?) -> Text {
     """
 }
 
+test "a post that gets another time isn't told of the one that it lost" with Clock = utc_morning() {
+  watching_with(every_day, () => {
+    for name in ["a", "b"] { bring(name, "scheduled", price_10) }
+    change_settings(long_notice)
+    expect agenda() == "a 01T09:00, b 01T13:00"
+
+    change_settings(Settings { ..long_notice, spacing_minutes: 241 })
+    expect layout_after_copy_wait() == "scheduled/a scheduled/b"
+    expect agenda() == "a 01T09:00, b 02T09:00"
+    expect note("scheduled/b") == "\"b\" is scheduled for Tuesday 2 March 2027, 09:00 UTC.\n"
+  })
+}
+
 test "a note gives the time that a wider spacing took" with Clock = utc_morning() {
   is_running = each(true, false)
   wider = Settings { ..long_notice, spacing_minutes: 241 }
@@ -144,6 +157,16 @@ test "a note gives the time that a wider spacing took" with Clock = utc_morning(
     drag("approved/b", "scheduled/b")
     expect layout_soon() == "approved/b scheduled/a"
     expect note("approved/b") == too_soon_note("b", none)
+  })
+}
+
+test "a note still gives a lost time after its post is renamed" with Clock = utc_morning() {
+  watching_with(every_day, () => {
+    hand_over_two()
+    change_settings(Settings { ..long_notice, spacing_minutes: 241 })
+    drag("approved/b", "approved/c")
+    expect layout_after_copy_wait() == "approved/c scheduled/a"
+    expect note("approved/c") == too_soon_note("c", "13:00 UTC") and note("approved/b") == "no note"
   })
 }
 

@@ -3,7 +3,8 @@ import file_details
 import io
 import /src/main
 import ./team {
-  bring, coffee, drag, layout, layout_soon, note, tea, timetable, wait, watching, write,
+  bring, coffee, delete, drag, every_day, layout, layout_after_copy_wait, layout_soon, note,
+  price_10, tea, timetable, utc_morning, wait, watching, watching_with, write,
 }
 
 with main
@@ -97,6 +98,21 @@ test "nothing in a post is touched, even if it's named like a note or linked to 
       expect top.read_text("draft/{name}/old.greenlight.txt") == "mine"
       expect top.read_text("draft/{name}/post.txt") == tea
     }
+  })
+}
+
+test "the watcher puts its own files right, and leaves others alone" with Clock = utc_morning() {
+  watching_with(every_day, () => {
+    bring("a", "scheduled", price_10)
+    io.save("posts/schedule.txt", "oops")
+    delete("scheduled/a.greenlight.txt")
+    for name in ["x.greenlight.txt", "ideas.txt"] { io.save("posts/review/{name}", "mine") }
+
+    expect layout_after_copy_wait() == "scheduled/a"
+    expect timetable() == "2027-03-01T09:00:00+00:00\tm\ta\n"
+    expect note("scheduled/a") == "\"a\" is scheduled for Monday 1 March 2027, 09:00 UTC.\n"
+    expect io.list_names("posts/review") == ["ideas.txt"]
+    expect io.read_text("posts/review/ideas.txt") == "mine"
   })
 }
 

@@ -4,8 +4,9 @@ import io
 import tasks
 import /src/main
 import ./team {
-  Pause, Step, bring, coffee, copy_post, delete, drag, layout, layout_soon, note, places, stages,
-  step_after_move, tea, timetable, wait, watching, write,
+  Pause, Step, bring, coffee, copy_post, delete, drag, every_day, layout, layout_after_copy_wait,
+  layout_soon, note, places, price_10, price_99, stages, step_after_move, tea, timetable,
+  utc_morning, wait, watching, watching_with, write,
 }
 
 with main
@@ -91,6 +92,16 @@ test "an edit just after the drag to approved isn't approved" {
     drag("review/a", "approved/a")
     write("approved/a", coffee)
     expect layout_soon() == "review/a" and note("review/a").contains("just as it left review")
+  })
+}
+
+test "a post that's edited and dragged to draft at once stays there" with Clock = utc_morning() {
+  watching_with(every_day, () => {
+    bring("a", "scheduled", price_10)
+    write("scheduled/a", price_99)
+    drag("scheduled/a", "draft/a")
+    expect layout_after_copy_wait() == "draft/a"
+    expect note("draft/a") == "no note" and timetable() == ""
   })
 }
 

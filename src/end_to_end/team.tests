@@ -172,6 +172,15 @@ pub fn note(place: Str) -> Text {
   top.read_text("{place}.greenlight.txt") catch io.Error { reason: :missing, .. } { "no note" }
 }
 
+pub fn duplicate_note(name: Str) -> Text {
+  """
+    "{name}" was sent back to draft.
+
+    It's new or a duplicate, and every post starts in draft. A copy never keeps an approval.
+
+    """
+}
+
 pub fn timetable() -> Text { io.read_text("posts/schedule.txt") }
 
 // Gives each line of the timetable as a name, a day of the month and a time.

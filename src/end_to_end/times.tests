@@ -4,8 +4,8 @@ import /src/channels
 import /src/main
 import ./team {
   Pause, add_picture, agenda, berlin, berlin_morning, bring, bring_together, coffee, delete, drag,
-  every_day, layout, layout_soon, note, save_settings, schedule, timed, times_logged, timetable,
-  utc_morning, wait, watching, watching_with, write,
+  every_day, layout, layout_after_copy_wait, layout_soon, note, price_10, save_settings, schedule,
+  timed, times_logged, timetable, utc_morning, wait, watching, watching_with, write,
 }
 
 with main
@@ -81,6 +81,20 @@ test "only entering scheduled depends on the clock" with Clock = berlin_morning(
     expect note("approved/a").contains("Its time has passed.")
     expect note("approved/b").contains("no time left within its bounds")
     expect timetable() == "2027-10-31T02:30:00+02:00\tmastodon\tc\n"
+  })
+}
+
+test "a post that has gone out gets a second time if it's dragged to approved and back"
+    with Clock = utc_morning() {
+  watching_with(every_day, () => {
+    bring("a", "scheduled", price_10)
+    expect agenda() == "a 01T09:00"
+
+    wait(70m)
+    drag("scheduled/a", "approved/a")
+    wait(2s)
+    drag("approved/a", "scheduled/a")
+    expect layout_after_copy_wait() == "scheduled/a" and agenda() == "a 01T13:00"
   })
 }
 
