@@ -13,8 +13,8 @@ const timetable_file = "schedule.txt"
 pub const own_folder = ".greenlight"
 const ledger_file = ".greenlight/ledger.json"
 
-// A name can have 255 bytes, and this leaves room for a suffix.
-const max_stem_bytes = 200
+// A name can have 255 bytes, and this leaves room for a number such as " (2)".
+const max_bytes_before_number = 200
 
 pub spec fn is_own_file(path: Str) -> Bool {
   path == ledger_file or path == timetable_file or path.ends_with(notes.suffix)
@@ -98,7 +98,7 @@ pub fn Board.move_back(self, move: Return) -> Place? {
 
     @top.rename_new("{move.from}", "{to}") catch io.Error { reason: :exists, .. } {
       attempt += 1
-      to.name = "{move.from.name.first_bytes(max_stem_bytes)} ({attempt})"
+      to.name = "{move.from.name.first_bytes(max_bytes_before_number)} ({attempt})"
       continue
     }
 

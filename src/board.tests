@@ -6,9 +6,9 @@ with Fs, Disk, FileInfo, FileControl = FakeDisk.new()
 const launch = Place { stage: :approved, name: "launch" }
 
 fn new_board() -> Board {
-  posts = Board.open("posts")
-  posts.set_up()
-  posts
+  board = Board.open("posts")
+  board.set_up()
+  board
 }
 
 // Makes approved/launch, and the move that would take it back to review.
@@ -18,31 +18,31 @@ fn Board.judged_post(self) -> Return {
 }
 
 test "a folder is moved back under the first free name, and replaces not even an empty one" {
-  posts = new_board()
-  move = posts.judged_post()
-  posts.top.make_folders("review/launch")
-  posts.top.save("review/launch (2)", "a file")
+  board = new_board()
+  move = board.judged_post()
+  board.top.make_folders("review/launch")
+  board.top.save("review/launch (2)", "a file")
 
   to = Place { stage: :review, name: "launch (3)" }
-  expect posts.move_back(move) == to and posts.folder_at(to) == move.folder
-  expect posts.top.list_names("review") == ["launch", "launch (2)", "launch (3)"]
+  expect board.move_back(move) == to and board.folder_at(to) == move.folder
+  expect board.top.list_names("review") == ["launch", "launch (2)", "launch (3)"]
 }
 
 test "nothing is moved if the judged folder has gone, or another has taken its place" {
-  posts = new_board()
-  move = posts.judged_post()
-  posts.top.rename_new("approved/launch", "draft/launch")
-  if each(false, true) { posts.top.make_folders("approved/launch") }
+  board = new_board()
+  move = board.judged_post()
+  board.top.rename_new("approved/launch", "draft/launch")
+  if each(false, true) { board.top.make_folders("approved/launch") }
 
-  expect posts.move_back(move) is none
-  expect posts.top.list_names("review").is_empty()
+  expect board.move_back(move) is none
+  expect board.top.list_names("review").is_empty()
 }
 
 test "no time is spent on a folder's files between knowing it and moving it" {
-  posts = new_board()
-  move = posts.judged_post()
+  board = new_board()
+  move = board.judged_post()
   listings = Fs.list_with_stat.calls.size
-  expect posts.move_back(move) is not none and Fs.list_with_stat.calls.size == listings
+  expect board.move_back(move) is not none and Fs.list_with_stat.calls.size == listings
 }
 
 test "nobody else may open the ledger's folder, where an approval could be forged" {

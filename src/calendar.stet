@@ -9,7 +9,7 @@ import ./timing_lines { Window }
 // A post keeps its number when its folder is renamed or replaced by a copy.
 pub data PostId { number: Int }
 
-// A booking whose time has come counts as published. It stays without its post once that has left
+// A booking whose time has come counts as gone out. It stays without its post once that has left
 // scheduled, so that the next post still keeps its distance.
 pub data Booking { at: Moment, post: PostId? }
 
@@ -328,7 +328,7 @@ fn plan(
   claim every post, _ in old troubles { troubles.has(post) }
 
   windows = Map.of(asked, request => (request.post, request.window))
-  gone_out = published(earlier, asked, now)
+  gone_out = already_gone_out(earlier, asked, now)
   kept = with_kept_times(gone_out, earlier, windows, channel, time_zone, now)
   waiting = unbooked(asked, kept).sorted_by(request => request.urgency())
   bookings = with_new_times(kept, waiting, windows, channel, time_zone, now, edit troubles)
@@ -348,7 +348,7 @@ fn plan_unknown(
   claim every request in asked { books(result, request.post) or troubles.has(request.post) }
   claim every post, _ in old troubles { troubles.has(post) }
 
-  bookings = published(earlier, asked, now)
+  bookings = already_gone_out(earlier, asked, now)
   for request in unbooked(asked, bookings) { troubles[request.post] = :none_left }
   bookings
 }
@@ -468,7 +468,7 @@ pub fn Request.urgency(self) -> (Int, Int) {
   }
 }
 
-fn published(earlier: [Booking], asked: [Request], now: Moment) -> List<Booking> {
+fn already_gone_out(earlier: [Booking], asked: [Request], now: Moment) -> List<Booking> {
   claim every booking in result { not is_pending(booking, now) }
   claim remembers(result, earlier, now)
   claim recalls_only(result, earlier, now)

@@ -53,12 +53,12 @@ test "a withdrawn post frees its time, and the others keep theirs" {
     == "1: Mon 09:00, 3: Mon 17:00, 4: Mon 13:00"
 }
 
-test "a published post still counts after it has been taken out" {
+test "a post that has gone out still counts after it has been taken out" {
   emptied = three_booked().updated([], settings(), monday("09:30"))
   expect emptied.updated(on_mastodon([1]), settings(), monday("09:40")).shown() == "1: Mon 13:00"
 }
 
-test "a published post counts for as long as any spacing can reach" {
+test "a post that has gone out counts for as long as any spacing can reach" {
   (minutes, next) = each(("10080", "2027-03-08T09:00"), ("527040", "2028-03-01T09:00"))
   emptied = three_booked().updated([], settings(), monday("09:30"))
 
@@ -69,13 +69,13 @@ test "a published post counts for as long as any spacing can reach" {
     == [moment(next)]
 }
 
-test "a published post is forgotten once no spacing can reach it" {
+test "a post that has gone out is forgotten once no spacing can reach it" {
   emptied = three_booked().updated([], settings(), monday("09:30"))
   expect emptied.updated([], settings(), moment("2028-03-01T08:59")) == emptied
   expect emptied.updated([], settings(), moment("2028-03-01T09:00")).by_channel["mastodon"] == []
 }
 
-test "a published post still counts after the clock has been set back and put right" {
+test "a post that has gone out still counts after the clock has been set back and put right" {
   emptied = three_booked().updated([], settings(), monday("09:30"))
   set_back = emptied.updated([], settings(), each(monday("08:59"), Moment.epoch()))
   expect set_back.updated(on_mastodon([4]), settings(), monday("09:40")).shown() == "4: Mon 13:00"

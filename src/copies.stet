@@ -145,7 +145,7 @@ fn Ledger.lost_original(
   found: Survey,
 ) -> FolderId? {
   claim if result is some(original) {
-    found.has_lost(original)
+    found.is_gone_for_good(original)
       and @posts.get(original) is some(post)
       and post.could_be_moved_to(sighting.place)
       and (post.standing is :draft or post.standing.contents() == sighting.contents)
@@ -157,7 +157,7 @@ fn Ledger.lost_original(
   // If no post has its contents, it may still come from a draft, which can change at any time.
   alike = named.posts.filter(other => @may_hold(other, contents, found))
   suspects = if alike.is_empty() { named.posts } else { alike }
-  [original] = suspects.filter(other => found.has_lost(other)) else return none
+  [original] = suspects.filter(other => found.is_gone_for_good(other)) else return none
 
   has_rival = named.newcomers.any(other => {
     held = found.folders.get(other)?.contents
@@ -176,7 +176,7 @@ fn Post.could_be_moved_to(self, place: Place) -> Bool {
 }
 
 // Nobody can tell whose copy a new folder is until it has settled.
-fn Ledger.forget_lost_posts(edit self, found: Survey) {
+fn Ledger.forget_deleted_posts(edit self, found: Survey) {
   claim every folder, post in @posts { (old @posts).get(folder) == post }
   claim every folder, was in old @posts { is_rightly_kept(folder, was, old @posts, @posts, found) }
 
@@ -187,15 +187,17 @@ fn Ledger.forget_lost_posts(edit self, found: Survey) {
     if sighting.contents is none and not @posts.has(folder) { awaited.add(sighting.place.name) }
   }
 
-  @posts.retain((folder, post) => not found.has_lost(folder) or awaited.has(post.name))
+  @posts.retain((folder, post) => not found.is_gone_for_good(folder) or awaited.has(post.name))
 }
 
 fn Ledger.forget_duplicates(edit self, found: Survey) {
   claim every duplicate in old @duplicates {
-    @duplicates.has(duplicate) or @posts.has(duplicate.folder) or found.has_lost(duplicate.folder)
+    @duplicates.has(duplicate)
+      or @posts.has(duplicate.folder)
+      or found.is_gone_for_good(duplicate.folder)
   }
 
   @duplicates.retain(duplicate => {
-    not @posts.has(duplicate.folder) and not found.has_lost(duplicate.folder)
+    not @posts.has(duplicate.folder) and not found.is_gone_for_good(duplicate.folder)
   })
 }

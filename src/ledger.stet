@@ -126,7 +126,7 @@ pub fn Ledger.reconcile(
   namesakes = @namesakes(found)
   @note_duplicates(namesakes, found, copy_wait)
   @follow_copies(namesakes, found)
-  @forget_lost_posts(found)
+  @forget_deleted_posts(found)
   @admit_newcomers(found, copy_wait)
   @forget_duplicates(found)
   prove @remembers_duplicates(old self, found)
@@ -206,7 +206,7 @@ fn Ledger.should_wait(self, newcomer: Sighting, found: Survey, copy_wait: Durati
   if newcomer.contents is none { return true }
   if newcomer.place.stage is :draft { return false }
 
-  // An original that has vanished in time isn't lost until the survey is sure of it.
+  // An original that has vanished in time isn't gone for good until the survey is sure of it.
   @posts.any((folder, post) => {
     post.could_be_moved_to(newcomer.place)
       and (newcomer.still_for < copy_wait or not found.folders.has(folder))
@@ -276,9 +276,9 @@ fn Ledger.judge_posts(edit self, found: Survey, known: Channels, copy_wait: Dura
 
     contents = sighting.contents else continue
 
-    // New settings don't call back a post that has gone out, or it might be published twice.
-    is_published = post.standing is :scheduled(_) and times.get(post.id) is some(at) and at <= now
-    problems = if is_published {
+    // New settings don't call back a post that has gone out, or it might go out twice.
+    has_gone_out = post.standing is :scheduled(_) and times.get(post.id) is some(at) and at <= now
+    problems = if has_gone_out {
       []
     } else {
       requirements.problems(sighting.place.stage, contents, known)

@@ -127,11 +127,11 @@ test "a post is only forgotten once it has been gone for a while" {
 
 test "new limits call a scheduled post back, unless its time has come" {
   var desk = desk_at(:scheduled)
-  is_published = each(false, true)
-  if is_published { desk.now += 2h }
+  has_gone_out = each(false, true)
+  if has_gone_out { desk.now += 2h }
   desk.settings = desk.settings.replace("500", "2")
   desk.settle()
-  expect desk.stage(1) == if is_published { :scheduled } else { :approved }
+  expect desk.stage(1) == if has_gone_out { :scheduled } else { :approved }
 }
 
 test "new limits call a scheduled post back until the last moment" {
@@ -272,17 +272,17 @@ test "a time that a new time zone skips is lost at once, unless the post has gon
   text = "Channel: mastodon\nExactly at: 2027-03-28 02:30\nTea"
   var desk = Desk {}
   desk.bring(1, "a", text)
-  is_published = each(false, true)
-  if is_published { desk.now += 24h * 30 }
+  has_gone_out = each(false, true)
+  if has_gone_out { desk.now += 24h * 30 }
   desk.settings = desk.settings.replace("UTC", "Europe/Berlin")
   desk.put(1, :scheduled, none, "a")
   desk.settle()
-  expect desk.ledger.calendar.times().is_empty() != is_published
+  expect desk.ledger.calendar.times().is_empty() != has_gone_out
 
   desk.put(1, :scheduled, text, "a")
   desk.settle()
-  expect desk.stage(1) == if is_published { :scheduled } else { :approved }
-  expect (desk.post(1).refusal is some(:unmet(_))) != is_published
+  expect desk.stage(1) == if has_gone_out { :scheduled } else { :approved }
+  expect (desk.post(1).refusal is some(:unmet(_))) != has_gone_out
 }
 
 // The program saved this before there were timing lines. Its folders' identities, its digests and

@@ -62,7 +62,9 @@ spec fn is_only_holder(
 
 spec fn Ledger.remembers_duplicates(self, before: Ledger, found: Survey) -> Bool {
   (every duplicate in before.duplicates {
-    @duplicates.has(duplicate) or @posts.has(duplicate.folder) or found.has_lost(duplicate.folder)
+    @duplicates.has(duplicate)
+      or @posts.has(duplicate.folder)
+      or found.is_gone_for_good(duplicate.folder)
   })
     and every original, was in before.posts {
       every folder, sighting in found.folders {
@@ -90,7 +92,7 @@ spec fn is_rightly_kept(
   posts: Map<FolderId, Post>,
   found: Survey,
 ) -> Bool {
-  if not found.has_lost(folder) { return posts.has(folder) }
+  if not found.is_gone_for_good(folder) { return posts.has(folder) }
 
   not posts.has(folder) or has_unsettled_newcomer(was.name, earlier, found)
 }
@@ -413,7 +415,7 @@ spec fn has_only_followed_copies(
   posts: Map<FolderId, Post>,
   found: Survey,
 ) -> Bool {
-  (every folder, _ in earlier { posts.has(folder) or found.has_lost(folder) })
+  (every folder, _ in earlier { posts.has(folder) or found.is_gone_for_good(folder) })
     and every folder, post in posts {
       match earlier.get(folder) {
         some(was) => post == was

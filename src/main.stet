@@ -7,7 +7,7 @@ import sockets
 import system
 import tasks
 import ./board { Board }
-import ./watcher { Timing, Watcher }
+import ./watcher { Waits, Watcher }
 
 // The program writes and removes only its own files, and renames only to move a folder back.
 claim before io.Folder.save(_, path, _, _, _) { board.is_own_file(path) }
@@ -46,14 +46,14 @@ type Wait = Duration where it >= 100ms, "has to be at least 100ms"
 
 fn watch(options: Options) -> u8 {
   path = options.board.path()
-  posts = Board.open(path)
+  board = Board.open(path)
 
-  _lock = posts.top.lock(wait: 0s) catch io.Error { reason: :busy, .. } {
+  _lock = board.top.lock(wait: 0s) catch io.Error { reason: :busy, .. } {
     return io.report(1, "greenlight: another greenlight is watching {path.display()}")
   }
 
-  posts.set_up()
-  var running = Watcher.new(posts, Timing { settle: options.settle, copy_wait: options.copy_wait })
+  board.set_up()
+  var running = Watcher.new(board, Waits { settle: options.settle, copy_wait: options.copy_wait })
   running.run(path)
   0
 }

@@ -30,6 +30,6 @@ pub data Survey {
   rewritten: Set<FolderId> = Set(),
 }
 
-pub fn Survey.has_lost(self, folder: FolderId) -> Bool {
+pub fn Survey.is_gone_for_good(self, folder: FolderId) -> Bool {
   not @folders.has(folder) and not @just_gone.has(folder)
 }

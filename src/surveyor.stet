@@ -23,18 +23,18 @@ pub fn Surveyor.new(settle: Duration) -> Surveyor { Surveyor { settle } }
 // passed to `on_failure`, and counts as unsettled.
 pub fn Surveyor.look(
   edit self,
-  posts: Board,
+  board: Board,
   expected: [FolderId],
   on_failure: fn(io.Error),
 ) -> Survey {
-  @track(posts)
+  @track(board)
   now = Clock.monotonic()
 
   var folders = Map<FolderId, Sighting>()
   for id, edit folder in @tracked {
     var sighting = Sighting { place: folder.place, contents: none, still_for: now - folder.since }
     if sighting.still_for >= @settle {
-      _ = folder.read(posts) catch e { on_failure(e) }
+      _ = folder.read(board) catch e { on_failure(e) }
       sighting.contents = folder.reading?.contents
       sighting.has_writer = folder.reading?.has_writer else false
       if folder.reading is not none { _ = @rewritten.swap_remove(id) }
@@ -48,11 +48,11 @@ pub fn Surveyor.look(
   Survey { folders, just_gone, rewritten: @rewritten }
 }
 
-fn Surveyor.track(edit self, posts: Board) {
+fn Surveyor.track(edit self, board: Board) {
   // A link can have several names, and the one that's furthest on stands for them all.
   var glances = Map<FolderId, (Place, Glance)>()
   for stage in Stage.all {
-    stage_folder = posts.stage(stage)
+    stage_folder = board.stage(stage)
     for name in stage_folder.list_names() {
       if name.starts_with(".") { continue }
       glance = post_folder.glance(stage_folder, name) else continue
@@ -77,12 +77,12 @@ fn Surveyor.track(edit self, posts: Board) {
   }
 }
 
-fn Tracked.read(edit self, posts: Board) {
+fn Tracked.read(edit self, board: Board) {
   // A program that has a file mapped can change it without changing its stamp.
   if @reading is some(reading) and not reading.has_writer { return }
 
   @reading = none
-  @reading = post_folder.read(posts.stage(@place.stage), @place.name, @glance)
+  @reading = post_folder.read(board.stage(@place.stage), @place.name, @glance)
 }
 
 fn Surveyor.recently_missing(edit self, expected: [FolderId], now: MonotonicTime) -> Set<FolderId> {

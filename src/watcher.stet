@@ -16,23 +16,23 @@ import ./timetable
 // often.
 const patrol_interval = 30s
 
-pub data Timing { settle: Duration, copy_wait: Duration }
+pub data Waits { settle: Duration, copy_wait: Duration }
 
 pub type Watcher {
-  posts: Board,
-  timing: Timing,
+  board: Board,
+  waits: Waits,
   surveyor: Surveyor,
   known: Channels,
   // The same as the saved ledger.
   ledger: Ledger,
   // What has gone wrong in this round.
-  troubles: Set<Text> = Set(),
+  errors: Set<Text> = Set(),
 }
 
-pub fn Watcher.new(take posts: Board, timing: Timing) -> Watcher {
-  known = posts.load_channels()
-  saved = posts.load_ledger()
-  Watcher { posts, timing, surveyor: Surveyor.new(timing.settle), known, ledger: saved }
+pub fn Watcher.new(take board: Board, waits: Waits) -> Watcher {
+  known = board.load_channels()
+  saved = board.load_ledger()
+  Watcher { board, waits, surveyor: Surveyor.new(waits.settle), known, ledger: saved }
 }
 
 // Runs until the task is canceled, or the board is moved or removed. A round that fails is tried
@@ -42,7 +42,7 @@ pub fn Watcher.run(edit self, path: Path) {
   Log.line("watching {path.display()}")
 
   loop {
-    earlier = replace(edit @troubles, Set())
+    earlier = replace(edit @errors, Set())
     if not @wait_for_news(edit events, is_waiting) { fail io.error(path, :missing) }
     is_waiting = @round() catch e {
       if not tasks.is_canceled() { @pause("{e}") }
@@ -50,33 +50,33 @@ pub fn Watcher.run(edit self, path: Path) {
     }
 
     if tasks.is_canceled() { return }
-    @log_troubles(earlier)
+    @log_errors(earlier)
   }
 }
 
 // Returns false if the board is gone. An event only says that it's time for another round, so the
 // events from the watcher's own moves can't be mistaken for anything.
 fn Watcher.wait_for_news(edit self, edit events: file_watch.TreeWatch, is_waiting: Bool) -> Bool {
-  _ = tasks.sleep(@timing.settle / 4)
+  _ = tasks.sleep(@waits.settle / 4)
   limit = if is_waiting { 1ms } else { patrol_interval }
   changes = tasks.limit_waits(limit, () => events.next()) catch e {
-    @troubles.add("polling, since events aren't coming: {e}")
+    @errors.add("polling, since events aren't coming: {e}")
     return e.reason is not :closed
   }
 
   not (changes else []).any(change => change.kind is :watch_ended)
 }
 
-// A trouble is only logged when it begins.
-fn Watcher.log_troubles(self, earlier: Set<Text>) {
-  for trouble in @troubles.difference(earlier) { Log.line("{system.unquoted_line(trouble)}") }
-  if @troubles.is_empty() and not earlier.is_empty() { Log.line("all is well again") }
+// An error is only logged when it begins.
+fn Watcher.log_errors(self, earlier: Set<Text>) {
+  for error in @errors.difference(earlier) { Log.line("{system.unquoted_line(error)}") }
+  if @errors.is_empty() and not earlier.is_empty() { Log.line("all is well again") }
 }
 
 // A watcher that can't do its work can't vouch for the timetable either.
 fn Watcher.pause(edit self, why: Str) {
-  @troubles.add("paused: {why}")
-  @posts.withdraw_timetable() catch e { @troubles.add("can't withdraw the timetable {e}") }
+  @errors.add("paused: {why}")
+  @board.withdraw_timetable() catch e { @errors.add("can't withdraw the timetable {e}") }
 }
 
 // Returns true if the next round shouldn't wait for an event.
@@ -102,13 +102,13 @@ fn Watcher.round(edit self) -> Bool {
   }
 
   @reload_channels()
-  var found = @surveyor.look(@posts, @ledger.expected(), e => { @troubles.add("can't read {e}") })
+  var found = @surveyor.look(@board, @ledger.expected(), e => { @errors.add("can't read {e}") })
 
   @decide(found, Clock.now())
   @make_returns(edit found)
-  @posts.update_timetable(timetable.text(timetable.entries(@ledger, found), @known.time_zone))
-  @posts.update_notes(notes.wanted(@ledger, found, @known.time_zone), e => {
-    @troubles.add("can't update the note {e}")
+  @board.update_timetable(timetable.text(timetable.entries(@ledger, found), @known.time_zone))
+  @board.update_notes(notes.wanted(@ledger, found, @known.time_zone), e => {
+    @errors.add("can't update the note {e}")
   })
 
   @ledger.is_waiting(found)
@@ -120,8 +120,8 @@ fn Watcher.make_returns(edit self, edit found: Survey) {
   claim before Board.move_back(_, move) { (old @ledger).returns(old found).has(move) }
 
   for move in @ledger.returns(found) {
-    moved = @posts.move_back(move) catch e {
-      @troubles.add("can't move {move.from} back: {e}")
+    moved = @board.move_back(move) catch e {
+      @errors.add("can't move {move.from} back: {e}")
       continue
     }
 
@@ -132,8 +132,8 @@ fn Watcher.make_returns(edit self, edit found: Survey) {
 }
 
 fn Watcher.reload_channels(edit self) {
-  @known = @posts.load_channels() catch e {
-    @troubles.add("keeping the earlier channels: {e}")
+  @known = @board.load_channels() catch e {
+    @errors.add("keeping the earlier channels: {e}")
     return
   }
 }
@@ -150,10 +150,10 @@ fn Watcher.decide(edit self, found: Survey, now: Moment) {
   }
 
   var next = copy @ledger
-  next.reconcile(found, @known, @timing.copy_wait, now)
+  next.reconcile(found, @known, @waits.copy_wait, now)
   if next == @ledger { return }
 
-  @posts.save_ledger(next)
+  @board.save_ledger(next)
   for folder, post in next.posts {
     stage = post.standing.stage()
     if post.refusal is none and @ledger.posts.get(folder)?.standing.stage() != stage {
