@@ -5,6 +5,7 @@ import time
 import zone
 import ./channels { Channel, Channels }
 import ./timing_lines { Window }
+import ./workflow { NoTime }
 
 // A post keeps its number when its folder is renamed or replaced by a copy.
 pub data PostId { number: Int }
@@ -19,8 +20,9 @@ fn Booking.has_gone_out(self, now: Moment) -> Bool { @at <= now or @post is none
 // A post in scheduled.
 pub data Request { post: PostId, channel: Text, window: Window = timing_lines.any_time }
 
-// Why a post has no time. Of the posts in its way, those that couldn't be moved come first.
-pub type Trouble = passed | none_left | too_soon(notice_minutes: Int) | in_the_way(List<PostId>)
+// The posts that get no time, and why. Of the posts in one's way, those that couldn't be moved come
+// first.
+pub type Unplaced = Map<PostId, NoTime<List<PostId>>>
 
 pub data Calendar { by_channel: Map<Text, List<Booking>> = Map() }
 
@@ -31,12 +33,7 @@ const end_of_time = Moment.from_ms(time.max_millis)
 
 // Brings the calendar in line with the posts that are now in scheduled, and returns those that get
 // no time. Of two that are equally urgent, the one that's first in `requests` chooses first.
-pub fn Calendar.update(
-  edit self,
-  requests: [Request],
-  known: Channels,
-  now: Moment,
-) -> Map<PostId, Trouble> {
+pub fn Calendar.update(edit self, requests: [Request], known: Channels, now: Moment) -> Unplaced {
   // On every channel, each post that's still to go out keeps the spacing from all the others.
   claim @keeps_spacing(known, now)
 
@@ -69,7 +66,7 @@ pub fn Calendar.update(
   var names = Set.of(@by_channel.keys())
   names.extend(requests.map(request => request.channel))
 
-  var by_channel = Map<Text, List<Booking>>(), troubles = Map<PostId, Trouble>()
+  var by_channel = Map<Text, List<Booking>>(), unplaced = Unplaced()
   for name in names {
     // Each channel that's done is planned from its own earlier bookings.
     invariant every done, bookings in by_channel {
@@ -90,20 +87,20 @@ pub fn Calendar.update(
 
     invariant every request in requests {
       _rest.has(request.channel)
-        or troubles.has(request.post)
+        or unplaced.has(request.post)
         or (by_channel.get(request.channel) is some(bookings) and books(bookings, request.post))
     }
 
     earlier = @by_channel.get(name) else []
     asked = requests.filter(request => request.channel == name)
     by_channel[name] = match known.by_name.get(name) {
-      some(channel) => plan(earlier, asked, channel, known.time_zone, now, edit troubles)
-      none => plan_unknown(earlier, asked, now, edit troubles)
+      some(channel) => plan(earlier, asked, channel, known.time_zone, now, edit unplaced)
+      none => plan_unknown(earlier, asked, now, edit unplaced)
     }
   }
 
   @by_channel = by_channel
-  troubles
+  unplaced
 }
 
 pub fn Calendar.times(self) -> Map<PostId, Moment> {
@@ -306,7 +303,7 @@ fn plan(
   channel: Channel,
   time_zone: zone.Zone,
   now: Moment,
-  edit troubles: Map<PostId, Trouble>,
+  edit unplaced: Unplaced,
 ) -> List<Booking> {
   claim is_spaced(result, channel.spacing(), now)
   claim remembers(result, earlier, now)
@@ -324,14 +321,14 @@ fn plan(
   }
 
   claim books_only(result, asked, now)
-  claim every request in asked { books(result, request.post) or troubles.has(request.post) }
-  claim every post, _ in old troubles { troubles.has(post) }
+  claim every request in asked { books(result, request.post) or unplaced.has(request.post) }
+  claim every post, _ in old unplaced { unplaced.has(post) }
 
   windows = Map.of(asked, request => (request.post, request.window))
   gone_out = already_gone_out(earlier, asked, now)
   kept = with_kept_times(gone_out, earlier, windows, channel, time_zone, now)
   waiting = unbooked(asked, kept).sorted_by(request => request.urgency())
-  bookings = with_new_times(kept, waiting, windows, channel, time_zone, now, edit troubles)
+  bookings = with_new_times(kept, waiting, windows, channel, time_zone, now, edit unplaced)
   proof spacing_covers_the_past(bookings, gone_out, earlier, channel.spacing(), now)
   bookings
 }
@@ -341,15 +338,15 @@ fn plan_unknown(
   earlier: [Booking],
   asked: [Request],
   now: Moment,
-  edit troubles: Map<PostId, Trouble>,
+  edit unplaced: Unplaced,
 ) -> List<Booking> {
   claim remembers(result, earlier, now) and books_only(result, asked, now)
   claim every booking in result { booking.post is none or earlier.has(booking) }
-  claim every request in asked { books(result, request.post) or troubles.has(request.post) }
-  claim every post, _ in old troubles { troubles.has(post) }
+  claim every request in asked { books(result, request.post) or unplaced.has(request.post) }
+  claim every post, _ in old unplaced { unplaced.has(post) }
 
   bookings = already_gone_out(earlier, asked, now)
-  for request in unbooked(asked, bookings) { troubles[request.post] = :none_left }
+  for request in unbooked(asked, bookings) { unplaced[request.post] = :none_left }
   bookings
 }
 
@@ -416,7 +413,7 @@ fn with_new_times(
   channel: Channel,
   time_zone: zone.Zone,
   now: Moment,
-  edit troubles: Map<PostId, Trouble>,
+  edit unplaced: Unplaced,
 ) -> List<Booking> {
   proved require is_spaced(kept, channel.spacing(), now) and fit_windows(kept, windows, now)
 
@@ -437,14 +434,14 @@ fn with_new_times(
       or any request in waiting { fulfills(booking, request, now) }
   }
 
-  claim every request in waiting { books(result, request.post) or troubles.has(request.post) }
-  claim every post, _ in old troubles { troubles.has(post) }
+  claim every request in waiting { books(result, request.post) or unplaced.has(request.post) }
+  claim every post, _ in old unplaced { unplaced.has(post) }
 
   if waiting.is_empty() { return kept }
 
   var lineup = Lineup { channel, time_zone, now }
   lineup.add_all(kept, windows)
-  lineup.place_all(waiting, edit troubles)
+  lineup.place_all(waiting, edit unplaced)
   lineup.bookings()
 }
 

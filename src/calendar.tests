@@ -152,15 +152,15 @@ fn together(windows: [Window]) -> Text {
   Calendar {}.updated(asking(windows), settings(), monday("08:00")).shown()
 }
 
-// The posts reach it one after another. Returns it, and what the last one's trouble was.
-fn in_turn(windows: [Window]) -> (Calendar, Trouble?) {
-  var calendar = Calendar {}, trouble: Trouble? = none
+// The posts reach it one after another. Returns it, and why the last one got no time.
+fn in_turn(windows: [Window]) -> (Calendar, NoTime<List<PostId>>?) {
+  var calendar = Calendar {}, why: NoTime<List<PostId>>? = none
   for count in 1..=windows.size {
-    troubles = calendar.update(asking(windows[..count]), settings(), monday("08:00"))
-    trouble = troubles.get(PostId { number: count })
+    unplaced = calendar.update(asking(windows[..count]), settings(), monday("08:00"))
+    why = unplaced.get(PostId { number: count })
   }
 
-  (calendar, trouble)
+  (calendar, why)
 }
 
 fn exactly(time_of_day: Str) -> Window { :exactly(monday(time_of_day)) }
@@ -169,7 +169,9 @@ fn not_before(time_of_day: Str) -> Window { :between(monday(time_of_day), none) 
 
 fn not_after(time_of_day: Str) -> Window { :between(none, monday(time_of_day)) }
 
-fn blocked_by(numbers: [Int]) -> Trouble { :in_the_way(numbers.map(number => PostId { number })) }
+fn blocked_by(numbers: [Int]) -> NoTime<List<PostId>> {
+  :in_the_way(numbers.map(number => PostId { number }))
+}
 
 test "both bounds are inclusive" {
   expect together([not_before("13:00")]) == "1: Mon 13:00"
@@ -226,13 +228,13 @@ test "a post may make way by going out sooner" {
 
 test "if one post can't make way then none moves, and that one is listed first" {
   second = each(exactly("13:00"), not_after("13:00"))
-  (calendar, trouble) = in_turn([any_time, second, exactly("11:00")])
-  expect calendar.shown() == "1: Mon 09:00, 2: Mon 13:00" and trouble == blocked_by([2, 1])
+  (calendar, why) = in_turn([any_time, second, exactly("11:00")])
+  expect calendar.shown() == "1: Mon 09:00, 2: Mon 13:00" and why == blocked_by([2, 1])
 }
 
 test "a post that makes way moves no further post" {
-  (calendar, trouble) = in_turn([not_after("13:00"), any_time, not_after("09:00")])
-  expect calendar.shown() == "1: Mon 09:00, 2: Mon 13:00" and trouble is some(:in_the_way(_))
+  (calendar, why) = in_turn([not_after("13:00"), any_time, not_after("09:00")])
+  expect calendar.shown() == "1: Mon 09:00, 2: Mon 13:00" and why is some(:in_the_way(_))
 }
 
 test "a post that has gone out never makes way, even if it has left and the clock is set back" {
@@ -273,16 +275,16 @@ test "a time has to be more than the notice away" {
 }
 
 test "a post is only told of the notice if it has times still to come" {
-  (window, trouble) = each(
-    (exactly("08:01"), Trouble.too_soon(120)),
-    (exactly("10:00"), Trouble.too_soon(120)),
-    (not_after("10:59"), Trouble.too_soon(120)),
-    (not_after("08:59"), Trouble.none_left),
-    (exactly("08:00"), Trouble.passed),
+  (window, why) = each<(Window, NoTime<List<PostId>>)>(
+    (exactly("08:01"), :too_soon(120)),
+    (exactly("10:00"), :too_soon(120)),
+    (not_after("10:59"), :too_soon(120)),
+    (not_after("08:59"), :none_left),
+    (exactly("08:00"), :passed),
   )
 
   var calendar = Calendar {}
-  expect calendar.update(asking([window]), with_notice(120), monday("08:00")).values() == [trouble]
+  expect calendar.update(asking([window]), with_notice(120), monday("08:00")).values() == [why]
 }
 
 test "a post can't make way by taking a time that's too soon" {
@@ -498,19 +500,19 @@ test "with bounds, exact times and new settings, the calendar agrees with a plai
     channel.notice_minutes = model.notice * 60
     channel.times = model.hours.map(hour => time.time_of_day(at_hour(hour)))
     requests = model.posts.filter(post => post.number != departed).map(post => post.request())
-    troubles = calendar.update(requests, known, at_hour(model.now))
+    unplaced = calendar.update(requests, known, at_hour(model.now))
 
     refused = model.update()
     staying = model.posts.filter(post => post.number != departed)
     expect calendar.times()
       == Map.of(staying, post => (post.request().post, at_hour(post.at else 0)))
-    expect troubles.size == refused.size
+    expect unplaced.size == refused.size
     for post in refused {
       has_passed = post.wish is :exact(last) | :until(last) | :within(_, last) and last <= model.now
-      trouble = troubles[post.request().post]
-      expect (trouble is :passed) == has_passed
-      expect (trouble is :in_the_way(_)) != model.times_of(post.wish).is_empty()
-      expect (trouble == :too_soon(model.notice * 60))
+      why = unplaced[post.request().post]
+      expect (why is :passed) == has_passed
+      expect (why is :in_the_way(_)) != model.times_of(post.wish).is_empty()
+      expect (why == :too_soon(model.notice * 60))
         == (model.times_of(post.wish).is_empty() and not model.times_to_come(post.wish).is_empty())
     }
   }

@@ -4,7 +4,7 @@ part copies, ledger_rules
 
 import json { Json }
 import zone
-import ./calendar { Calendar, PostId, Request, Trouble }
+import ./calendar { Calendar, PostId, Request, Unplaced }
 import ./channels { Channels }
 import ./contents { Contents, File }
 import ./requirements
@@ -338,8 +338,8 @@ fn Ledger.give_times(edit self, found: Survey, known: Channels, copy_wait: Durat
   claim keeps_times_in_hand(@posts, old @calendar, @calendar, known, now)
 
   earlier = @calendar.times()
-  troubles = @calendar.update(@requests(found, known.time_zone, copy_wait), known, now)
-  @refuse_timeless(troubles, found)
+  unplaced = @calendar.update(@requests(found, known.time_zone, copy_wait), known, now)
+  @refuse_timeless(unplaced, found)
   @lost_times = @times_lost_since(earlier)
 }
 
@@ -367,14 +367,14 @@ fn Post.is_failed_by_settings(self) -> Bool {
 
 // A post that has no time goes back to approved. One that couldn't be judged has to wait, as it may
 // be on its way elsewhere, and asks for a time again in the next round.
-fn Ledger.refuse_timeless(edit self, troubles: Map<PostId, Trouble>, found: Survey) {
+fn Ledger.refuse_timeless(edit self, unplaced: Unplaced, found: Survey) {
   claim has_only_refused_times(old @posts, @posts, found)
   claim every folder, was in old @posts {
     @posts.get(folder) is some(post)
-      and has_had_its_answer(was, post, folder, old self, troubles, found)
+      and has_had_its_answer(was, post, folder, old self, unplaced, found)
   }
 
-  if troubles.is_empty() { return }
+  if unplaced.is_empty() { return }
 
   booked = @calendar.booked()
   names = @names_in_scheduled(found)
@@ -385,18 +385,18 @@ fn Ledger.refuse_timeless(edit self, troubles: Map<PostId, Trouble>, found: Surv
         and if _rest.has(other) {
           answered == was
         } else {
-          has_had_its_answer(was, answered, other, old self, troubles, found)
+          has_had_its_answer(was, answered, other, old self, unplaced, found)
         }
     }
 
     if booked.has(post.id) { continue }
-    trouble = troubles.get(post.id) else continue
+    why = unplaced.get(post.id) else continue
     sighting = found.folders.get(folder) else continue
     if names_in_transit.has(post.name) or sighting.place.stage is not :scheduled { continue }
 
     if post.standing is :scheduled(approved) and sighting.contents == approved {
       post.standing = :approved(approved)
-      post.refusal = :no_time(explain(trouble, names))
+      post.refusal = :no_time(explain(why, names))
       post.is_returning = true
     }
   }
@@ -412,8 +412,8 @@ fn Ledger.names_in_scheduled(self, found: Survey) -> Map<PostId, Text> {
   names
 }
 
-fn explain(trouble: Trouble, names: Map<PostId, Text>) -> NoTime {
-  match trouble {
+fn explain(why: NoTime<List<PostId>>, names: Map<PostId, Text>) -> NoTime<Text?> {
+  match why {
     :passed => :passed
     :none_left => :none_left
     :too_soon(minutes) => :too_soon(minutes)

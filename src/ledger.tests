@@ -307,6 +307,25 @@ test "a board from before the timing lines carries on, and any that it has now c
   expect desk.post(4).refusal is some(:unmet(_)) and desk.ledger.lost_times.is_empty()
 }
 
+test "each reason for having no time is read and saved as earlier versions saved it" {
+  (written, why) = each<(Str, NoTime<Text?>)>(
+    (`"passed"`, :passed),
+    (`"none_left"`, :none_left),
+    (`{"too_soon":30}`, :too_soon(30)),
+    (`{"in_the_way":"a"}`, :in_the_way("a")),
+    (`{"in_the_way":null}`, :in_the_way(none)),
+  )
+
+  saved = `{"posts":[[{"inode":1},{"id":{"number":1},"name":"b","standing":"draft",`
+    + `"refusal":{"no_time":`
+    + written
+    + `},"is_returning":false}]],"posts_ever":1,"calendar":{"by_channel":{}},"duplicates":[],`
+    + `"lost_times":[[{"number":1},"2027-03-01T09:00:00.000Z"]]}`
+  desk = Desk { ledger: json.decode_saved<Ledger>(saved) }
+  expect desk.post(1).refusal == :no_time(why) and desk.ledger.lost_times.values() == [desk.now]
+  expect json.encode(desk.ledger) == saved
+}
+
 const by_noon = "Channel: mastodon\nNot after: 2027-03-01 12:00\nTea"
 const by_friday = "Channel: mastodon\nNot after: 2027-03-05\nTea"
 

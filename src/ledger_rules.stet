@@ -521,7 +521,7 @@ spec fn has_had_its_answer(
   post: Post,
   folder: FolderId,
   before: Ledger,
-  troubles: Map<PostId, Trouble>,
+  unplaced: Unplaced,
   found: Survey,
 ) -> Bool {
   seen = found.folders.get(folder)
@@ -529,7 +529,7 @@ spec fn has_had_its_answer(
   if post != was { return is_sent_back(was, post, seen) and not has_time }
 
   has_time
-    or not troubles.has(was.id)
+    or not unplaced.has(was.id)
     or not was.has_settled_in_scheduled(seen)
     or has_new_namesake(was, before.posts, found)
 }

@@ -69,22 +69,22 @@ fn Lineup.add_all(edit self, bookings: [Booking], windows: Map<PostId, Window>) 
   }
 }
 
-fn Lineup.place_all(edit self, waiting: [Request], edit troubles: Map<PostId, Trouble>) {
+fn Lineup.place_all(edit self, waiting: [Request], edit unplaced: Unplaced) {
   claim keeps_seats(@seats, old @seats, @cutoff())
   claim @now == old @now and @channel.spacing_minutes == (old @channel).spacing_minutes
   claim @channel.notice_minutes == (old @channel).notice_minutes
   claim comes_from(@seats, old @seats, waiting, @cutoff())
-  claim every request in waiting { is_answered(request, @seats, troubles) }
-  claim every post, _ in old troubles { troubles.has(post) }
+  claim every request in waiting { is_answered(request, @seats, unplaced) }
+  claim every post, _ in old unplaced { unplaced.has(post) }
 
   // A search that fails is the slowest kind, and would fail again until a post has been placed.
-  var failed = Map<Window, Trouble>()
+  var failed = Map<Window, NoTime<List<PostId>>>()
   for request in waiting {
-    if failed.get(request.window) is some(trouble) {
-      troubles[request.post] = trouble
-    } else if @place(request.post, request.window) is some(trouble) {
-      troubles[request.post] = trouble
-      failed[request.window] = trouble
+    if failed.get(request.window) is some(why) {
+      unplaced[request.post] = why
+    } else if @place(request.post, request.window) is some(why) {
+      unplaced[request.post] = why
+      failed[request.window] = why
     } else {
       failed.clear()
     }
@@ -92,7 +92,7 @@ fn Lineup.place_all(edit self, waiting: [Request], edit troubles: Map<PostId, Tr
 }
 
 // Gives a post its time, for which others may have to make way, or else says why there's none.
-fn Lineup.place(edit self, post: PostId, window: Window) -> Trouble? {
+fn Lineup.place(edit self, post: PostId, window: Window) -> NoTime<List<PostId>>? {
   // Making way leaves no post without a time, and moves none that's exact, in hand or gone out.
   claim keeps_seats(@seats, old @seats, @cutoff())
   claim @now == old @now and @channel.spacing_minutes == (old @channel).spacing_minutes
@@ -135,7 +135,7 @@ fn Lineup.place(edit self, post: PostId, window: Window) -> Trouble? {
 }
 
 // Says why a post with this window would get no time even on an empty channel.
-fn Lineup.why_no_times(self, window: Window) -> Trouble {
+fn Lineup.why_no_times(self, window: Window) -> NoTime<List<PostId>> {
   if @next_time(window, @now) is not none { return :too_soon(@channel.notice_minutes) }
   if window.deadline() is some(last) and last <= @now { :passed } else { :none_left }
 }
@@ -250,8 +250,8 @@ spec fn comes_from(seats: [Seat], earlier: [Seat], waiting: [Request], cutoff: M
   }
 }
 
-spec fn is_answered(request: Request, seats: [Seat], troubles: Map<PostId, Trouble>) -> Bool {
-  troubles.has(request.post) or any seat in seats { seat.booking.post == request.post }
+spec fn is_answered(request: Request, seats: [Seat], unplaced: Unplaced) -> Bool {
+  unplaced.has(request.post) or any seat in seats { seat.booking.post == request.post }
 }
 
 spec fn has_own_window(seat: Seat, windows: Map<PostId, Window>, now: Moment) -> Bool {

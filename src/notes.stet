@@ -69,8 +69,8 @@ fn refusal_note(place: Place, belongs: Stage, reason: Reason, lost_time: Text? =
       "It changed just as it left review, so look at it once more:\n{bullets(changes)}"
     :changed_since_approval(changes) =>
       "It changed after it was approved, so it has to be approved again:\n{bullets(changes)}"
-    :no_time(trouble) =>
-      "{why_no_time(trouble)}\nIt's still approved, and can be dragged to scheduled again.\n"
+    :no_time(cause) =>
+      "{why_no_time(cause)}\nIt's still approved, and can be dragged to scheduled again.\n"
   }
 
   action = if place.stage == belongs { "was sent" } else { "has to go" }
@@ -78,8 +78,8 @@ fn refusal_note(place: Place, belongs: Stage, reason: Reason, lost_time: Text? =
   "\"{place.name}\" {action} back to {belongs.name}.\n\n{loss}{why}"
 }
 
-fn why_no_time(trouble: NoTime) -> Text {
-  match trouble {
+fn why_no_time(cause: NoTime<Text?>) -> Text {
+  match cause {
     :passed => "Its time has passed."
     :none_left => "The channel has no time left within its bounds."
     :too_soon(minutes) => {

@@ -55,22 +55,22 @@ test "each refused post has a note of its own, under a name that Linux takes" (l
 }
 
 test "a note says why a post got no time" {
-  (trouble, why) = each(
-    (NoTime.passed, "Its time has passed."),
-    (NoTime.none_left, "The channel has no time left within its bounds."),
+  (cause, why) = each<(NoTime<Text?>, Str)>(
+    (:passed, "Its time has passed."),
+    (:none_left, "The channel has no time left within its bounds."),
     (
-      NoTime.too_soon(1),
+      :too_soon(1),
       "Every time that it could have is too soon. The channel needs 1 minute's notice.",
     ),
     (
-      NoTime.too_soon(10080),
+      :too_soon(10080),
       "Every time that it could have is too soon. The channel needs 10080 minutes' notice.",
     ),
-    (NoTime.in_the_way("b"), `Other posts are in the way, such as "b".`),
-    (NoTime.in_the_way(none), "Other posts are in the way, though they have since left scheduled."),
+    (:in_the_way("b"), `Other posts are in the way, such as "b".`),
+    (:in_the_way(none), "Other posts are in the way, though they have since left scheduled."),
   )
 
-  expect refusal_note(Place { stage: :approved, name: "a" }, :approved, :no_time(trouble)) == """
+  expect refusal_note(Place { stage: :approved, name: "a" }, :approved, :no_time(cause)) == """
     "a" was sent back to approved.
 
     {why}

@@ -42,10 +42,11 @@ pub type Reason =
   | unmet(problems: List<Text>)
   | changed_since_review(changes: List<Text>)
   | changed_since_approval(changes: List<Text>)
-  | no_time(why: NoTime)
+  | no_time(why: NoTime<Text?>)
 
-// `name` is one of the posts, if any of them was still in scheduled.
-pub type NoTime = passed | none_left | in_the_way(name: Text?) | too_soon(notice_minutes: Int)
+// Why a post gets no time. `Others` stands for the posts in its way. The calendar lists them all by
+// id, and a Reason has the name of one, if any of them was still in scheduled.
+pub type NoTime<Others> = passed | none_left | in_the_way(Others) | too_soon(notice_minutes: Int)
 
 // The folder has to be moved back to its standing's stage exactly if there's a `refusal`.
 pub data Verdict { standing: Standing, refusal: Reason? = none }
