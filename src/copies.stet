@@ -5,23 +5,28 @@ part of ledger
 data Duplicate { folder: FolderId, of: PostId }
 
 // The folders that have one name: those of `posts`, and `newcomers` that the ledger doesn't know.
-data Named { posts: List<FolderId> = [], newcomers: List<FolderId> = [] }
+data Namesakes { posts: List<FolderId> = [], newcomers: List<FolderId> = [] }
 
 // Has only the names of newcomers. A post that has just been renamed is under both of its names.
-fn Ledger.namesakes(self, found: Survey) -> Map<Text, Named> {
-  claim @are_all_named(result, found)
+fn Ledger.namesakes(self, found: Survey) -> Map<Text, Namesakes> {
+  claim @are_all_named(result, found) and has_names_of_newcomers(result, @posts, found)
 
-  var by_name = Map<Text, Named>()
+  var by_name = Map<Text, Namesakes>()
   for folder, sighting in found.folders {
     invariant every other, seen in found.folders {
       _rest.has(other) or @posts.has(other) or lists_newcomer(by_name, other, seen)
     }
 
+    invariant every name, _ in by_name { has_newcomer(name, @posts, found) }
+
     if @posts.has(folder) { continue }
-    by_name.get_or_insert(sighting.place.name, Named {}).newcomers.push(folder)
+    by_name.get_or_insert(sighting.place.name, Namesakes {}).newcomers.push(folder)
   }
 
+  if by_name.is_empty() { return by_name }
+
   for folder, post in @posts {
+    invariant every name, _ in by_name { has_newcomer(name, @posts, found) }
     invariant every other, seen in found.folders {
       @posts.has(other) or lists_newcomer(by_name, other, seen)
     }
@@ -37,10 +42,66 @@ fn Ledger.namesakes(self, found: Survey) -> Map<Text, Named> {
   by_name
 }
 
+// Judging a newcomer would spoil a move whose original is about to be deleted. One in draft has
+// nothing to wait for, since it stays there either way.
+fn Ledger.waits_for_original(self, newcomer: Sighting, found: Survey, copy_wait: Duration) -> Bool {
+  if newcomer.contents is none { return true }
+  if newcomer.place.stage is :draft { return false }
+
+  // An original that has vanished in time isn't gone for good until the survey is sure of it.
+  @posts.any((folder, post) => {
+    post.could_be_moved_to(newcomer.place)
+      and (newcomer.still_for < copy_wait or not found.folders.has(folder))
+  })
+}
+
+// Judging the original of a move would take its half-deleted folder for an edit.
+fn Post.waits_for_copy(
+  self,
+  folder: FolderId,
+  in_transit: Map<Text, Namesakes>,
+  found: Survey,
+  copy_wait: Duration,
+) -> Bool {
+  (in_transit.has(@name) or @may_be_leaving_for_draft(folder, found, copy_wait))
+    and not @is_touched(folder, found)
+}
+
+// A copy in draft is admitted at once, and a file manager may still be deleting its original.
+fn Post.may_be_leaving_for_draft(
+  self,
+  folder: FolderId,
+  found: Survey,
+  copy_wait: Duration,
+) -> Bool {
+  approved = @standing.approval() else return false
+  contents = found.folders.get(folder)?.contents else return false
+  contents.files.size < approved.files.size and found.folders.any((_, other) => {
+    other.place.stage is :draft and other.place.name == @name and other.still_for < copy_wait
+  })
+}
+
+// Returns true if the post has been dragged or edited, or the watcher is moving it. A file manager
+// only deletes what it has copied, so removing files doesn't count, and all else is no part of a
+// move.
+fn Post.is_touched(self, folder: FolderId, found: Survey) -> Bool {
+  claim if found.folders.get(folder) is some(sighting) { result or is_left_alone(self, sighting) }
+
+  // An edit that was never read counts too, unless it was to a draft, whose copy gains nothing.
+  sighting =
+    found.folders.get(folder) else return found.rewritten.has(folder) and @standing is not :draft
+  if @is_returning or sighting.place != Place { stage: @standing.stage(), name: @name } {
+    return true
+  }
+
+  contents = sighting.contents else return false
+  not contents.has_nothing_but(@files() else return false)
+}
+
 // A doubt is remembered, since its cause may be gone by the time that the original is.
 fn Ledger.note_duplicates(
   edit self,
-  namesakes: Map<Text, Named>,
+  namesakes: Map<Text, Namesakes>,
   found: Survey,
   copy_wait: Duration,
 ) {
@@ -74,31 +135,8 @@ fn Ledger.note_duplicates(
   }
 }
 
-// A file manager only deletes what it has copied. So if anything else happens to a post, the copies
-// that are already there are no part of a move.
-fn Post.is_touched(self, folder: FolderId, found: Survey) -> Bool {
-  match found.folders.get(folder) {
-    some(sighting) => not @is_untouched(sighting)
-    // An edit that was never read counts too, unless it was to a draft, whose copy gains nothing.
-    none => found.rewritten.has(folder) and @standing is not :draft
-  }
-}
-
-// Returns false if the post has been dragged or edited, or the watcher is moving it. One that has
-// only lost files may be half deleted.
-fn Post.is_untouched(self, sighting: Sighting) -> Bool {
-  claim if result { is_left_alone(self, sighting) }
-
-  if @is_returning or sighting.place != Place { stage: @standing.stage(), name: @name } {
-    return false
-  }
-
-  contents = sighting.contents else return true
-  contents.has_nothing_but(@files() else return true)
-}
-
 // Returns true if `post` is beyond draft, and a copy of a namesake could pass for a copy of it.
-fn Ledger.has_twin(self, folder: FolderId, post: Post, named: Named, found: Survey) -> Bool {
+fn Ledger.has_twin(self, folder: FolderId, post: Post, named: Namesakes, found: Survey) -> Bool {
   contents = post.standing.contents() else return false
   named.posts.any(other => other != folder and @may_hold(other, contents, found))
 }
@@ -114,7 +152,7 @@ fn Ledger.may_hold(self, folder: FolderId, contents: Contents, found: Survey) ->
 
 // Some file managers move a folder by copying it and then deleting the original. The copy takes
 // over the post's record, and is then judged like any moved folder.
-fn Ledger.follow_copies(edit self, namesakes: Map<Text, Named>, found: Survey) {
+fn Ledger.follow_copies(edit self, namesakes: Map<Text, Namesakes>, found: Survey) {
   proved require every original, post in @posts { @has_noted_doubt(original, post, found) }
   claim has_only_followed_copies(old @posts, @posts, found)
   claim every duplicate in @duplicates { has_not_taken_over(duplicate, old @posts, @posts) }
@@ -141,7 +179,7 @@ fn Ledger.lost_original(
   self,
   folder: FolderId,
   sighting: Sighting,
-  named: Named,
+  named: Namesakes,
   found: Survey,
 ) -> FolderId? {
   claim if result is some(original) {

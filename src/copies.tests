@@ -264,10 +264,10 @@ fn Flavor.words(self) -> Text { "Channel: mastodon\n{@name}" }
 // A namesake's `turn` says when it's deleted, if it ever is.
 type Turn = Int where 0 <= it < 3
 data Namesake { stage: Stage, flavor: Flavor, turn: Turn? }
-type Namesakes = List<Namesake> where it.size <= 3
+type FewNamesakes = List<Namesake> where it.size <= 3
 
 test "among namesakes, a copy takes over from the one post that has its contents" (
-  namesakes: Namesakes,
+  namesakes: FewNamesakes,
   flavor: Flavor,
   settles_at: Turn,
 ) {

@@ -138,11 +138,13 @@ pub fn Ledger.reconcile(
   prove every folder, was in old @posts { is_rightly_kept(folder, was, old @posts, @posts, found) }
   prove every folder, post in @posts { has_rightly_come(folder, post, old @posts, found) }
 
-  @judge_posts(found, known, copy_wait, now)
+  // The newcomers that are left may be copies that are under way.
+  in_transit = @namesakes(found)
+  @judge_posts(in_transit, found, known, copy_wait, now)
   spec judged = @posts
   prove every folder, post in judged { is_accounted_for(folder, post, old @posts, found, known) }
   prove are_judged(old @posts, judged, found, known, copy_wait)
-  @give_times(found, known, copy_wait, now)
+  @give_times(in_transit, found, known, copy_wait, now)
   proof refusals_break_no_rule(old @posts, judged, @posts, found, known, copy_wait)
 }
 
@@ -195,24 +197,6 @@ pub fn Ledger.is_waiting(self, found: Survey) -> Bool {
   })
 }
 
-// The places of the folders that the ledger doesn't know yet.
-fn Ledger.newcomers(self, found: Survey) -> List<Place> {
-  found.folders.filter_map((folder, seen) => if @posts.has(folder) { none } else { seen.place })
-}
-
-// Judging a newcomer would spoil a move whose original is about to be deleted. One in draft has
-// nothing to wait for, since it stays there either way.
-fn Ledger.should_wait(self, newcomer: Sighting, found: Survey, copy_wait: Duration) -> Bool {
-  if newcomer.contents is none { return true }
-  if newcomer.place.stage is :draft { return false }
-
-  // An original that has vanished in time isn't gone for good until the survey is sure of it.
-  @posts.any((folder, post) => {
-    post.could_be_moved_to(newcomer.place)
-      and (newcomer.still_for < copy_wait or not found.folders.has(folder))
-  })
-}
-
 // Any other newcomer starts in draft, whatever it holds and wherever it is.
 fn Ledger.admit_newcomers(edit self, found: Survey, copy_wait: Duration) {
   claim has_only_admitted_drafts(old @posts, @posts, found)
@@ -226,7 +210,7 @@ fn Ledger.admit_newcomers(edit self, found: Survey, copy_wait: Duration) {
       _rest.has(other) or @posts.has(other) or may_be_copying(seen, old @posts, found, copy_wait)
     }
 
-    if @posts.has(folder) or @should_wait(sighting, found, copy_wait) { continue }
+    if @posts.has(folder) or @waits_for_original(sighting, found, copy_wait) { continue }
 
     @posts_ever += 1
     is_returning = sighting.place.stage is not :draft
@@ -240,7 +224,15 @@ fn Ledger.admit_newcomers(edit self, found: Survey, copy_wait: Duration) {
   }
 }
 
-fn Ledger.judge_posts(edit self, found: Survey, known: Channels, copy_wait: Duration, now: Moment) {
+fn Ledger.judge_posts(
+  edit self,
+  in_transit: Map<Text, Namesakes>,
+  found: Survey,
+  known: Channels,
+  copy_wait: Duration,
+  now: Moment,
+) {
+  proved require has_names_of_newcomers(in_transit, @posts, found)
   claim every folder, post in @posts {
     (old @posts).get(folder) is some(was)
       and may_become(was, post, found.folders.get(folder), known)
@@ -250,7 +242,6 @@ fn Ledger.judge_posts(edit self, found: Survey, known: Channels, copy_wait: Dura
   claim every folder, _ in old @posts { @posts.has(folder) }
 
   times = @calendar.times()
-  names_in_transit = Set.of(@newcomers(found).map(place => place.name))
   for folder, edit post in @posts {
     invariant every other, judged in @posts {
       (old @posts).get(other) is some(was)
@@ -262,11 +253,8 @@ fn Ledger.judge_posts(edit self, found: Survey, known: Channels, copy_wait: Dura
         }
     }
 
-    // This may be the original of a move, and half deleted.
     sighting = found.folders.get(folder) else continue
-    may_have_copy =
-      names_in_transit.has(post.name) or post.may_be_leaving_for_draft(sighting, found, copy_wait)
-    if may_have_copy and post.is_untouched(sighting) {
+    if post.waits_for_copy(folder, in_transit, found, copy_wait) {
       prove may_be_original(post, sighting, old @posts, found, copy_wait)
       continue
     }
@@ -292,20 +280,6 @@ fn Ledger.judge_posts(edit self, found: Survey, known: Channels, copy_wait: Dura
   }
 }
 
-// A copy in draft is admitted at once, and a file manager may still be deleting its original.
-fn Post.may_be_leaving_for_draft(
-  self,
-  sighting: Sighting,
-  found: Survey,
-  copy_wait: Duration,
-) -> Bool {
-  approved = @standing.approval() else return false
-  contents = sighting.contents else return false
-  contents.files.size < approved.files.size and found.folders.any((_, other) => {
-    other.place.stage is :draft and other.place.name == @name and other.still_for < copy_wait
-  })
-}
-
 fn Post.judge(edit self, place: Place, contents: Contents, problems: [Text]) {
   // A post that the watcher is moving back can't advance, wherever its folder is found.
   claim if old @is_returning { @standing.stage().step <= (old @standing).stage().step }
@@ -328,7 +302,15 @@ fn Post.judge(edit self, place: Place, contents: Contents, problems: [Text]) {
   @is_returning = @standing.stage() != place.stage
 }
 
-fn Ledger.give_times(edit self, found: Survey, known: Channels, copy_wait: Duration, now: Moment) {
+fn Ledger.give_times(
+  edit self,
+  in_transit: Map<Text, Namesakes>,
+  found: Survey,
+  known: Channels,
+  copy_wait: Duration,
+  now: Moment,
+) {
+  proved require has_names_of_newcomers(in_transit, @posts, found)
   claim has_only_refused_times(old @posts, @posts, found)
   claim @books_own_channels() and @keeps_timing_lines(known, now)
   claim @calendar.keeps_spacing(known, now) and @calendar.respects(old @calendar, known, now)
@@ -338,8 +320,8 @@ fn Ledger.give_times(edit self, found: Survey, known: Channels, copy_wait: Durat
   claim keeps_times_in_hand(@posts, old @calendar, @calendar, known, now)
 
   earlier = @calendar.times()
-  unplaced = @calendar.update(@requests(found, known.time_zone, copy_wait), known, now)
-  @refuse_timeless(unplaced, found)
+  unplaced = @calendar.update(@requests(in_transit, found, known.time_zone, copy_wait), known, now)
+  @refuse_timeless(unplaced, in_transit, found)
   @lost_times = @times_lost_since(earlier)
 }
 
@@ -367,7 +349,13 @@ fn Post.is_failed_by_settings(self) -> Bool {
 
 // A post that has no time goes back to approved. One that couldn't be judged has to wait, as it may
 // be on its way elsewhere, and asks for a time again in the next round.
-fn Ledger.refuse_timeless(edit self, unplaced: Unplaced, found: Survey) {
+fn Ledger.refuse_timeless(
+  edit self,
+  unplaced: Unplaced,
+  in_transit: Map<Text, Namesakes>,
+  found: Survey,
+) {
+  proved require has_names_of_newcomers(in_transit, @posts, found)
   claim has_only_refused_times(old @posts, @posts, found)
   claim every folder, was in old @posts {
     @posts.get(folder) is some(post)
@@ -378,7 +366,6 @@ fn Ledger.refuse_timeless(edit self, unplaced: Unplaced, found: Survey) {
 
   booked = @calendar.booked()
   names = @names_in_scheduled(found)
-  names_in_transit = Set.of(@newcomers(found).map(place => place.name))
   for folder, edit post in @posts {
     invariant every other, answered in @posts {
       (old @posts).get(other) is some(was)
@@ -392,7 +379,7 @@ fn Ledger.refuse_timeless(edit self, unplaced: Unplaced, found: Survey) {
     if booked.has(post.id) { continue }
     why = unplaced.get(post.id) else continue
     sighting = found.folders.get(folder) else continue
-    if names_in_transit.has(post.name) or sighting.place.stage is not :scheduled { continue }
+    if in_transit.has(post.name) or sighting.place.stage is not :scheduled { continue }
 
     if post.standing is :scheduled(approved) and sighting.contents == approved {
       post.standing = :approved(approved)
@@ -427,10 +414,12 @@ data Applicant { name: Text, request: Request }
 // They're in the order of their names, which breaks ties for a time.
 fn Ledger.requests(
   self,
+  in_transit: Map<Text, Namesakes>,
   found: Survey,
   time_zone: zone.Zone,
   copy_wait: Duration,
 ) -> List<Request> {
+  proved require has_names_of_newcomers(in_transit, @posts, found)
   claim every request in result { @is_own_request(request, time_zone) }
   claim every _, post in @posts {
     if @is_booked(post) {
@@ -446,7 +435,7 @@ fn Ledger.requests(
   }
 
   booked = @calendar.booked()
-  arriving = @arrivals(found, time_zone)
+  arriving = @arrivals(in_transit, found, time_zone)
   var named = List<Applicant>()
   for folder, post in @posts {
     invariant every applicant in named { @is_own_request(applicant.request, time_zone) }
@@ -479,17 +468,23 @@ fn Ledger.requests(
 }
 
 // The approved posts that are in scheduled, or have a copy there, and have yet to be judged.
-fn Ledger.arrivals(self, found: Survey, time_zone: zone.Zone) -> List<Applicant> {
+fn Ledger.arrivals(
+  self,
+  in_transit: Map<Text, Namesakes>,
+  found: Survey,
+  time_zone: zone.Zone,
+) -> List<Applicant> {
+  proved require has_names_of_newcomers(in_transit, @posts, found)
   claim result.is_empty() or @has_arrival(found)
 
-  copied =
-    Set.of(@newcomers(found).filter(place => place.stage is :scheduled).map(place => place.name))
   var arriving = List<Applicant>()
   for folder, post in @posts {
     invariant arriving.is_empty() or @has_arrival(found)
 
     if post.standing is not :approved(_) or post.is_returning { continue }
-    if found.folders.get(folder)?.place.stage == :scheduled or copied.has(post.name) {
+    is_copied = in_transit.get(post.name) is some(named)
+      and named.newcomers.any(newcomer => found.is_in(newcomer, :scheduled))
+    if found.is_in(folder, :scheduled) or is_copied {
       arriving.push(post.applicant(time_zone) else continue)
     }
   }

@@ -198,7 +198,7 @@ spec fn may_be_original(
     other.place.stage is :draft and other.place.name == post.name and other.still_for < copy_wait
   }
 
-  is_left_alone(post, sighting) and (has_new_namesake(post, posts, found) or has_copy_in_draft)
+  is_left_alone(post, sighting) and (has_newcomer(post.name, posts, found) or has_copy_in_draft)
 }
 
 // Nobody has dragged it, or done more than remove files.
@@ -214,11 +214,9 @@ spec fn is_left_alone(post: Post, sighting: Sighting) -> Bool {
   }
 }
 
-// A folder that isn't in `posts` has the post's name.
-spec fn has_new_namesake(post: Post, posts: Map<FolderId, Post>, found: Survey) -> Bool {
-  any folder, sighting in found.folders {
-    not posts.has(folder) and sighting.place.name == post.name
-  }
+// A folder that isn't in `posts` has this name.
+spec fn has_newcomer(name: Text, posts: Map<FolderId, Post>, found: Survey) -> Bool {
+  any folder, sighting in found.folders { not posts.has(folder) and sighting.place.name == name }
 }
 
 // A new folder holds up its namesakes, so its wait has to end once it has been still for long
@@ -314,7 +312,7 @@ spec fn Ledger.leaves_none_without_time(self, found: Survey, copy_wait: Duration
   every folder, post in @posts {
     if post.has_settled_in_scheduled(found.folders.get(folder)) {
       @calendar.has_time(post.id)
-        or has_new_namesake(post, @posts, found)
+        or has_newcomer(post.name, @posts, found)
         or @may_give_precedence(folder, found, copy_wait)
     }
   }
@@ -345,7 +343,7 @@ spec fn Ledger.has_arrival(self, found: Survey) -> Bool {
     post.standing is :approved(_)
       and not post.is_returning
       and (found.folders.get(folder)?.place.stage == :scheduled
-        or has_new_namesake(post, @posts, found))
+        or has_newcomer(post.name, @posts, found))
   }
 }
 
@@ -365,19 +363,31 @@ spec fn has_had_its_turn(
     or (post == was and may_be_original(was, sighting, posts, found, copy_wait))
 }
 
-spec fn Ledger.are_all_named(self, namesakes: Map<Text, Named>, found: Survey) -> Bool {
+spec fn Ledger.are_all_named(self, namesakes: Map<Text, Namesakes>, found: Survey) -> Bool {
   (every folder, post in @posts { lists_post(namesakes, folder, post) })
     and every folder, sighting in found.folders {
       @posts.has(folder) or lists_newcomer(namesakes, folder, sighting)
     }
 }
 
-spec fn lists_post(namesakes: Map<Text, Named>, folder: FolderId, post: Post) -> Bool {
+spec fn lists_post(namesakes: Map<Text, Namesakes>, folder: FolderId, post: Post) -> Bool {
   if namesakes.get(post.name) is some(named) { named.posts.has(folder) }
 }
 
-spec fn lists_newcomer(namesakes: Map<Text, Named>, folder: FolderId, sighting: Sighting) -> Bool {
+spec fn lists_newcomer(
+  namesakes: Map<Text, Namesakes>,
+  folder: FolderId,
+  sighting: Sighting,
+) -> Bool {
   namesakes.get(sighting.place.name) is some(named) and named.newcomers.has(folder)
+}
+
+spec fn has_names_of_newcomers(
+  namesakes: Map<Text, Namesakes>,
+  posts: Map<FolderId, Post>,
+  found: Survey,
+) -> Bool {
+  every name, _ in namesakes { has_newcomer(name, posts, found) }
 }
 
 // If the post has been dragged or edited, or has a twin, each new folder of its name is a
@@ -531,5 +541,5 @@ spec fn has_had_its_answer(
   has_time
     or not unplaced.has(was.id)
     or not was.has_settled_in_scheduled(seen)
-    or has_new_namesake(was, before.posts, found)
+    or has_newcomer(was.name, before.posts, found)
 }

@@ -33,3 +33,7 @@ pub data Survey {
 pub fn Survey.is_gone_for_good(self, folder: FolderId) -> Bool {
   not @folders.has(folder) and not @just_gone.has(folder)
 }
+
+pub fn Survey.is_in(self, folder: FolderId, stage: Stage) -> Bool {
+  @folders.get(folder)?.place.stage == stage
+}
