@@ -1,4 +1,6 @@
-// Tells a move by copying from a duplicate.
+// Tells a move by copying from a duplicate. Some file managers move a folder by copying it and then
+// deleting the original, so a newcomer and a post of its name both wait to be judged. If the post's
+// folder goes in time and there's no doubt, the newcomer takes its record. Otherwise it's a draft.
 part of ledger
 
 // A new folder that can't take over from this post, even if the post's own folder goes.
@@ -81,9 +83,8 @@ fn Post.may_be_leaving_for_draft(
   })
 }
 
-// Returns true if the post has been dragged or edited, or the watcher is moving it. A file manager
-// only deletes what it has copied, so removing files doesn't count, and all else is no part of a
-// move.
+// Returns true if the post has been dragged or edited, or the watcher is moving it. None of that is
+// part of a move by copying. Removing files doesn't count, since a file manager does that.
 fn Post.is_touched(self, folder: FolderId, found: Survey) -> Bool {
   claim if found.folders.get(folder) is some(sighting) { result or is_left_alone(self, sighting) }
 
@@ -98,8 +99,10 @@ fn Post.is_touched(self, folder: FolderId, found: Survey) -> Bool {
   not contents.has_nothing_but(@files() else return false)
 }
 
-// A doubt is remembered, since its cause may be gone by the time that the original is.
-fn Ledger.note_duplicates(
+// Marks a newcomer as a duplicate of a post of its name if that post is touched or has a twin, or
+// is still there when the newcomer's copy wait is over. The mark is saved, since its cause may be
+// gone by the time that the post's folder is.
+fn Ledger.mark_duplicates(
   edit self,
   namesakes: Map<Text, Namesakes>,
   found: Survey,
@@ -107,12 +110,12 @@ fn Ledger.note_duplicates(
 ) {
   proved require @are_all_named(namesakes, found)
   claim @posts == old @posts and @duplicates.has_all(old @duplicates)
-  claim every original, post in @posts { @has_noted_doubt(original, post, found) }
+  claim every original, post in @posts { @has_marked_copies(original, post, found) }
 
   for original, post in @posts {
     invariant @duplicates.has_all(old @duplicates)
     invariant every other, done in @posts {
-      _rest.has(other) or @has_noted_doubt(other, done, found)
+      _rest.has(other) or @has_marked_copies(other, done, found)
     }
 
     named = namesakes.get(post.name) else continue
@@ -150,10 +153,9 @@ fn Ledger.may_hold(self, folder: FolderId, contents: Contents, found: Survey) ->
   files == contents.files
 }
 
-// Some file managers move a folder by copying it and then deleting the original. The copy takes
-// over the post's record, and is then judged like any moved folder.
+// A copy takes over its original's record, and is then judged like any moved folder.
 fn Ledger.follow_copies(edit self, namesakes: Map<Text, Namesakes>, found: Survey) {
-  proved require every original, post in @posts { @has_noted_doubt(original, post, found) }
+  proved require every original, post in @posts { @has_marked_copies(original, post, found) }
   claim has_only_followed_copies(old @posts, @posts, found)
   claim every duplicate in @duplicates { has_not_taken_over(duplicate, old @posts, @posts) }
 
@@ -163,7 +165,7 @@ fn Ledger.follow_copies(edit self, namesakes: Map<Text, Namesakes>, found: Surve
 
     if @posts.has(folder) { continue }
     named = namesakes.get(sighting.place.name) else continue
-    moves.push((@lost_original(folder, sighting, named, found) else continue, folder))
+    moves.push((@original_of(folder, sighting, named, found) else continue, folder))
   }
 
   for (original, folder) in moves {
@@ -175,7 +177,7 @@ fn Ledger.follow_copies(edit self, namesakes: Map<Text, Namesakes>, found: Surve
 }
 
 // Returns the vanished folder that a newcomer was moved from, if there's no doubt of it.
-fn Ledger.lost_original(
+fn Ledger.original_of(
   self,
   folder: FolderId,
   sighting: Sighting,
@@ -191,21 +193,51 @@ fn Ledger.lost_original(
   }
 
   contents = try sighting.contents
+  holders = named.posts.filter(other => @may_hold(other, contents, found))
+  original = try if holders.is_empty() {
+    named.source_of_changed_copy(found)
+  } else {
+    named.source_of_exact_copy(folder, contents, holders, found)
+  }
 
-  // If no post has its contents, it may still come from a draft, which can change at any time.
-  alike = named.posts.filter(other => @may_hold(other, contents, found))
-  suspects = if alike.is_empty() { named.posts } else { alike }
-  [original] = suspects.filter(other => found.is_gone_for_good(other)) else return none
+  if @may_take_over(folder, sighting, try @posts.get(original)) { original } else { none }
+}
 
-  has_rival = named.newcomers.any(other => {
+// `holders` are the posts that have the newcomer's contents. Only one folder can be the one that
+// was moved, and a guess could give a duplicate the approval. So there's no answer if another
+// newcomer has those contents too, or hasn't settled and so may have them.
+fn Namesakes.source_of_exact_copy(
+  self,
+  folder: FolderId,
+  contents: Contents,
+  holders: [FolderId],
+  found: Survey,
+) -> FolderId? {
+  has_rival = @newcomers.any(other => {
     held = found.folders.get(other)?.contents
-    other != folder and (alike.is_empty() or held is none or held == contents)
+    other != folder and (held is none or held == contents)
   })
 
-  post = try @posts.get(original)
-  if has_rival or not post.could_be_moved_to(sighting.place) { return none }
-  if post.standing.contents() is some(had) and had != contents { return none }
-  if @duplicates.has(Duplicate { folder, of: post.id }) { none } else { original }
+  if has_rival { none } else { only_one_gone(holders, found) }
+}
+
+// A newcomer that no post matches may still come from a draft, which can change at any time. Then
+// there's only the name to go by, and any other newcomer would have as good a claim.
+fn Namesakes.source_of_changed_copy(self, found: Survey) -> FolderId? {
+  if @newcomers.size > 1 { none } else { only_one_gone(@posts, found) }
+}
+
+// If two are gone, nobody can tell which of them was moved.
+fn only_one_gone(folders: [FolderId], found: Survey) -> FolderId? {
+  [gone] = folders.filter(folder => found.is_gone_for_good(folder)) else return none
+  gone
+}
+
+// Only a draft, which has no review or approval to pass on, may differ from its copy.
+fn Ledger.may_take_over(self, folder: FolderId, sighting: Sighting, post: Post) -> Bool {
+  post.could_be_moved_to(sighting.place)
+    and (post.standing is :draft or post.standing.contents() == sighting.contents)
+    and not @duplicates.has(Duplicate { folder, of: post.id })
 }
 
 // A copy in the post's own stage has replaced it, which is no move.
@@ -213,7 +245,8 @@ fn Post.could_be_moved_to(self, place: Place) -> Bool {
   @name == place.name and @standing.stage() != place.stage
 }
 
-// Nobody can tell whose copy a new folder is until it has settled.
+// A post is kept while a newcomer of its name has yet to settle, since until then nobody can tell
+// whose copy that is.
 fn Ledger.forget_deleted_posts(edit self, found: Survey) {
   claim every folder, post in @posts { (old @posts).get(folder) == post }
   claim every folder, was in old @posts { is_rightly_kept(folder, was, old @posts, @posts, found) }
@@ -228,6 +261,7 @@ fn Ledger.forget_deleted_posts(edit self, found: Survey) {
   @posts.retain((folder, post) => not found.is_gone_for_good(folder) or awaited.has(post.name))
 }
 
+// A mark is needed until its folder has been admitted or is gone.
 fn Ledger.forget_duplicates(edit self, found: Survey) {
   claim every duplicate in old @duplicates {
     @duplicates.has(duplicate)

@@ -124,7 +124,7 @@ pub fn Ledger.reconcile(
   claim @leaves_none_without_time(found, copy_wait)
 
   namesakes = @namesakes(found)
-  @note_duplicates(namesakes, found, copy_wait)
+  @mark_duplicates(namesakes, found, copy_wait)
   @follow_copies(namesakes, found)
   @forget_deleted_posts(found)
   @admit_newcomers(found, copy_wait)

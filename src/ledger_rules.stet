@@ -392,7 +392,7 @@ spec fn has_names_of_newcomers(
 
 // If the post has been dragged or edited, or has a twin, each new folder of its name is a
 // duplicate.
-spec fn Ledger.has_noted_doubt(self, original: FolderId, post: Post, found: Survey) -> Bool {
+spec fn Ledger.has_marked_copies(self, original: FolderId, post: Post, found: Survey) -> Bool {
   every folder, sighting in found.folders {
     if not @posts.has(folder)
         and sighting.place.name == post.name
