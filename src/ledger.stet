@@ -1,6 +1,6 @@
 // What the watcher remembers about each post, and how a survey changes that. The ledger says where
 // each post belongs, and a folder that's anywhere else is someone's request to change it.
-part copies, scheduling, ledger_rules
+part copies, scheduling, lost_times, ledger_rules
 
 import json { Json }
 import zone
@@ -35,7 +35,7 @@ pub type Ledger {
   posts_ever: Int = 0,
   pub readonly calendar: Calendar = Calendar {},
   duplicates: Set<Duplicate> = Set(),
-  // The time that new settings took from each post that has had no other, until it's dragged.
+  // The time that new settings took from each post, until it gets another or is dragged or edited.
   pub readonly lost_times: Map<PostId, Moment> = Map(),
 }
   // No two folders stand for the same post, so only one copy can take over from an original.
@@ -140,11 +140,13 @@ pub fn Ledger.reconcile(
 
   // The newcomers that are left may be copies that are under way.
   in_transit = @namesakes(found)
+  last_times = @last_times(found)
   @judge_posts(in_transit, found, known, copy_wait, now)
   spec judged = @posts
   prove every folder, post in judged { is_accounted_for(folder, post, old @posts, found, known) }
   prove are_judged(old @posts, judged, found, known, copy_wait)
   @give_times(in_transit, found, known, copy_wait, now)
+  @lost_times = @lost_among(last_times)
   proof refusals_break_no_rule(old @posts, judged, @posts, found, known, copy_wait)
 }
 
@@ -272,8 +274,6 @@ fn Ledger.judge_posts(
       requirements.problems(sighting.place.stage, contents, known)
     }
 
-    is_dragged = not post.is_returning and sighting.place.stage != post.standing.stage()
-    if is_dragged { _ = @lost_times.swap_remove(post.id) }
     post.judge(sighting.place, contents, problems)
     prove is_up_to_date(post, sighting)
       and is_fairly_judged((old @posts)[folder], post, sighting, known)

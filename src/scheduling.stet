@@ -18,10 +18,8 @@ fn Ledger.give_times(
   claim keeps_times_in_hand(old @posts, old @calendar, @calendar, known, now)
   claim keeps_times_in_hand(@posts, old @calendar, @calendar, known, now)
 
-  earlier = @calendar.times()
   unplaced = @calendar.update(@requests(in_transit, found, known.time_zone, copy_wait), known, now)
   @refuse_timeless(unplaced, in_transit, found)
-  @lost_times = @times_lost_since(earlier)
 }
 
 data Applicant { name: Text, request: Request }
@@ -182,26 +180,4 @@ fn explain(why: NoTime<List<PostId>>, names: Map<PostId, Text>) -> NoTime<Text?>
     :in_the_way(posts) =>
       :in_the_way(posts.first_where(post => names.has(post)).map(post => names[post]))
   }
-}
-
-// A post may only be sent back rounds after it lost its time, or after a restart.
-fn Ledger.times_lost_since(self, earlier: Map<PostId, Moment>) -> Map<PostId, Moment> {
-  booked = @calendar.booked()
-  var lost = Map<PostId, Moment>()
-  for _, post in @posts {
-    if booked.has(post.id) { continue }
-    at = earlier.get(post.id) else @lost_times.get(post.id) else continue
-    if post.is_failed_by_settings() { lost[post.id] = at }
-  }
-
-  lost
-}
-
-// Of a post that has lost its time, returns false if someone has dragged or edited it, or if it has
-// a line that an earlier version missed, and that no settings would allow.
-fn Post.is_failed_by_settings(self) -> Bool {
-  approved = @standing.approval() else return false
-  caption = requirements.caption(approved) else return false
-  (@standing is :scheduled(_) or @refusal is some(:no_time(_) | :unmet(_)))
-    and caption.window(zone.Zone.new_utc()) is not none
 }

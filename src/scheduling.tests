@@ -145,21 +145,3 @@ test "a time that a new time zone skips is lost at once, unless the post has gon
   expect desk.stage(1) == if has_gone_out { :scheduled } else { :approved }
   expect (desk.post(1).refusal is some(:unmet(_))) != has_gone_out
 }
-
-test "a lost time is forgotten if the post gets another, or someone takes it out" {
-  var desk = Desk {}
-  desk.bring(1, "a", at_noon)
-  desk.settings = channels.starter.replace("UTC", "Asia/Tokyo")
-  desk.put(1, :scheduled, none, "a")
-  desk.settle()
-  expect desk.ledger.lost_times.values() == [desk.now + 3h]
-
-  match each(1..=3) {
-    1 => desk.settings = channels.starter
-    2 => desk.put(1, :approved, at_noon, "a")
-    else => desk.delete(1)
-  }
-
-  desk.settle()
-  expect desk.ledger.lost_times.is_empty()
-}
