@@ -1,6 +1,6 @@
 // What the watcher remembers about each post, and how a survey changes that. The ledger says where
 // each post belongs, and a folder that's anywhere else is someone's request to change it.
-part copies, scheduling, lost_times, ledger_rules
+part copies, scheduling, lost_times, ledger_rules, ledger_steps
 
 import json { Json }
 import zone

@@ -1,5 +1,8 @@
-// The terms in which the ledger's claims are stated. None of this is built into the program.
+// The terms in which the ledger's main claims are stated: first for the stages, then for copies,
+// and then for times. None of this is built into the program.
 part of ledger
+
+// The stages.
 
 // `post`, in `folder`, is a draft that's new, or else comes from a post in `earlier` by the rules.
 spec fn is_accounted_for(
@@ -23,84 +26,6 @@ spec fn is_new_draft(post: Post, folder: FolderId, found: Survey) -> Bool {
   post.standing is :draft
     and found.folders.get(folder) is some(sighting)
     and (post.is_returning or sighting.place.stage is :draft)
-}
-
-// The original is gone for good, and `folder` has its name, in another stage. Unless the original
-// was a draft, `folder` has its contents too, and no other post of that name has those files.
-spec fn was_moved_by_copying(
-  original: FolderId,
-  was: Post,
-  folder: FolderId,
-  earlier: Map<FolderId, Post>,
-  found: Survey,
-) -> Bool {
-  not found.folders.has(original)
-    and not found.just_gone.has(original)
-    and found.folders.get(folder) is some(sighting)
-    and sighting.place.name == was.name
-    and sighting.place.stage != was.standing.stage()
-    and match was.standing {
-      :draft => true
-      :review(seen) | :approved(seen) | :scheduled(seen) =>
-        sighting.contents == seen and is_only_holder(original, was.name, seen, earlier, found)
-    }
-}
-
-spec fn is_only_holder(
-  folder: FolderId,
-  name: Text,
-  contents: Contents,
-  posts: Map<FolderId, Post>,
-  found: Survey,
-) -> Bool {
-  every other, post in posts {
-    if other != folder and post.name == name {
-      post.files() != contents.files and found.folders.get(other)?.contents != contents
-    }
-  }
-}
-
-spec fn Ledger.remembers_duplicates(self, before: Ledger, found: Survey) -> Bool {
-  (every duplicate in before.duplicates {
-    @duplicates.has(duplicate)
-      or @posts.has(duplicate.folder)
-      or found.is_gone_for_good(duplicate.folder)
-  })
-    and every original, was in before.posts {
-      every folder, sighting in found.folders {
-        if not @posts.has(folder)
-            and sighting.place.name == was.name
-            and is_in_doubt(original, was, before.posts, found) {
-          @duplicates.has(Duplicate { folder, of: was.id })
-        }
-      }
-    }
-}
-
-spec fn has_not_taken_over(
-  duplicate: Duplicate,
-  earlier: Map<FolderId, Post>,
-  posts: Map<FolderId, Post>,
-) -> Bool {
-  earlier.has(duplicate.folder) or posts.get(duplicate.folder)?.id != duplicate.of
-}
-
-spec fn is_rightly_kept(
-  folder: FolderId,
-  was: Post,
-  earlier: Map<FolderId, Post>,
-  posts: Map<FolderId, Post>,
-  found: Survey,
-) -> Bool {
-  if not found.is_gone_for_good(folder) { return posts.has(folder) }
-
-  not posts.has(folder) or has_unsettled_newcomer(was.name, earlier, found)
-}
-
-spec fn has_unsettled_newcomer(name: Text, posts: Map<FolderId, Post>, found: Survey) -> Bool {
-  any folder, sighting in found.folders {
-    not posts.has(folder) and sighting.place.name == name and sighting.contents is none
-  }
 }
 
 // What one survey may make of a post, whether it's seen in its own folder or in a copy.
@@ -154,15 +79,6 @@ spec fn is_up_to_date(post: Post, sighting: Sighting) -> Bool {
   }
 }
 
-spec fn has_no_stale_approval(post: Post, seen: Sighting?) -> Bool {
-  if post.standing.approval() is some(approved)
-      and seen is some(sighting)
-      and sighting.contents is some(contents) {
-    sighting.place.stage is :approved | :scheduled
-      and every file in contents.files { approved.files.has(file) }
-  }
-}
-
 spec fn is_fairly_judged(was: Post, post: Post, sighting: Sighting, known: Channels) -> Bool {
   contents = sighting.contents else return post.standing == was.standing
   stage = sighting.place.stage
@@ -176,29 +92,78 @@ spec fn is_fairly_judged(was: Post, post: Post, sighting: Sighting, known: Chann
     and if breaks_no_rule { post.standing.stage() == stage }
 }
 
-// It goes back to approved, and keeps the approval that it had.
-spec fn is_refused_a_time(was: Post, post: Post, sighting: Sighting) -> Bool {
-  sighting.place.stage is :scheduled
-    and post.standing is :approved(approved)
-    and was.standing.approval() == approved
-    and sighting.contents == approved
-    and post.refusal is some(:no_time(_))
-    and post.is_returning
+spec fn has_no_stale_approval(post: Post, seen: Sighting?) -> Bool {
+  if post.standing.approval() is some(approved)
+      and seen is some(sighting)
+      and sighting.contents is some(contents) {
+    sighting.place.stage is :approved | :scheduled
+      and every file in contents.files { approved.files.has(file) }
+  }
 }
 
-// A file manager may be about to delete this folder, having copied it.
-spec fn may_be_original(
-  post: Post,
-  sighting: Sighting,
+// Copies.
+
+// The original is gone for good, and `folder` has its name, in another stage. Unless the original
+// was a draft, `folder` has its contents too, and no other post of that name has those files.
+spec fn was_moved_by_copying(
+  original: FolderId,
+  was: Post,
+  folder: FolderId,
+  earlier: Map<FolderId, Post>,
+  found: Survey,
+) -> Bool {
+  not found.folders.has(original)
+    and not found.just_gone.has(original)
+    and found.folders.get(folder) is some(sighting)
+    and sighting.place.name == was.name
+    and sighting.place.stage != was.standing.stage()
+    and match was.standing {
+      :draft => true
+      :review(seen) | :approved(seen) | :scheduled(seen) =>
+        sighting.contents == seen and is_only_holder(original, was.name, seen, earlier, found)
+    }
+}
+
+spec fn is_only_holder(
+  folder: FolderId,
+  name: Text,
+  contents: Contents,
   posts: Map<FolderId, Post>,
   found: Survey,
-  copy_wait: Duration,
 ) -> Bool {
-  has_copy_in_draft = post.standing.approval() is not none and any _, other in found.folders {
-    other.place.stage is :draft and other.place.name == post.name and other.still_for < copy_wait
+  every other, post in posts {
+    if other != folder and post.name == name {
+      post.files() != contents.files and found.folders.get(other)?.contents != contents
+    }
   }
+}
 
-  is_left_alone(post, sighting) and (has_newcomer(post.name, posts, found) or has_copy_in_draft)
+spec fn Ledger.remembers_duplicates(self, before: Ledger, found: Survey) -> Bool {
+  (every duplicate in before.duplicates {
+    @duplicates.has(duplicate)
+      or @posts.has(duplicate.folder)
+      or found.is_gone_for_good(duplicate.folder)
+  })
+    and every original, was in before.posts {
+      every folder, sighting in found.folders {
+        if not @posts.has(folder)
+            and sighting.place.name == was.name
+            and is_in_doubt(original, was, before.posts, found) {
+          @duplicates.has(Duplicate { folder, of: was.id })
+        }
+      }
+    }
+}
+
+spec fn is_in_doubt(
+  folder: FolderId,
+  post: Post,
+  posts: Map<FolderId, Post>,
+  found: Survey,
+) -> Bool {
+  (found.folders.get(folder) is some(sighting) and not is_left_alone(post, sighting))
+    or (post.standing.contents() is some(contents)
+      and not is_only_holder(folder, post.name, contents, posts, found))
 }
 
 // Nobody has dragged it, or done more than remove files.
@@ -214,9 +179,39 @@ spec fn is_left_alone(post: Post, sighting: Sighting) -> Bool {
   }
 }
 
-// A folder that isn't in `posts` has this name.
-spec fn has_newcomer(name: Text, posts: Map<FolderId, Post>, found: Survey) -> Bool {
-  any folder, sighting in found.folders { not posts.has(folder) and sighting.place.name == name }
+spec fn has_not_taken_over(
+  duplicate: Duplicate,
+  earlier: Map<FolderId, Post>,
+  posts: Map<FolderId, Post>,
+) -> Bool {
+  earlier.has(duplicate.folder) or posts.get(duplicate.folder)?.id != duplicate.of
+}
+
+spec fn is_rightly_kept(
+  folder: FolderId,
+  was: Post,
+  earlier: Map<FolderId, Post>,
+  posts: Map<FolderId, Post>,
+  found: Survey,
+) -> Bool {
+  if not found.is_gone_for_good(folder) { return posts.has(folder) }
+
+  not posts.has(folder) or has_unsettled_newcomer(was.name, earlier, found)
+}
+
+// A file manager may be about to delete this folder, having copied it.
+spec fn may_be_original(
+  post: Post,
+  sighting: Sighting,
+  posts: Map<FolderId, Post>,
+  found: Survey,
+  copy_wait: Duration,
+) -> Bool {
+  has_copy_in_draft = post.standing.approval() is not none and any _, other in found.folders {
+    other.place.stage is :draft and other.place.name == post.name and other.still_for < copy_wait
+  }
+
+  is_left_alone(post, sighting) and (has_newcomer(post.name, posts, found) or has_copy_in_draft)
 }
 
 // A new folder holds up its namesakes, so its wait has to end once it has been still for long
@@ -235,6 +230,19 @@ spec fn may_be_copying(
     or (sighting.place.stage is not :draft
       and (sighting.still_for < copy_wait or has_vanished_namesake))
 }
+
+// A folder that isn't in `posts` has this name.
+spec fn has_newcomer(name: Text, posts: Map<FolderId, Post>, found: Survey) -> Bool {
+  any folder, sighting in found.folders { not posts.has(folder) and sighting.place.name == name }
+}
+
+spec fn has_unsettled_newcomer(name: Text, posts: Map<FolderId, Post>, found: Survey) -> Bool {
+  any folder, sighting in found.folders {
+    not posts.has(folder) and sighting.place.name == name and sighting.contents is none
+  }
+}
+
+// Times.
 
 pub spec fn Ledger.books_own_channels(self) -> Bool {
   every channel, bookings in @calendar.by_channel {
@@ -300,10 +308,14 @@ spec fn keeps_times_in_hand(
   }
 }
 
-spec fn Ledger.is_booked(self, post: Post) -> Bool {
-  post.standing is :scheduled(approved)
-    and requirements.caption(approved) is not none
-    and @calendar.has_time(post.id)
+// It goes back to approved, and keeps the approval that it had.
+spec fn is_refused_a_time(was: Post, post: Post, sighting: Sighting) -> Bool {
+  sighting.place.stage is :scheduled
+    and post.standing is :approved(approved)
+    and was.standing.approval() == approved
+    and sighting.contents == approved
+    and post.refusal is some(:no_time(_))
+    and post.is_returning
 }
 
 spec fn Ledger.leaves_none_without_time(self, found: Survey, copy_wait: Duration) -> Bool {
@@ -345,201 +357,4 @@ spec fn Ledger.has_arrival(self, found: Survey) -> Bool {
       and (found.folders.get(folder)?.place.stage == :scheduled
         or has_newcomer(post.name, @posts, found))
   }
-}
-
-// The rest are what the steps of `reconcile` do.
-
-spec fn has_had_its_turn(
-  was: Post,
-  post: Post,
-  folder: FolderId,
-  posts: Map<FolderId, Post>,
-  found: Survey,
-  known: Channels,
-  copy_wait: Duration,
-) -> Bool {
-  sighting = found.folders.get(folder) else return true
-  (is_up_to_date(post, sighting) and is_fairly_judged(was, post, sighting, known))
-    or (post == was and may_be_original(was, sighting, posts, found, copy_wait))
-}
-
-spec fn Ledger.are_all_named(self, namesakes: Map<Text, Namesakes>, found: Survey) -> Bool {
-  (every folder, post in @posts { lists_post(namesakes, folder, post) })
-    and every folder, sighting in found.folders {
-      @posts.has(folder) or lists_newcomer(namesakes, folder, sighting)
-    }
-}
-
-spec fn lists_post(namesakes: Map<Text, Namesakes>, folder: FolderId, post: Post) -> Bool {
-  if namesakes.get(post.name) is some(named) { named.posts.has(folder) }
-}
-
-spec fn lists_newcomer(
-  namesakes: Map<Text, Namesakes>,
-  folder: FolderId,
-  sighting: Sighting,
-) -> Bool {
-  namesakes.get(sighting.place.name) is some(named) and named.newcomers.has(folder)
-}
-
-spec fn has_names_of_newcomers(
-  namesakes: Map<Text, Namesakes>,
-  posts: Map<FolderId, Post>,
-  found: Survey,
-) -> Bool {
-  every name, _ in namesakes { has_newcomer(name, posts, found) }
-}
-
-// If the post has been dragged or edited, or has a twin, each new folder of its name is a
-// duplicate.
-spec fn Ledger.has_marked_copies(self, original: FolderId, post: Post, found: Survey) -> Bool {
-  every folder, sighting in found.folders {
-    if not @posts.has(folder)
-        and sighting.place.name == post.name
-        and is_in_doubt(original, post, @posts, found) {
-      @duplicates.has(Duplicate { folder, of: post.id })
-    }
-  }
-}
-
-spec fn is_in_doubt(
-  folder: FolderId,
-  post: Post,
-  posts: Map<FolderId, Post>,
-  found: Survey,
-) -> Bool {
-  (found.folders.get(folder) is some(sighting) and not is_left_alone(post, sighting))
-    or (post.standing.contents() is some(contents)
-      and not is_only_holder(folder, post.name, contents, posts, found))
-}
-
-spec fn Ledger.is_fair_move(self, original: FolderId, folder: FolderId, found: Survey) -> Bool {
-  not @posts.has(folder)
-    and @posts.get(original) is some(was)
-    and was_moved_by_copying(original, was, folder, @posts, found)
-    and not @duplicates.has(Duplicate { folder, of: was.id })
-}
-
-spec fn has_only_followed_copies(
-  earlier: Map<FolderId, Post>,
-  posts: Map<FolderId, Post>,
-  found: Survey,
-) -> Bool {
-  (every folder, _ in earlier { posts.has(folder) or found.is_gone_for_good(folder) })
-    and every folder, post in posts {
-      match earlier.get(folder) {
-        some(was) => post == was
-        none => any original, was in earlier {
-          post == was and was_moved_by_copying(original, was, folder, earlier, found)
-        }
-      }
-    }
-}
-
-spec fn has_only_admitted_drafts(
-  earlier: Map<FolderId, Post>,
-  posts: Map<FolderId, Post>,
-  found: Survey,
-) -> Bool {
-  (every folder, was in earlier { posts.get(folder) == was })
-    and every folder, post in posts { earlier.has(folder) or is_new_draft(post, folder, found) }
-}
-
-// Before it's judged, a post is as it was, or is a new draft, or is a copy that has taken over.
-spec fn has_rightly_come(
-  folder: FolderId,
-  post: Post,
-  earlier: Map<FolderId, Post>,
-  found: Survey,
-) -> Bool {
-  match earlier.get(folder) {
-    some(was) => post == was
-    none => is_new_draft(post, folder, found) or any original, was in earlier {
-      post == was and was_moved_by_copying(original, was, folder, earlier, found)
-    }
-  }
-}
-
-// The claims of `reconcile` about the posts, which hold before and after the times are given.
-spec fn are_judged(
-  earlier: Map<FolderId, Post>,
-  posts: Map<FolderId, Post>,
-  found: Survey,
-  known: Channels,
-  copy_wait: Duration,
-) -> Bool {
-  (every folder, post in posts { is_accounted_for(folder, post, earlier, found, known) })
-    and (every folder, was in earlier { is_rightly_kept(folder, was, earlier, posts, found) })
-    and (every folder, sighting in found.folders {
-      match posts.get(folder) {
-        some(post) =>
-          is_up_to_date(post, sighting) or may_be_original(post, sighting, posts, found, copy_wait)
-        none => may_be_copying(sighting, earlier, found, copy_wait)
-      }
-    })
-    and every folder, was in earlier {
-      if found.folders.get(folder) is some(sighting) and posts.get(folder) is some(post) {
-        is_fairly_judged(was, post, sighting, known)
-          or is_refused_a_time(was, post, sighting)
-          or may_be_original(was, sighting, posts, found, copy_wait)
-      }
-    }
-}
-
-proof fn refusals_break_no_rule(
-  earlier: Map<FolderId, Post>,
-  judged: Map<FolderId, Post>,
-  posts: Map<FolderId, Post>,
-  found: Survey,
-  known: Channels,
-  copy_wait: Duration,
-) {
-  require are_judged(earlier, judged, found, known, copy_wait)
-  require has_only_refused_times(judged, posts, found)
-  claim are_judged(earlier, posts, found, known, copy_wait)
-}
-
-spec fn Ledger.is_own_request(self, request: Request, time_zone: zone.Zone) -> Bool {
-  any _, post in @posts {
-    post.id == request.post
-      and post.is_scheduled_on(request.channel)
-      and request.window == post.window(time_zone)
-  }
-}
-
-spec fn has_only_refused_times(
-  earlier: Map<FolderId, Post>,
-  posts: Map<FolderId, Post>,
-  found: Survey,
-) -> Bool {
-  (every folder, _ in earlier { posts.has(folder) }) and every folder, post in posts {
-    earlier.get(folder) is some(was)
-      and (post == was or is_sent_back(was, post, found.folders.get(folder)))
-  }
-}
-
-spec fn is_sent_back(was: Post, post: Post, seen: Sighting?) -> Bool {
-  was.standing is :scheduled(_)
-    and post.id == was.id
-    and post.name == was.name
-    and seen is some(sighting)
-    and is_refused_a_time(was, post, sighting)
-}
-
-spec fn has_had_its_answer(
-  was: Post,
-  post: Post,
-  folder: FolderId,
-  before: Ledger,
-  unplaced: Unplaced,
-  found: Survey,
-) -> Bool {
-  seen = found.folders.get(folder)
-  has_time = before.calendar.has_time(was.id)
-  if post != was { return is_sent_back(was, post, seen) and not has_time }
-
-  has_time
-    or not unplaced.has(was.id)
-    or not was.has_settled_in_scheduled(seen)
-    or has_newcomer(was.name, before.posts, found)
 }
