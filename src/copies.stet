@@ -110,12 +110,12 @@ fn Ledger.mark_duplicates(
 ) {
   proved require @are_all_named(namesakes, found)
   claim @posts == old @posts and @duplicates.has_all(old @duplicates)
-  claim every original, post in @posts { @has_marked_copies(original, post, found) }
+  claim every original, post in @posts { @has_marked_copies(original, post, @posts, found) }
 
   for original, post in @posts {
     invariant @duplicates.has_all(old @duplicates)
     invariant every other, done in @posts {
-      _rest.has(other) or @has_marked_copies(other, done, found)
+      _rest.has(other) or @has_marked_copies(other, done, @posts, found)
     }
 
     named = namesakes.get(post.name) else continue
@@ -155,7 +155,10 @@ fn Ledger.may_hold(self, folder: FolderId, contents: Contents, found: Survey) ->
 
 // A copy takes over its original's record, and is then judged like any moved folder.
 fn Ledger.follow_copies(edit self, namesakes: Map<Text, Namesakes>, found: Survey) {
-  proved require every original, post in @posts { @has_marked_copies(original, post, found) }
+  proved require every original, post in @posts {
+    @has_marked_copies(original, post, @posts, found)
+  }
+
   claim has_only_followed_copies(old @posts, @posts, found)
   claim every duplicate in @duplicates { has_not_taken_over(duplicate, old @posts, @posts) }
 
@@ -249,7 +252,7 @@ fn Post.could_be_moved_to(self, place: Place) -> Bool {
 // whose copy that is.
 fn Ledger.forget_deleted_posts(edit self, found: Survey) {
   claim every folder, post in @posts { (old @posts).get(folder) == post }
-  claim every folder, was in old @posts { is_rightly_kept(folder, was, old @posts, @posts, found) }
+  claim forgets_rightly(old @posts, @posts, found)
 
   var awaited = Set<Text>()
   for folder, sighting in found.folders {
@@ -263,11 +266,7 @@ fn Ledger.forget_deleted_posts(edit self, found: Survey) {
 
 // A mark is needed until its folder has been admitted or is gone.
 fn Ledger.forget_duplicates(edit self, found: Survey) {
-  claim every duplicate in old @duplicates {
-    @duplicates.has(duplicate)
-      or @posts.has(duplicate.folder)
-      or found.is_gone_for_good(duplicate.folder)
-  }
+  claim @keeps_marks(old @duplicates, found)
 
   @duplicates.retain(duplicate => {
     not @posts.has(duplicate.folder) and not found.is_gone_for_good(duplicate.folder)

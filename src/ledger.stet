@@ -72,38 +72,23 @@ pub fn Ledger.reconcile(
 ) {
   // No post gains an approval or a step but by the rules. A new folder is a draft, unless it takes
   // over from the post that it's a copy of, and then it stands no higher than that could have.
-  claim every folder, post in @posts { is_accounted_for(folder, post, old @posts, found, known) }
+  claim accounts_for_each_post(old @posts, @posts, found, known)
 
   // Once a post is dragged or edited, or has a twin, the copies that are waiting are duplicates of
   // it until they're judged or gone. A duplicate never takes over.
   claim @remembers_duplicates(old self, found)
-  claim every duplicate in old @duplicates {
-    has_not_taken_over(duplicate, old @posts, @posts)
-      or is_new_draft(@posts[duplicate.folder], duplicate.folder, found)
-  }
+  claim @lets_no_duplicate_take_over(old self, found)
 
   // A post is forgotten when its folder is gone for good, and only then. That waits while a new
   // folder of its name has yet to settle.
-  claim every folder, was in old @posts { is_rightly_kept(folder, was, old @posts, @posts, found) }
+  claim forgets_rightly(old @posts, @posts, found)
 
   // Each folder that has settled is judged, unless it may be either half of a move by copying.
-  claim every folder, sighting in found.folders {
-    match @posts.get(folder) {
-      some(post) =>
-        is_up_to_date(post, sighting) or may_be_original(post, sighting, @posts, found, copy_wait)
-      none => may_be_copying(sighting, old @posts, found, copy_wait)
-    }
-  }
+  claim judges_each_folder(old @posts, @posts, found, copy_wait)
 
   // Then any edit after approval sends it back to review, and a step that breaks no rule stands,
   // unless it's to scheduled and the post gets no time.
-  claim every folder, was in old @posts {
-    if found.folders.get(folder) is some(sighting) and @posts.get(folder) is some(post) {
-      is_fairly_judged(was, post, sighting, known)
-        or is_refused_a_time(was, post, sighting)
-        or may_be_original(was, sighting, @posts, found, copy_wait)
-    }
-  }
+  claim judges_fairly(old @posts, @posts, found, known, copy_wait)
 
   // Whatever other folders there are, a post has no approval once it has settled in draft or in
   // review, or with a file that wasn't approved.
@@ -129,13 +114,11 @@ pub fn Ledger.reconcile(
   @forget_deleted_posts(found)
   @admit_newcomers(found, copy_wait)
   @forget_duplicates(found)
-  prove @remembers_duplicates(old self, found)
-  prove every duplicate in old @duplicates {
-    has_not_taken_over(duplicate, old @posts, @posts)
-      or is_new_draft(@posts[duplicate.folder], duplicate.folder, found)
-  }
 
-  prove every folder, was in old @posts { is_rightly_kept(folder, was, old @posts, @posts, found) }
+  // The proof needs these claims here too, before the posts are judged.
+  prove @remembers_duplicates(old self, found)
+  prove @lets_no_duplicate_take_over(old self, found)
+  prove forgets_rightly(old @posts, @posts, found)
   prove every folder, post in @posts { has_rightly_come(folder, post, old @posts, found) }
 
   // The newcomers that are left may be copies that are under way.
@@ -143,7 +126,7 @@ pub fn Ledger.reconcile(
   last_times = @last_times(found)
   @judge_posts(in_transit, found, known, copy_wait, now)
   spec judged = @posts
-  prove every folder, post in judged { is_accounted_for(folder, post, old @posts, found, known) }
+  prove accounts_for_each_post(old @posts, judged, found, known)
   prove are_judged(old @posts, judged, found, known, copy_wait)
   @give_times(in_transit, found, known, copy_wait, now)
   @lost_times = @lost_among(last_times)

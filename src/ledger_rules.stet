@@ -4,6 +4,15 @@ part of ledger
 
 // The stages.
 
+spec fn accounts_for_each_post(
+  earlier: Map<FolderId, Post>,
+  posts: Map<FolderId, Post>,
+  found: Survey,
+  known: Channels,
+) -> Bool {
+  every folder, post in posts { is_accounted_for(folder, post, earlier, found, known) }
+}
+
 // `post`, in `folder`, is a draft that's new, or else comes from a post in `earlier` by the rules.
 spec fn is_accounted_for(
   folder: FolderId,
@@ -68,6 +77,21 @@ spec fn has_rightly_returned(was: Post, post: Post, seen: Sighting?) -> Bool {
   }
 }
 
+spec fn judges_each_folder(
+  earlier: Map<FolderId, Post>,
+  posts: Map<FolderId, Post>,
+  found: Survey,
+  copy_wait: Duration,
+) -> Bool {
+  every folder, sighting in found.folders {
+    match posts.get(folder) {
+      some(post) =>
+        is_up_to_date(post, sighting) or may_be_original(post, sighting, posts, found, copy_wait)
+      none => may_be_copying(sighting, earlier, found, copy_wait)
+    }
+  }
+}
+
 // If its folder has settled, the post is recorded with what that holds now, and is either
 // where it belongs or marked to be moved back there.
 spec fn is_up_to_date(post: Post, sighting: Sighting) -> Bool {
@@ -76,6 +100,22 @@ spec fn is_up_to_date(post: Post, sighting: Sighting) -> Bool {
     workflow.is_as_seen(post.standing, contents)
       and belongs.step <= sighting.place.stage.step
       and post.is_returning == (belongs != sighting.place.stage)
+  }
+}
+
+spec fn judges_fairly(
+  earlier: Map<FolderId, Post>,
+  posts: Map<FolderId, Post>,
+  found: Survey,
+  known: Channels,
+  copy_wait: Duration,
+) -> Bool {
+  every folder, was in earlier {
+    if found.folders.get(folder) is some(sighting) and posts.get(folder) is some(post) {
+      is_fairly_judged(was, post, sighting, known)
+        or is_refused_a_time(was, post, sighting)
+        or may_be_original(was, sighting, posts, found, copy_wait)
+    }
   }
 }
 
@@ -139,22 +179,38 @@ spec fn is_only_holder(
 }
 
 spec fn Ledger.remembers_duplicates(self, before: Ledger, found: Survey) -> Bool {
-  (every duplicate in before.duplicates {
+  @keeps_marks(before.duplicates, found) and every original, was in before.posts {
+    @has_marked_copies(original, was, before.posts, found)
+  }
+}
+
+// Each of `earlier` is still marked, unless its folder has been admitted or is gone.
+spec fn Ledger.keeps_marks(self, earlier: Set<Duplicate>, found: Survey) -> Bool {
+  every duplicate in earlier {
     @duplicates.has(duplicate)
       or @posts.has(duplicate.folder)
       or found.is_gone_for_good(duplicate.folder)
-  })
-    and every original, was in before.posts {
-      every folder, sighting in found.folders {
-        if not @posts.has(folder)
-            and sighting.place.name == was.name
-            and is_in_doubt(original, was, before.posts, found) {
-          @duplicates.has(Duplicate { folder, of: was.id })
-        }
-      }
-    }
+  }
 }
 
+// If `post`, one of `earlier`, is in doubt, each newcomer of its name is marked as its duplicate.
+spec fn Ledger.has_marked_copies(
+  self,
+  original: FolderId,
+  post: Post,
+  earlier: Map<FolderId, Post>,
+  found: Survey,
+) -> Bool {
+  every folder, sighting in found.folders {
+    if not @posts.has(folder)
+        and sighting.place.name == post.name
+        and is_in_doubt(original, post, earlier, found) {
+      @duplicates.has(Duplicate { folder, of: post.id })
+    }
+  }
+}
+
+// It has been dragged or edited, or has a twin.
 spec fn is_in_doubt(
   folder: FolderId,
   post: Post,
@@ -179,6 +235,13 @@ spec fn is_left_alone(post: Post, sighting: Sighting) -> Bool {
   }
 }
 
+spec fn Ledger.lets_no_duplicate_take_over(self, before: Ledger, found: Survey) -> Bool {
+  every duplicate in before.duplicates {
+    has_not_taken_over(duplicate, before.posts, @posts)
+      or is_new_draft(@posts[duplicate.folder], duplicate.folder, found)
+  }
+}
+
 spec fn has_not_taken_over(
   duplicate: Duplicate,
   earlier: Map<FolderId, Post>,
@@ -187,16 +250,18 @@ spec fn has_not_taken_over(
   earlier.has(duplicate.folder) or posts.get(duplicate.folder)?.id != duplicate.of
 }
 
-spec fn is_rightly_kept(
-  folder: FolderId,
-  was: Post,
+spec fn forgets_rightly(
   earlier: Map<FolderId, Post>,
   posts: Map<FolderId, Post>,
   found: Survey,
 ) -> Bool {
-  if not found.is_gone_for_good(folder) { return posts.has(folder) }
-
-  not posts.has(folder) or has_unsettled_newcomer(was.name, earlier, found)
+  every folder, was in earlier {
+    if found.is_gone_for_good(folder) {
+      not posts.has(folder) or has_unsettled_newcomer(was.name, earlier, found)
+    } else {
+      posts.has(folder)
+    }
+  }
 }
 
 // A file manager may be about to delete this folder, having copied it.

@@ -31,18 +31,6 @@ spec fn has_names_of_newcomers(
   every name, _ in namesakes { has_newcomer(name, posts, found) }
 }
 
-// If the post has been dragged or edited, or has a twin, each new folder of its name is a
-// duplicate.
-spec fn Ledger.has_marked_copies(self, original: FolderId, post: Post, found: Survey) -> Bool {
-  every folder, sighting in found.folders {
-    if not @posts.has(folder)
-        and sighting.place.name == post.name
-        and is_in_doubt(original, post, @posts, found) {
-      @duplicates.has(Duplicate { folder, of: post.id })
-    }
-  }
-}
-
 spec fn Ledger.is_fair_move(self, original: FolderId, folder: FolderId, found: Survey) -> Bool {
   not @posts.has(folder)
     and @posts.get(original) is some(was)
@@ -56,14 +44,22 @@ spec fn has_only_followed_copies(
   found: Survey,
 ) -> Bool {
   (every folder, _ in earlier { posts.has(folder) or found.is_gone_for_good(folder) })
-    and every folder, post in posts {
-      match earlier.get(folder) {
-        some(was) => post == was
-        none => any original, was in earlier {
-          post == was and was_moved_by_copying(original, was, folder, earlier, found)
-        }
-      }
+    and every folder, post in posts { is_carried_over(folder, post, earlier, found) }
+}
+
+// The post is as it was, in its own folder or in a copy that has taken over.
+spec fn is_carried_over(
+  folder: FolderId,
+  post: Post,
+  earlier: Map<FolderId, Post>,
+  found: Survey,
+) -> Bool {
+  match earlier.get(folder) {
+    some(was) => post == was
+    none => any original, was in earlier {
+      post == was and was_moved_by_copying(original, was, folder, earlier, found)
     }
+  }
 }
 
 spec fn has_only_admitted_drafts(
@@ -75,19 +71,15 @@ spec fn has_only_admitted_drafts(
     and every folder, post in posts { earlier.has(folder) or is_new_draft(post, folder, found) }
 }
 
-// Before it's judged, a post is as it was, or is a new draft, or is a copy that has taken over.
+// This is all that a post can be before it's judged.
 spec fn has_rightly_come(
   folder: FolderId,
   post: Post,
   earlier: Map<FolderId, Post>,
   found: Survey,
 ) -> Bool {
-  match earlier.get(folder) {
-    some(was) => post == was
-    none => is_new_draft(post, folder, found) or any original, was in earlier {
-      post == was and was_moved_by_copying(original, was, folder, earlier, found)
-    }
-  }
+  is_carried_over(folder, post, earlier, found)
+    or (not earlier.has(folder) and is_new_draft(post, folder, found))
 }
 
 // Judging the posts.
@@ -106,7 +98,7 @@ spec fn has_had_its_turn(
     or (post == was and may_be_original(was, sighting, posts, found, copy_wait))
 }
 
-// The claims of `reconcile` about the posts, which hold before and after the times are given.
+// The proof needs these four claims of `reconcile` twice: before the times are given, and after.
 spec fn are_judged(
   earlier: Map<FolderId, Post>,
   posts: Map<FolderId, Post>,
@@ -114,22 +106,10 @@ spec fn are_judged(
   known: Channels,
   copy_wait: Duration,
 ) -> Bool {
-  (every folder, post in posts { is_accounted_for(folder, post, earlier, found, known) })
-    and (every folder, was in earlier { is_rightly_kept(folder, was, earlier, posts, found) })
-    and (every folder, sighting in found.folders {
-      match posts.get(folder) {
-        some(post) =>
-          is_up_to_date(post, sighting) or may_be_original(post, sighting, posts, found, copy_wait)
-        none => may_be_copying(sighting, earlier, found, copy_wait)
-      }
-    })
-    and every folder, was in earlier {
-      if found.folders.get(folder) is some(sighting) and posts.get(folder) is some(post) {
-        is_fairly_judged(was, post, sighting, known)
-          or is_refused_a_time(was, post, sighting)
-          or may_be_original(was, sighting, posts, found, copy_wait)
-      }
-    }
+  accounts_for_each_post(earlier, posts, found, known)
+    and forgets_rightly(earlier, posts, found)
+    and judges_each_folder(earlier, posts, found, copy_wait)
+    and judges_fairly(earlier, posts, found, known, copy_wait)
 }
 
 // Giving times.
