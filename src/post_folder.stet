@@ -131,49 +131,63 @@ pub fn read(stage: io.Folder, name: Str, seen: Glance) -> Reading? {
 }
 
 fn read_files(stage: io.Folder, name: Str, seen: Glance) -> Reading {
-  var files = List<File>(), has_writer = false, unsure = List<Text>()
-  for stamp in seen.stamps {
-    var kind: Kind = if stamp.kind is :unknown { :unreadable } else { :other }
-    if stamp.kind is :file {
-      full_path = "{name}/{stamp.path}"
-      {
-        is_open = stage.is_open_for_writing(full_path)
-        if is_open == true { has_writer = true }
-        kind = kind_in(stage.open(full_path), stamp.path)
-        if is_open is none and kind is not :other { unsure.push(full_path) }
-      } catch e {
-        if e.reason is not (:denied | :invalid) { fail e }
-        kind = :unreadable
-      }
-    }
+  probes = seen.stamps.map(stamp => probe(stage, name, stamp))
+  expose_hidden_writers(stage, name, probes)
 
-    files.push(File { path: stamp.path, kind })
-  }
-
-  // Linux only tells a file's owner about its writers, and only stamps it for the first write to a
-  // mapped page. Once that page has been written out, the next write is a first one again.
-  stage.sync_all(unsure)
-
-  // The whole board waits for this, so a file that can never be approved isn't read through.
   var held = Contents { files: [], text: none }
-  for file in take files {
-    if file.kind is :text | :picture {
+  for file in probes {
+    if file.is_worth_reading() {
       add_file(edit held, stage.open("{name}/{file.path}"), file.path)
     } else {
-      held.files.push(file)
+      held.files.push(File { path: file.path, kind: file.kind })
     }
   }
 
-  Reading { contents: held, has_writer }
+  Reading { contents: held, has_writer: probes.any(file => file.has_writer == true) }
 }
 
-fn kind_in(file: io.File, path: Str) -> Kind {
+// What's known of a file before it's read through. `has_writer` is none if Linux won't say.
+data Probe { path: Str, kind: Kind, has_writer: Bool? = false }
+
+fn probe(stage: io.Folder, name: Str, stamp: Stamp) -> Probe {
+  var file = Probe {
+    path: stamp.path,
+    kind: if stamp.kind is :unknown { :unreadable } else { :other },
+  }
+
+  if stamp.kind is not :file { return file }
+
+  full_path = "{name}/{stamp.path}"
+  {
+    file.has_writer = stage.is_open_for_writing(full_path)
+    file.kind = kind_of(stamp.path, signature_of(stage.open(full_path)))
+  } catch e {
+    if e.reason is not (:denied | :invalid) { fail e }
+    file.kind = :unreadable
+  }
+
+  file
+}
+
+fn signature_of(file: io.File) -> List<u8> {
   var signature = List<u8>()
   file.read_with(max_bytes: signature_bytes, chunk => signature.extend(chunk))
-  if path.contains("/") { :other } else { kind_of(path, signature) }
+  signature
 }
 
-// One pass gives both the digest and the text, so they can't disagree.
+// The whole board waits for a reading, so a file that can never be approved isn't synced or read
+// through.
+fn Probe.is_worth_reading(self) -> Bool { @kind is :text | :picture }
+
+// Linux only tells a file's owner about its writers, and only stamps it for the first write to a
+// mapped page. Once that page has been written out, the next write is a first one again.
+fn expose_hidden_writers(stage: io.Folder, name: Str, probes: [Probe]) {
+  unsure = probes.filter(file => file.is_worth_reading() and file.has_writer is none)
+  stage.sync_all(unsure.map(file => "{name}/{file.path}"))
+}
+
+// One pass gives the digest, the text and the kind, so they can't disagree. The probe's kind won't
+// do, since a write through a mapping may have changed the file since then, and left no stamp.
 fn add_file(edit held: Contents, file: io.File, path: Str) {
   wanted = if path == text_name { max_text_bytes + 1 } else { signature_bytes }
   var hash = sha256.Sha256.new(), start = List<u8>()
@@ -186,8 +200,9 @@ fn add_file(edit held: Contents, file: io.File, path: Str) {
   held.files.push(File { path, kind: kind_of(path, start), digest: codec.hex(hash.digest()) })
 }
 
-// A picture is known by its first bytes, whatever its name.
+// A picture is known by its first bytes, whatever its name. Nothing in a subfolder can be posted.
 fn kind_of(path: Str, start: [u8]) -> Kind {
+  if path.contains("/") { return :other }
   if path.lower_ascii().ends_with(".txt") { return :text }
 
   is_picture = start.starts_with([0x89, 'P', 'N', 'G', '\r', '\n', 0x1a, '\n'])
