@@ -91,12 +91,18 @@ fn parse_line(text: Str) -> Line? {
   Line { label, value: unicode.trim(value) }
 }
 
-const ascii_line_breaks = ascii_set("\n\r\u{b}\u{c}")
+// Pasted text can have any of Unicode's line breaks, and these are the ones besides LF.
+const other_line_breaks: List<Text> = ["\r", "\u{b}", "\u{c}", "\u{85}", "\u{2028}", "\u{2029}"]
 
-// Pasted text can have any of Unicode's line breaks.
+// A text can only be split at an ASCII character, so each line break becomes LF first. Looking
+// before replacing saves a copy of the text.
 fn refuse_stray_lines(words: Str) {
-  plain = words.replace("\u{85}", "\n").replace("\u{2028}", "\n").replace("\u{2029}", "\n")
-  for text in plain.split_in(ascii_line_breaks) { refuse_stray_line(unicode.trim(text)) }
+  var plain: Text = words
+  for line_break in other_line_breaks {
+    if plain.contains(line_break) { plain = plain.replace(line_break, "\n") }
+  }
+
+  for text in plain.split('\n') { refuse_stray_line(unicode.trim(text)) }
 }
 
 // Fails if a line of the post's text begins with a label and a date, with or without a colon.
