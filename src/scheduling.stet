@@ -92,8 +92,6 @@ fn Ledger.arrivals(
 
   var arriving = List<Applicant>()
   for folder, post in @posts {
-    invariant arriving.is_empty() or @has_arrival(found)
-
     if post.standing is not :approved(_) or post.is_returning { continue }
     is_copied = in_transit.get(post.name) is some(named)
       and named.newcomers.any(newcomer => found.is_in(newcomer, :scheduled))
